@@ -1,0 +1,43 @@
+// Typing Load Diary: totals hand effort from the key counts of several computers.
+//
+// Settings: OWNER_TOKEN, HOST, PORT, HOSTS (the names that the server answers to) and DATA (the
+// folder for its data). NOTES.md lists the rules that must always hold.
+
+import cores
+import settings
+import system
+import server/config
+import server/http
+import server/saved_state
+import ./access
+import ./devices
+import ./state { database }
+
+fn add_routes(edit router: http.Router<Text>) {
+  devices.add_routes(edit router)
+  router.health("/healthz", () => true)
+}
+
+fn main() {
+  system.private_file_modes()  // so that this machine's other users can't read what it saves
+  host = settings.host("HOST") else "127.0.0.1"
+  port = settings.port("PORT") else 8080
+  owner_key = access.owner_key()
+  http_config = http.Config { max_body: 65_536, staff_role: access.owner_role }
+
+  // Check the settings first, since opening the data may upgrade it, and that can't be undone.
+  http_config.validate(host)
+  with saved_state.Store = database.open() {
+    cores.each(config.core_count(port), _ => {
+      http.serve(
+        host,
+        port,
+        http_config,
+        request => access.sign_in(request, owner_key),
+        http.coded_errors,
+        add_routes,
+        store: database.upkeep(),
+      )
+    })
+  }
+}
