@@ -1,0 +1,63 @@
+// Runs of minutes, and sets of minutes that are kept as runs.
+
+// The minutes from `from` up to `to`, which isn't included.
+pub data Span { from: Int, to: Int }
+
+pub fn Span.has(self, minute: Int) -> Bool { @from <= minute < @to }
+
+pub fn Span.size(self) -> Int { @to - @from }
+
+pub fn Span.overlaps(self, other: Span) -> Bool { max(@from, other.from) < min(@to, other.to) }
+
+// The minutes that are in both, if there are any.
+pub fn Span.overlap(self, other: Span) -> Span? {
+  if not @overlaps(other) { return none }
+  Span { from: max(@from, other.from), to: min(@to, other.to) }
+}
+
+pub fn covers(spans: [Span], minute: Int) -> Bool { spans.any(span => span.has(minute)) }
+
+// Returns `spans` with the minutes of `added` too. If they were in order with a gap between each
+// two, they still are.
+pub fn with_span(spans: [Span], added: Span) -> List<Span> {
+  var earlier = List<Span>(), later = List<Span>(), joined = added
+  for span in spans {
+    if span.to < joined.from {
+      earlier.push(span)
+    } else if span.from > joined.to {
+      later.push(span)
+    } else {
+      joined = Span { from: min(joined.from, span.from), to: max(joined.to, span.to) }
+    }
+  }
+
+  earlier + [joined] + later
+}
+
+// Says for each minute of `window` whether one of `spans` has it.
+pub fn flags_of(spans: [Span], window: Span) -> List<Bool> {
+  require window.from <= window.to
+
+  var flags = List.filled(window.size(), false)
+  for span in spans {
+    for minute in max(span.from, window.from)..min(span.to, window.to) {
+      flags[minute - window.from] = true
+    }
+  }
+
+  flags
+}
+
+// Returns each unbroken run of true flags, in order. `flags[0]` is about the minute `first`.
+pub fn runs_of(flags: [Bool], first: Int) -> List<Span> {
+  var runs = List<Span>(), start = 0
+  for at, flag in flags {
+    if not flag {
+      start = at + 1
+    } else if at + 1 == flags.size or not flags[at + 1] {
+      runs.push(Span { from: first + start, to: first + at + 1 })
+    }
+  }
+
+  runs
+}
