@@ -1,12 +1,43 @@
 // Who may do what. Every test of the caller is here.
+//
+// The owner's token is a setting. Every other token is issued by the owner, and signs in a caller
+// whose id says what it's for, as in "device:laptop".
+import codec
+import error
 import keys { Keys }
 import settings
 import server/auth
 import server/http
+import server/verbs
+import ./state { database, State, Token }
 
+const device_role = 1
 pub const owner_role = 3
 
+const device_prefix: Str = "device:"
+
 pub type Owner = http.Staff<Text>
+
+// A device that's calling with its own token. Not even the owner may report in its place.
+pub check Reporter { pub caller: http.SignedIn<Text>, pub device: Text }
+
+pub Reporter is verbs.Caller<Text> {
+  checks = ["device"]
+
+  fn admit(take by: http.SignedIn<Text>, _given: (), edit _tx: verbs.NoDatabase) -> Reporter {
+    device: Text = by.id.strip_prefix(device_prefix) else fail error.forbidden()
+    Reporter { caller: by, device }
+  }
+}
+
+// Replaces any token that the device had.
+pub fn set_device_token(edit state: State, name: Str, hash: [u8]) {
+  state.tokens.put("{device_prefix}{name}", Token { hash: codec.hex(hash), role: device_role })
+}
+
+pub fn revoke_device_token(edit state: State, name: Str) {
+  state.tokens.remove("{device_prefix}{name}")
+}
 
 pub fn owner_key() -> keys.Key {
   key = Keys.get("OWNER_TOKEN") else fail settings.invalid("OWNER_TOKEN", "is required")
@@ -22,5 +53,10 @@ pub fn sign_in(request: http.SignInRequest, owner: keys.Key) -> auth.SignIn<Text
     return auth.key_unavailable(e)
   }
 
-  auth.by_proof(proof, owner_role)
+  if proof is not none { return auth.by_proof(proof, owner_role) }
+
+  auth.by_hash(request.bearer(), hash => {
+    (id, token) = database.state().tokens.find(it => it.hash, codec.hex(hash)) else return :unknown
+    :found(id, token.role)
+  })
 }

@@ -1,30 +1,88 @@
 // The routes for the owner's computers.
 import error
 import json { Json }
+import server/auth
 import server/http { Created, Reply, Request, Response }
 import server/verbs { Verbs }
-import ./access { Owner }
+import ./access { Owner, Reporter }
 import ./minutes { Stamp, minute_of }
 import ./state { database, Device, Name }
 
 const max_devices = 100
 
-pub fn add_routes(edit router: http.Router<Text>) { router.write("POST /devices", add) }
+pub fn add_routes(edit router: http.Router<Text>) {
+  router.read("GET /devices", list)
+  router.write("POST /devices", add)
+  router.write("POST /devices/:name/token", replace_token)
+  router.write("POST /devices/:name/retire", retire)
+  router.read("GET /device", show_own)
+}
+
+data DeviceReply { name: Text, since: Stamp, until: Stamp? }
+DeviceReply is Json { writes_null = true }
+
+fn reply_for(name: Str, device: Device) -> DeviceReply {
+  DeviceReply { name, since: Stamp(device.since), until: device.until.map(until => Stamp(until)) }
+}
+
+data DeviceList is Json { devices: List<DeviceReply> }
+
+fn list(_: Owner, request: Request) -> DeviceList {
+  database.read(request, state => DeviceList {
+    devices: state.devices.all().to_list().map(((name, device)) => reply_for(name, device)),
+  })
+}
+
+fn show_own(reporter: Reporter) -> DeviceReply {
+  reply_for(reporter.device, error.found(database.state().devices.get(reporter.device)))
+}
+
+// Returns the minute that was sent, or the present one if none was.
+fn minute_by_now(sent: Stamp?, now: Moment) -> Int {
+  minute = sent?.minute else minute_of(now)
+  if minute > minute_of(now) {
+    fail error.bad_request("that time hasn't come yet", code: "in_the_future")
+  }
+
+  minute
+}
 
 data NewDevice is Json { name: Name, since: Stamp? }
-data DeviceReply is Json { name: Text, since: Stamp }
 
 fn add(owner: Owner, request: Request, new: NewDevice) -> Response {
+  token = auth.new_token()
   database.write(request, owner, (state, tx) => {
-    now = minute_of(tx.now)
-    since = new.since?.minute else now
-    if since > now {
-      fail error.bad_request("since is in the future", code: "in_the_future")
-    }
-
+    device = Device { since: minute_by_now(new.since, tx.now) }
     if state.devices.has(new.name) { fail error.conflict(code: "name_taken") }
     if state.devices.size() >= max_devices { fail error.conflict(code: "too_many_devices") }
-    state.devices.insert(new.name, Device { since })
-    Created(DeviceReply { name: new.name, since: Stamp(since) }).respond()
+    state.devices.insert(new.name, device)
+    access.set_device_token(edit state, new.name, token.hash)
+    Created(reply_for(new.name, device)).respond().with_token("token", token)
+  })
+}
+
+fn replace_token(owner: Owner, request: Request, name: Str) -> Response {
+  token = auth.new_token()
+  database.write(request, owner, (state, _) => {
+    if not state.devices.has(name) { fail error.not_found() }
+    access.set_device_token(edit state, name, token.hash)
+    http.json_with_token(200, "token", token)
+  })
+}
+
+data Retirement is Json { until: Stamp? }
+
+fn retire(owner: Owner, request: Request, name: Str, sent: Retirement) -> Response {
+  database.write(request, owner, (state, tx) => {
+    var device = error.found(state.devices.get(name))
+    until = minute_by_now(sent.until, tx.now)
+    if until < device.since {
+      fail error.conflict("the device wasn't in service yet", code: "too_early")
+    }
+
+    device.until = until
+    state.devices.put(name, device)
+    access.revoke_device_token(edit state, name)
+    http.json_of(200, reply_for(name, device))
   })
 }
