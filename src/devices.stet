@@ -5,7 +5,7 @@ import server/auth
 import server/http { Created, Reply, Request, Response }
 import server/verbs { Verbs }
 import ./access { Owner, Reporter }
-import ./minutes { Stamp, minute_of }
+import ./minutes { Interval, Stamp, minute_of }
 import ./state { database, Device, Name }
 
 const max_devices = 100
@@ -18,11 +18,16 @@ pub fn add_routes(edit router: http.Router<Text>) {
   router.read("GET /device", show_own)
 }
 
-data DeviceReply { name: Text, since: Stamp, until: Stamp? }
+data DeviceReply { name: Text, since: Stamp, until: Stamp?, reported: List<Interval> }
 DeviceReply is Json { writes_null = true }
 
 fn reply_for(name: Str, device: Device) -> DeviceReply {
-  DeviceReply { name, since: Stamp(device.since), until: device.until.map(until => Stamp(until)) }
+  DeviceReply {
+    name,
+    since: Stamp(device.since),
+    until: device.until.map(until => Stamp(until)),
+    reported: device.reported.map(span => Interval(span)),
+  }
 }
 
 data DeviceList is Json { devices: List<DeviceReply> }
@@ -78,6 +83,10 @@ fn retire(owner: Owner, request: Request, name: Str, sent: Retirement) -> Respon
     until = minute_by_now(sent.until, tx.now)
     if until < device.since {
       fail error.conflict("the device wasn't in service yet", code: "too_early")
+    }
+
+    if device.reported.any(span => span.to > until) {
+      fail error.conflict("the device has reported later minutes", code: "too_early")
     }
 
     device.until = until

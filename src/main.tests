@@ -2,7 +2,9 @@
 // 2027-03-01, just after 09:00 UTC.
 import json
 import keys { FakeKeys }
-import server/scenarios { Reply, TestClient, anonymous, as_user, kill, start }
+import server/scenarios {
+  Reply, TestClient, anonymous, as_user, checkpoint, count_files_containing, kill, start,
+}
 
 const owner_token: Str = "the-owner-token-for-tests"
 
@@ -26,6 +28,13 @@ fn at(time: Str) -> Text {
 fn add_device(name: Str, since: Str) -> TestClient {
   added = owner().post("/devices", json.object().put("name", name).put("since", at(since)).finish())
   with_token(name, added.text_at("token"))
+}
+
+// Each of `minutes` is a time and a JSON object of counts.
+fn report(device: TestClient, from: Str, to: Str, minutes: [(Str, Str)] = []) -> Reply {
+  listed = minutes.map(((time, counts)) => "\{\"at\":\"{at(time)}\",\"counts\":{counts}}")
+  body = json.object().put("from", at(from)).put("to", at(to))
+  device.post("/reports", body.raw("minutes", "[{listed.join(",")}]").finish())
 }
 
 fn retire(name: Str, until: Str) -> Reply {
@@ -65,5 +74,58 @@ test "a device's token works until it's replaced or the device is retired" {
     expect retire("desk", "08:30").status() == 200
     expect renewed.get("/device").status() == 401
     expect owner().get("/devices").text_at("devices.0.until") == at("08:30")
+  })
+}
+
+test "a report can be sent again, but not contradicted" {
+  with_server(() => {
+    desk = add_device("desk", "08:00")
+    first = report(desk, "08:00", "08:10", [("08:02", `{"a":1,"left_ctrl+left_alt+t":2}`)])
+    expect first.int_at("new_active_minutes") == 1
+
+    same = `{"left_alt+left_ctrl+t":1,"left_ctrl+left_alt+t":1,"b":0,"a":1}`
+    longer = report(desk, "08:01", "08:20", [("08:02", same), ("08:03", "\{}"), ("08:15", same)])
+    expect longer.int_at("new_active_minutes") == 1
+
+    for contradiction in [
+      report(desk, "08:02", "08:03", [("08:02", `{"a":2}`)]),
+      report(desk, "08:15", "08:30", [("08:25", `{"a":1}`)]),
+      report(desk, "08:19", "08:30", [("08:25", `{"a":1}`), ("08:19", `{"a":1}`)]),
+    ] {
+      expect contradiction.text_at("error") == "already_reported"
+    }
+
+    expect desk.get("/device").json_at("reported")
+      == `[{"from":"2027-03-01T08:00:00Z","to":"2027-03-01T08:20:00Z","minutes":20}]`
+    expect report(desk, "08:20", "08:30").status() == 200  // so 08:25 wasn't kept
+    expect retire("desk", "08:29").text_at("error") == "too_early"
+  })
+}
+
+test "a report that doesn't make sense is refused" {
+  with_server(() => {
+    desk = add_device("desk", "08:00")
+    one: Str = `{"a":1}`
+    expect report(desk, "08:10", "08:10").text_at("error") == "empty_span"
+    expect report(desk, "08:50", "09:01").text_at("error") == "in_the_future"
+    expect report(desk, "07:59", "08:10").text_at("error") == "out_of_service"
+    expect report(desk, "08:00", "08:10", [("08:10", one)]).text_at("error") == "outside_span"
+    expect report(desk, "08:00", "08:10", [("08:01", "\{}"), ("08:01", one)]).text_at("error")
+      == "repeated_minute"
+    expect report(desk, "08:00", "08:10", [("08:01", `{"a":-1}`)]).status() == 400
+    expect report(owner(), "08:00", "08:10").status() == 403
+    expect desk.get("/device").int_at("reported.size") == 0
+  })
+}
+
+test "typed text is refused, and reaches neither the disk nor the log" {
+  with_server(() => {
+    desk = add_device("desk", "08:00")
+    since = checkpoint()
+    for counts in [`{"hunter2":1}`, `{"hunter2":"x"}`, `{"a":"hunter2"}`, `{},"text":"hunter2"`] {
+      expect report(desk, "08:00", "08:10", [("08:01", counts)]).status() == 400
+    }
+
+    expect count_files_containing("hunter2") == 0 and not since.was_logged("hunter2")
   })
 }

@@ -1,5 +1,7 @@
 // Time as the diary counts it: in whole minutes since the start of 1970, in UTC.
+import json { Json }
 import time
+import ./spans { Span }
 
 pub const first_year = 2000
 pub const last_year = 2999
@@ -20,6 +22,13 @@ pub Stamp is Shown, FromText {
     if moment_of(minute) != moment { return none }
     if first_year <= time.date(moment).year <= last_year { Stamp { minute } } else { none }
   }
+}
+
+// A span as it's sent.
+pub data Interval is Json { from: Stamp, to: Stamp, minutes: Int }
+
+pub fn Interval.new(span: Span) -> Interval {
+  Interval { from: Stamp(span.from), to: Stamp(span.to), minutes: span.size() }
 }
 
 // The minute that `moment` falls in.

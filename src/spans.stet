@@ -7,6 +7,8 @@ pub fn Span.has(self, minute: Int) -> Bool { @from <= minute < @to }
 
 pub fn Span.size(self) -> Int { @to - @from }
 
+pub fn Span.includes(self, other: Span) -> Bool { @from <= other.from and other.to <= @to }
+
 pub fn Span.overlaps(self, other: Span) -> Bool { max(@from, other.from) < min(@to, other.to) }
 
 // The minutes that are in both, if there are any.

@@ -2,6 +2,8 @@
 import error
 import server/saved_state { Tx }
 import server/store
+import ./spans { Span }
+import ./strokes { Stroke }
 
 const name_characters = ascii_set("abcdefghijklmnopqrstuvwxyz0123456789-_")
 
@@ -11,8 +13,14 @@ pub type Name = Text
     "must have 1 to 40 of a-z, 0-9, - and _"
 
 // One of the owner's computers. It has to account for every minute from `since` up to `until`,
-// which is none until it's retired.
-pub data Device { since: Int, until: Int? = none }
+// which is none until it's retired. `reported` has those that it has accounted for, in order.
+pub data Device { since: Int, until: Int? = none, reported: List<Span> = [] }
+
+// How often one name may be counted in a minute.
+pub type Count = Int where 0 <= it <= 100_000
+
+// What one device counted in one minute. An idle minute has no row.
+pub type Counts = List<(Stroke, Int)>
 
 // A token that the owner has issued. Only its hash is kept.
 pub data Token { hash: Text, role: Int }
@@ -24,11 +32,17 @@ TokenIndexes is store.Indexes<Text, Token> {
 }
 
 pub type State {
-  pub devices: store.Table<Text, Device> = store.Table(),                              // by name
+  pub devices: store.Table<Text, Device> = store.Table(),  // by name
+  // By device and minute.
+  pub counts: store.Table<(Text, Int), Counts, store.OnDisk> = store.Table(),
   pub tokens: store.Table<Text, Token, store.InMemory, TokenIndexes> = store.Table(),  // by caller
 }
 
 pub State is store.Tables
+
+fn State.has_reported(self, device: Str, minute: Int) -> Bool {
+  @devices.get(device) is some(found) and spans.covers(found.reported, minute)
+}
 
 pub const database = saved_state.Database<State>.new()
 
@@ -41,9 +55,23 @@ pub State is saved_state.Stored {
 
   fn rules(before: State, after: State, edit tx: Tx) {
     // A new table won't compile until it's listed here.
-    State { devices, tokens: _ } = after
+    State { devices, counts, tokens: _ } = after
 
-    devices_stay = devices.all_changes(before.devices, (_, _, device) => device is not none)
-    tx.guard_rule("a device is never removed", devices_stay)
+    counts_are_fixed = counts.all_old_rows(before.counts, _ => false)
+    tx.guard_rule("recorded counts never change", counts_are_fixed)
+
+    counted_once = counts.all_changes(before.counts, ((device, minute), _, _) => {
+      after.has_reported(device, minute) and not before.has_reported(device, minute)
+    })
+
+    tx.guard_rule("counts only arrive with the first report of their minute", counted_once)
+
+    reports_stay = devices.all_changes(before.devices, (_, old_device, new_device) => {
+      was = old_device else return true
+      device = new_device else return false
+      was.reported.all(span => device.reported.any(wider => wider.includes(span)))
+    })
+
+    tx.guard_rule("a reported minute stays reported", reports_stay)
   }
 }

@@ -4,6 +4,7 @@
 // over another layout. The names are a closed list, apart from single characters, so no word can be
 // stored as one.
 import unicode
+import server/store
 
 const modifiers: List<Text> = [
   "left_ctrl", "right_ctrl", "left_alt", "right_alt", "left_shift", "right_shift", "left_meta",
@@ -45,7 +46,7 @@ pub fn is_button(key: Str) -> Bool { buttons.has(key) }
 // to the end of that list.
 pub type Stroke { held: u16, pub readonly key: Text }
 
-pub Stroke is Equal, Ordered
+pub Stroke is Equal, Ordered, store.Row
 
 // Reads a name such as "e", "left_click" or "left_ctrl+left_shift+t". The modifiers may come in any
 // order.
