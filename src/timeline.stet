@@ -1,0 +1,65 @@
+// Merges all devices into one timeline, which has a single mark for each minute.
+import ./spans { Span }
+
+// What's known of one device. `active` lists the minutes in which it counted something.
+pub data Source { in_service: Span, reported: List<Span>, active: List<Int> }
+
+pub data Mark {
+  is_tracked: Bool = false,      // Some device was in service.
+  is_active: Bool = false,       // Some device counted something.
+  is_unconfirmed: Bool = false,  // Some device in service hasn't reported.
+}
+
+pub type Status = active | rest | unconfirmed | untracked
+
+// An active minute is active whatever the missing devices turn out to say.
+pub fn Mark.status(self) -> Status {
+  if @is_active { return :active }
+  if @is_unconfirmed { return :unconfirmed }
+  if @is_tracked { :rest } else { :untracked }
+}
+
+// Returns a mark for each minute of `window`.
+pub fn marks_of(sources: [Source], window: Span) -> List<Mark> {
+  require window.from <= window.to
+
+  var marks = List.filled(window.size(), Mark {})
+  for source in sources {
+    reported = spans.flags_of(source.reported, window)
+    active =
+      spans.flags_of(source.active.map(minute => Span { from: minute, to: minute + 1 }), window)
+    for at, edit mark in marks {
+      in_service = source.in_service.has(window.from + at)
+      if in_service { mark.is_tracked = true }
+      if active[at] { mark.is_active = true }
+      if in_service and not reported[at] { mark.is_unconfirmed = true }
+    }
+  }
+
+  marks
+}
+
+// The parts of `window` that a device has yet to report.
+pub fn Source.unreported(self, window: Span) -> List<Span> {
+  owed = @in_service.overlap(window) else return []
+  spans.runs_of(spans.flags_of(@reported, owed).map(is_reported => not is_reported), owed.from)
+}
+
+// The first four add up to the number of minutes.
+pub data MinuteTotals {
+  active: Int,
+  rest: Int,
+  unconfirmed: Int,
+  untracked: Int,
+  active_unconfirmed: Int,  // The active minutes that another device may still add effort to.
+}
+
+pub fn minute_totals(marks: [Mark]) -> MinuteTotals {
+  MinuteTotals {
+    active: marks.count(mark => mark.status() is :active),
+    rest: marks.count(mark => mark.status() is :rest),
+    unconfirmed: marks.count(mark => mark.status() is :unconfirmed),
+    untracked: marks.count(mark => mark.status() is :untracked),
+    active_unconfirmed: marks.count(mark => mark.is_active and mark.is_unconfirmed),
+  }
+}
