@@ -12,12 +12,14 @@ import server/saved_state
 import server/saved_state_disk
 import ./access
 import ./devices
+import ./preferences
 import ./reports
 import ./state { database }
 
 fn add_routes(edit router: http.Router<Text>) {
   devices.add_routes(edit router)
   reports.add_routes(edit router)
+  preferences.add_routes(edit router)
   router.health("/healthz", () => true)
 }
 

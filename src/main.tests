@@ -129,3 +129,14 @@ test "typed text is refused, and reaches neither the disk nor the log" {
     expect count_files_containing("hunter2") == 0 and not since.was_logged("hunter2")
   })
 }
+
+test "settings are changed a field at a time, and checked" {
+  with_server(() => {
+    expect owner().get("/settings").body == `{"time_zone":"UTC","min_break_minutes":5}`
+    expect owner().patch("/settings", `{"time_zone":"Europe/Berlin"}`).status() == 200
+    expect owner().patch("/settings", `{"min_break_minutes":10}`).status() == 200
+    expect owner().patch("/settings", `{"time_zone":"Mars/Tharsis"}`).status() == 400
+    expect owner().patch("/settings", `{"min_break_minutes":0}`).status() == 400
+    expect owner().get("/settings").body == `{"time_zone":"Europe/Berlin","min_break_minutes":10}`
+  })
+}

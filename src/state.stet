@@ -1,5 +1,8 @@
 // The stored data, and the rules that every change to it has to pass.
 import error
+import json { Json }
+import tzdata
+import zone { Zone }
 import server/saved_state { Tx }
 import server/store
 import ./spans { Span }
@@ -31,7 +34,17 @@ TokenIndexes is store.Indexes<Text, Token> {
   fn add_keys(edit self, _caller_id: Text, token: Token) { @hash.add_unique(token.hash) }
 }
 
+pub type BreakMinutes = Int where 1 <= it <= 240
+
+// `min_break_minutes` is how much rest in a row makes a real break.
+pub data Settings is Json { time_zone: Text = "UTC", min_break_minutes: BreakMinutes = 5 }
+
+pub fn Settings.zone(self) -> Zone {
+  tzdata.load(@time_zone) else panic("a time zone is looked up before it's saved")
+}
+
 pub type State {
+  pub settings: Settings = Settings {},
   pub devices: store.Table<Text, Device> = store.Table(),  // by name
   // By device and minute.
   pub counts: store.Table<(Text, Int), Counts, store.OnDisk> = store.Table(),
@@ -55,7 +68,7 @@ pub State is saved_state.Stored {
 
   fn rules(before: State, after: State, edit tx: Tx) {
     // A new table won't compile until it's listed here.
-    State { devices, counts, tokens: _ } = after
+    State { settings: _, devices, counts, tokens: _ } = after
 
     counts_are_fixed = counts.all_old_rows(before.counts, _ => false)
     tx.guard_rule("recorded counts never change", counts_are_fixed)
