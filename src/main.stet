@@ -14,12 +14,14 @@ import ./access
 import ./devices
 import ./preferences
 import ./reports
+import ./rest_views
 import ./state { database }
 
 fn add_routes(edit router: http.Router<Text>) {
   devices.add_routes(edit router)
   reports.add_routes(edit router)
   preferences.add_routes(edit router)
+  rest_views.add_routes(edit router)
   router.health("/healthz", () => true)
 }
 

@@ -37,6 +37,9 @@ fn report(device: TestClient, from: Str, to: Str, minutes: [(Str, Str)] = []) ->
   device.post("/reports", body.raw("minutes", "[{listed.join(",")}]").finish())
 }
 
+const today: Str = "from=2027-03-01&to=2027-03-01"
+const one_key: Str = `{"a":1}`
+
 fn retire(name: Str, until: Str) -> Reply {
   owner().post("/devices/{name}/retire", json.object().put("until", at(until)).finish())
 }
@@ -105,12 +108,11 @@ test "a report can be sent again, but not contradicted" {
 test "a report that doesn't make sense is refused" {
   with_server(() => {
     desk = add_device("desk", "08:00")
-    one: Str = `{"a":1}`
     expect report(desk, "08:10", "08:10").text_at("error") == "empty_span"
     expect report(desk, "08:50", "09:01").text_at("error") == "in_the_future"
     expect report(desk, "07:59", "08:10").text_at("error") == "out_of_service"
-    expect report(desk, "08:00", "08:10", [("08:10", one)]).text_at("error") == "outside_span"
-    expect report(desk, "08:00", "08:10", [("08:01", "\{}"), ("08:01", one)]).text_at("error")
+    expect report(desk, "08:00", "08:10", [("08:10", one_key)]).text_at("error") == "outside_span"
+    expect report(desk, "08:00", "08:10", [("08:01", "\{}"), ("08:01", one_key)]).text_at("error")
       == "repeated_minute"
     expect report(desk, "08:00", "08:10", [("08:01", `{"a":-1}`)]).status() == 400
     expect report(owner(), "08:00", "08:10").status() == 403
@@ -138,5 +140,36 @@ test "settings are changed a field at a time, and checked" {
     expect owner().patch("/settings", `{"time_zone":"Mars/Tharsis"}`).status() == 400
     expect owner().patch("/settings", `{"min_break_minutes":0}`).status() == 400
     expect owner().get("/settings").body == `{"time_zone":"Europe/Berlin","min_break_minutes":10}`
+  })
+}
+
+// Today's segments, each as its start and its status, with a ? if it isn't confirmed.
+fn segments() -> List<Text> {
+  timeline = owner().get("/timeline?{today}")
+  List.filled_by(timeline.int_at("segments.size"), index => {
+    segment = "segments.{index}"
+    doubt = if timeline.json_at("{segment}.confirmed") == "true" { "" } else { "?" }
+    "{timeline.text_at("{segment}.from")[11..16]} {timeline.text_at("{segment}.status")}{doubt}"
+  })
+}
+
+test "minutes are unconfirmed until the last device has reported them" {
+  with_server(() => {
+    (desk, laptop) = (add_device("desk", "08:00"), add_device("laptop", "08:00"))
+    _ = report(desk, "08:00", "09:00", [("08:10", one_key), ("08:11", one_key)])
+    expect segments()
+      == ["00:00 untracked", "08:00 unconfirmed?", "08:10 active?", "08:12 unconfirmed?"]
+
+    _ = report(laptop, "08:00", "08:30", [("08:11", one_key), ("08:12", one_key)])
+    expect segments()[1..] == ["08:00 rest", "08:10 active", "08:13 rest", "08:30 unconfirmed?"]
+    timeline = owner().get("/timeline?{today}")
+    expect timeline.json_at("minutes")
+      == `{"active":3,"rest":27,"unconfirmed":30,"untracked":480,"active_unconfirmed":0}`
+    expect timeline.int_at("unreported.size") == 1
+    expect timeline.text_at("unreported.0.device") == "laptop"
+    expect timeline.text_at("unreported.0.spans.0.from") == at("08:30")
+
+    _ = retire("laptop", "08:40")
+    expect segments()[4..] == ["08:30 unconfirmed?", "08:40 rest"]
   })
 }

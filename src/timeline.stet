@@ -1,4 +1,5 @@
 // Merges all devices into one timeline, which has a single mark for each minute.
+import json { Json }
 import ./spans { Span }
 
 // What's known of one device. `active` lists the minutes in which it counted something.
@@ -11,6 +12,7 @@ pub data Mark {
 }
 
 pub type Status = active | rest | unconfirmed | untracked
+pub Status is Json
 
 // An active minute is active whatever the missing devices turn out to say.
 pub fn Mark.status(self) -> Status {
@@ -46,7 +48,7 @@ pub fn Source.unreported(self, window: Span) -> List<Span> {
 }
 
 // The first four add up to the number of minutes.
-pub data MinuteTotals {
+pub data MinuteTotals is Json {
   active: Int,
   rest: Int,
   unconfirmed: Int,
