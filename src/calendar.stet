@@ -6,6 +6,8 @@ import server/http
 import ./minutes { first_year, last_year, minute_of }
 import ./spans { Span }
 
+pub const max_period_days = 366
+
 type DiaryDate = Date where first_year <= it.year <= last_year, "must be from 2000 to 2999"
 
 // Both days are included. `to` is today if it's left out, and `from` is then a week's worth.
@@ -17,7 +19,7 @@ pub data Day { date: Date, span: Span, is_over: Bool }
 // One or more days in a row. `span` is all of theirs together.
 pub data Period { from: Date, to: Date, days: List<Day>, span: Span, is_over: Bool }
 
-pub fn period_of(dates: Dates, zone: Zone, now: Moment, max_days: Int) -> Period {
+pub fn period_of(dates: Dates, zone: Zone, now: Moment, max_days: Int = max_period_days) -> Period {
   to = dates.to else zone.to_local(now).date
   from = dates.from else days_after(to, -6)
   if from > to {

@@ -11,17 +11,19 @@ import server/http
 import server/saved_state
 import server/saved_state_disk
 import ./access
+import ./days
 import ./devices
 import ./preferences
 import ./reports
-import ./rest_views
+import ./timeline_view
 import ./state { database }
 
 fn add_routes(edit router: http.Router<Text>) {
   devices.add_routes(edit router)
   reports.add_routes(edit router)
   preferences.add_routes(edit router)
-  rest_views.add_routes(edit router)
+  timeline_view.add_routes(edit router)
+  days.add_routes(edit router)
   router.health("/healthz", () => true)
 }
 

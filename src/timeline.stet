@@ -65,3 +65,5 @@ pub fn minute_totals(marks: [Mark]) -> MinuteTotals {
     active_unconfirmed: marks.count(mark => mark.is_active and mark.is_unconfirmed),
   }
 }
+
+pub fn MinuteTotals.is_confirmed(self) -> Bool { @unconfirmed == 0 and @active_unconfirmed == 0 }

@@ -1,4 +1,4 @@
-// The routes that show when the owner worked and rested.
+// The route that shows the merged timeline.
 import json { Json }
 import time { Date }
 import server/http { Request }

@@ -1,0 +1,57 @@
+// The route for daily totals and rest patterns.
+import json { Json }
+import time { Date }
+import server/http { Request }
+import server/verbs { Verbs }
+import ./access { Owner }
+import ./calendar { Dates, Day }
+import ./history { Survey }
+import ./minutes { Interval, Stamp, minute_of }
+import ./state { database }
+import ./timeline { MinuteTotals }
+
+pub fn add_routes(edit router: http.Router<Text>) { router.read("GET /days", show_days) }
+
+data LongestStretch { from: Stamp, to: Stamp, minutes: Int, confirmed: Bool }
+
+data DayReply {
+  date: Date,
+  confirmed: Bool,
+  minutes: MinuteTotals,
+  longest_stretch: LongestStretch?,
+  breaks: List<Interval>,
+}
+
+DayReply is Json { writes_null = true }
+
+data DaysReply is Json { time_zone: Text, min_break_minutes: Int, days: List<DayReply> }
+
+fn show_days(_: Owner, request: Request, dates: Dates) -> DaysReply {
+  now = Clock.now()
+  database.read(request, state => {
+    period = calendar.period_of(dates, state.settings.zone(), now)
+    survey = history.survey(state, period.span, minute_of(now))
+    DaysReply {
+      time_zone: state.settings.time_zone,
+      min_break_minutes: state.settings.min_break_minutes,
+      days: period.days.map(day => reply_for(day, survey)),
+    }
+  })
+}
+
+fn reply_for(day: Day, survey: Survey) -> DayReply {
+  totals = survey.minute_totals(day.span)
+  stretches = survey.stretches.filter(stretch => stretch.overlaps(day.span))
+  DayReply {
+    date: day.date,
+    confirmed: day.is_over and totals.is_confirmed(),
+    minutes: totals,
+    longest_stretch: stretches.min_by(stretch => -stretch.size()).map(longest => LongestStretch {
+      from: Stamp(longest.from),
+      to: Stamp(longest.to),
+      minutes: longest.size(),
+      confirmed: survey.is_confirmed(longest),
+    }),
+    breaks: survey.breaks.filter_map(rest => rest.overlap(day.span)).map(part => Interval(part)),
+  }
+}
