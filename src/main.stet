@@ -13,6 +13,7 @@ import server/saved_state_disk
 import ./access
 import ./days
 import ./devices
+import ./layout_routes
 import ./preferences
 import ./reports
 import ./timeline_view
@@ -24,6 +25,7 @@ fn add_routes(edit router: http.Router<Text>) {
   preferences.add_routes(edit router)
   timeline_view.add_routes(edit router)
   days.add_routes(edit router)
+  layout_routes.add_routes(edit router)
   router.health("/healthz", () => true)
 }
 

@@ -41,6 +41,9 @@ fn report(device: TestClient, from: Str, to: Str, minutes: [(Text, Text)] = []) 
 const today: Str = "from=2027-03-01&to=2027-03-01"
 const one_key: Str = `{"a":1}`
 
+const qwerty: Str = embed "../layouts/qwerty.json"
+const colemak: Str = embed "../layouts/colemak.json"
+
 fn retire(name: Str, until: Str) -> Reply {
   owner().post("/devices/{name}/retire", json.object().put("until", at(until)).finish())
 }
@@ -210,5 +213,23 @@ test "midnight cuts neither a stretch nor a break short" {
       expect day.json_at("days.0.longest_stretch.confirmed") == "true"
       expect day.json_at("days.0.confirmed") == "true"
     }
+  })
+}
+
+test "a layout can be saved, changed and removed" {
+  with_server(() => {
+    expect owner().put("/layouts/mine", qwerty).status() == 201
+    expect owner().get("/layouts/mine").text_at("keys.e.finger") == "left_middle"
+    expect owner().put("/layouts/mine", colemak).status() == 200
+    expect owner().get("/layouts/mine").text_at("keys.e.finger") == "right_middle"
+    expect owner().get("/layouts").body == `{"layouts":["mine"]}`
+
+    expect owner().put("/layouts/mine", qwerty.replace(`"e"`, `"ee"`)).status() == 400
+    expect owner().put("/layouts/mine", qwerty.replace(`"e"`, `"a"`)).status() == 400
+    expect owner().put("/layouts/mine", qwerty.replace("left_ring", "nose")).status() == 400
+    expect owner().put("/layouts/Mine", qwerty).status() == 400
+
+    expect owner().delete("/layouts/mine").status() == 204
+    expect owner().get("/layouts/mine").status() == 404
   })
 }

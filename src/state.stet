@@ -5,6 +5,7 @@ import tzdata
 import zone { Zone }
 import server/saved_state { Tx }
 import server/store
+import ./layouts { Layout }
 import ./spans { Span }
 import ./strokes { Stroke }
 
@@ -46,6 +47,7 @@ pub fn Settings.zone(self) -> Zone {
 pub type State {
   pub settings: Settings = Settings {},
   pub devices: store.Table<Text, Device> = store.Table(),  // by name
+  pub layouts: store.Table<Text, Layout> = store.Table(),  // by name
   // By device and minute.
   pub counts: store.Table<(Text, Int), Counts, store.OnDisk> = store.Table(),
   pub tokens: store.Table<Text, Token, store.InMemory, TokenIndexes> = store.Table(),  // by caller
@@ -68,7 +70,7 @@ pub State is saved_state.Stored {
 
   fn rules(before: State, after: State, edit tx: Tx) {
     // A new table won't compile until it's listed here.
-    State { settings: _, devices, counts, tokens: _ } = after
+    State { settings: _, devices, layouts: _, counts, tokens: _ } = after
 
     counts_are_fixed = counts.all_old_rows(before.counts, _ => false)
     tx.guard_rule("recorded counts never change", counts_are_fixed)
