@@ -6,19 +6,32 @@ import server/http { Created, Reply, Request, Response }
 import server/verbs { Verbs }
 import ./access { Owner, Reporter }
 import ./minutes { Interval, Stamp, minute_of }
+import ./schedule
 import ./state { database, Device, Name }
 
 const max_devices = 100
+const max_switches = 1_000
 
 pub fn add_routes(edit router: http.Router<Text>) {
   router.read("GET /devices", list)
   router.write("POST /devices", add)
   router.write("POST /devices/:name/token", replace_token)
   router.write("POST /devices/:name/retire", retire)
+  router.write("PUT /devices/:name/layouts/:from", switch_layout)
+  router.write("DELETE /devices/:name/layouts/:from", remove_switch)
   router.read("GET /device", show_own)
 }
 
-data DeviceReply { name: Text, since: Stamp, until: Stamp?, reported: List<Interval> }
+data SwitchReply { from: Stamp, layout: Text }
+
+data DeviceReply {
+  name: Text,
+  since: Stamp,
+  until: Stamp?,
+  reported: List<Interval>,
+  layouts: List<SwitchReply>,
+}
+
 DeviceReply is Json { writes_null = true }
 
 fn reply_for(name: Str, device: Device) -> DeviceReply {
@@ -27,6 +40,7 @@ fn reply_for(name: Str, device: Device) -> DeviceReply {
     since: Stamp(device.since),
     until: device.until.map(until => Stamp(until)),
     reported: device.reported.map(span => Interval(span)),
+    layouts: device.switches.map(it => SwitchReply { from: Stamp(it.from), layout: it.layout }),
   }
 }
 
@@ -94,4 +108,55 @@ fn retire(owner: Owner, request: Request, name: Str, sent: Retirement) -> Respon
     access.revoke_device_token(edit state, name)
     http.json_of(200, reply_for(name, device))
   })
+}
+
+data Consent is http.Query { correct_history: Bool = false }
+data SentSwitch is Json { layout: Name }
+
+fn switch_layout(
+  owner: Owner,
+  request: Request,
+  name: Str,
+  from: Stamp,
+  consent: Consent,
+  sent: SentSwitch,
+) -> Response {
+  database.write(request, owner, (state, _) => {
+    device = error.found(state.devices.get(name))
+    if not state.layouts.has(sent.layout) { fail error.conflict(code: "unknown_layout") }
+    changed = with_switch(device, from.minute, sent.layout, consent)
+    state.devices.put(name, changed)
+    http.json_of(200, reply_for(name, changed))
+  })
+}
+
+fn remove_switch(
+  owner: Owner,
+  request: Request,
+  name: Str,
+  from: Stamp,
+  consent: Consent,
+) -> Response {
+  database.write(request, owner, (state, _) => {
+    device = error.found(state.devices.get(name))
+    if not device.switches.any(switch => switch.from == from.minute) { fail error.not_found() }
+    state.devices.put(name, with_switch(device, from.minute, none, consent))
+    http.empty(204)
+  })
+}
+
+// The owner may have forgotten to note a switch, so the past can be corrected. But they have to ask
+// for that, or someone who only meant to try a layout would change their totals.
+fn with_switch(device: Device, from: Int, layout: Text?, consent: Consent) -> Device {
+  if not consent.correct_history
+      and schedule.changes_history(device.switches, from, layout, device.reported) {
+    fail error.conflict(
+      "reported minutes would get another layout, which takes correct_history=true",
+      code: "changes_history",
+    )
+  }
+
+  switches = schedule.with_switch(device.switches, from, layout)
+  if switches.size > max_switches { fail error.conflict(code: "too_many_switches") }
+  Device { ..device, switches }
 }

@@ -1,4 +1,5 @@
-// The routes for keyboard layouts. Saving one only names it, and has no effect on any total.
+// The routes for keyboard layouts. Saving one has no effect on any total until a device is given
+// it, and from then on `State.rules` refuses to change or remove it.
 import error
 import json { Json }
 import server/http { Request, Response }

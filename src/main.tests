@@ -44,6 +44,16 @@ const one_key: Str = `{"a":1}`
 const qwerty: Str = embed "../layouts/qwerty.json"
 const colemak: Str = embed "../layouts/colemak.json"
 
+fn save_layouts() {
+  expect owner().put("/layouts/qwerty", qwerty).status() == 201
+  expect owner().put("/layouts/colemak", colemak).status() == 201
+}
+
+fn switch_layout(device: Str, from: Str, layout: Str, query: Str = "") -> Reply {
+  body = json.object().put("layout", layout).finish()
+  owner().put("/devices/{device}/layouts/{at(from)}{query}", body)
+}
+
 fn retire(name: Str, until: Str) -> Reply {
   owner().post("/devices/{name}/retire", json.object().put("until", at(until)).finish())
 }
@@ -231,5 +241,37 @@ test "a layout can be saved, changed and removed" {
 
     expect owner().delete("/layouts/mine").status() == 204
     expect owner().get("/layouts/mine").status() == 404
+  })
+}
+
+test "reported minutes get another layout only as a correction" {
+  with_server(() => {
+    save_layouts()
+    desk = add_device("desk", "08:00")
+    expect switch_layout("desk", "08:00", "qwerty").status() == 200
+    expect switch_layout("desk", "08:00", "dvorak").text_at("error") == "unknown_layout"
+    _ = report(desk, "08:00", "08:30")
+
+    expect switch_layout("desk", "08:29", "colemak").text_at("error") == "changes_history"
+    expect switch_layout("desk", "08:30", "colemak").status() == 200
+    expect switch_layout("desk", "08:29", "colemak", "?correct_history=true").status() == 200
+
+    path = "/devices/desk/layouts/{at("08:29")}"
+    expect owner().delete(path).text_at("error") == "changes_history"
+    expect owner().delete("{path}?correct_history=true").status() == 204
+    expect owner().delete(path).status() == 404
+    expect desk.get("/device").int_at("layouts.size") == 2
+  })
+}
+
+test "a layout can't be changed or removed once a device has it" {
+  with_server(() => {
+    save_layouts()
+    _ = add_device("desk", "08:00")
+    _ = switch_layout("desk", "08:00", "qwerty")
+    expect owner().put("/layouts/qwerty", colemak).status() == 409
+    expect owner().delete("/layouts/qwerty").status() == 409
+    expect owner().put("/layouts/qwerty", qwerty).status() == 200
+    expect owner().put("/layouts/colemak", qwerty).status() == 200
   })
 }

@@ -6,6 +6,7 @@ import zone { Zone }
 import server/saved_state { Tx }
 import server/store
 import ./layouts { Layout }
+import ./schedule { Switch }
 import ./spans { Span }
 import ./strokes { Stroke }
 
@@ -18,7 +19,12 @@ pub type Name = Text
 
 // One of the owner's computers. It has to account for every minute from `since` up to `until`,
 // which is none until it's retired. `reported` has those that it has accounted for, in order.
-pub data Device { since: Int, until: Int? = none, reported: List<Span> = [] }
+pub data Device {
+  since: Int,
+  until: Int? = none,
+  reported: List<Span> = [],
+  switches: List<Switch> = [],
+}
 
 // How often one name may be counted in a minute.
 pub type Count = Int where 0 <= it <= 100_000
@@ -59,6 +65,10 @@ fn State.has_reported(self, device: Str, minute: Int) -> Bool {
   @devices.get(device) is some(found) and spans.covers(found.reported, minute)
 }
 
+pub fn State.is_layout_in_use(self, name: Str) -> Bool {
+  @devices.all().values().any(device => device.switches.any(switch => switch.layout == name))
+}
+
 pub const database = saved_state.Database<State>.new()
 
 pub State is saved_state.Stored {
@@ -70,7 +80,7 @@ pub State is saved_state.Stored {
 
   fn rules(before: State, after: State, edit tx: Tx) {
     // A new table won't compile until it's listed here.
-    State { settings: _, devices, layouts: _, counts, tokens: _ } = after
+    State { settings: _, devices, layouts, counts, tokens: _ } = after
 
     counts_are_fixed = counts.all_old_rows(before.counts, _ => false)
     tx.guard_rule("recorded counts never change", counts_are_fixed)
@@ -88,5 +98,23 @@ pub State is saved_state.Stored {
     })
 
     tx.guard_rule("a reported minute stays reported", reports_stay)
+
+    used_layouts_are_fixed = layouts.all_changes(before.layouts, (name, _, _) => {
+      not before.is_layout_in_use(name) and not after.is_layout_in_use(name)
+    })
+
+    tx.guard_rule(
+      "a layout that's in use never changes",
+      used_layouts_are_fixed,
+      message: "A device has or had this layout, so save your changes under another name.",
+    )
+
+    layouts_exist = devices.all_new_values(
+      before.devices,
+      device => device.switches,
+      switches => switches.all(switch => layouts.has(switch.layout)),
+    )
+
+    tx.guard_rule("a device's layouts exist", layouts_exist)
   }
 }

@@ -41,3 +41,9 @@ test "a reported minute stays reported" {
   expect not is_allowed(state => set_reported(edit state, 11, 30))
   expect not is_allowed(state => state.devices.remove("desk"))
 }
+
+test "a device's layouts exist" {
+  expect not is_allowed(state => {
+    _ = state.devices.update("desk", desk => desk.switches.push(Switch { from: 0, layout: "none" }))
+  })
+}
