@@ -1,0 +1,50 @@
+fn stroke(name: Str) -> Stroke { Stroke.parse(name) else panic("not a stroke") }
+
+fn sample_layout() -> Layout {
+  Layout {
+    keys: Map.of_pairs([
+      ("c", Place { finger: :left_middle, reach: :near }),
+      ("j", Place { finger: :right_index, reach: :home }),
+      ("left_ctrl", Place { finger: :left_pinky, reach: :far }),
+      ("left_click", Place { finger: :right_index, reach: :home }),
+    ]),
+  }
+}
+
+fn load(counts: [(Str, Int)]) -> Load {
+  counted = Map.of(counts, ((name, count)) => (stroke(name), count))
+  load_of([Usage { device: "desk", layout: sample_layout(), counts: counted }], Weights {})
+}
+
+test "a press costs its finger and its reach" {
+  expect load([("j", 1)]).total == 10
+  expect load([("c", 3)]).total == 3 * (11 + 4)
+  expect load([("left_ctrl", 1)]).total == 20 + 10
+  expect load([("left_click", 1)]).total == 10 + 5
+}
+
+test "a shortcut costs more if one hand does all of it" {
+  expect load([("left_ctrl+j", 1)]).total == (20 + 10 + 5) + 10
+  one_handed = load([("left_ctrl+c", 2)])
+  expect one_handed.by_finger.get(:left_pinky) == Share { count: 2, effort: 2 * (20 + 10 + 5 + 10) }
+  expect one_handed.by_finger.get(:left_middle) == Share { count: 2, effort: 2 * (11 + 4) }
+}
+
+test "a key that the layout lacks still counts, and is named" {
+  missing = load([("fn+f5", 1), ("left_ctrl+é", 1)])
+  expect missing.totals().unplaced == (15 + 5) + 15 + 15
+  expect missing.totals().left_hand == 20 + 10 + 5
+  expect missing.unplaced_keys == Set.of<Text>(["fn", "f5", "é"])
+}
+
+test "totals tell the hands and the kinds of stroke apart" {
+  expect load([("j", 4), ("left_ctrl+left_click", 2), ("left_click", 1)]).totals() == Totals {
+    effort: 155,
+    left_hand: 70,
+    right_hand: 85,
+    unplaced: 0,
+    keys: 4,
+    shortcuts: 2,
+    clicks: 1,
+  }
+}
