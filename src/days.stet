@@ -5,6 +5,7 @@ import server/http { Request }
 import server/verbs { Verbs }
 import ./access { Owner }
 import ./calendar { Dates, Day }
+import ./effort { Totals }
 import ./history { Survey }
 import ./minutes { Interval, Stamp, minute_of }
 import ./state { database }
@@ -17,6 +18,7 @@ data LongestStretch { from: Stamp, to: Stamp, minutes: Int, confirmed: Bool }
 data DayReply {
   date: Date,
   confirmed: Bool,
+  totals: Totals,
   minutes: MinuteTotals,
   longest_stretch: LongestStretch?,
   breaks: List<Interval>,
@@ -34,18 +36,21 @@ fn show_days(_: Owner, request: Request, dates: Dates) -> DaysReply {
     DaysReply {
       time_zone: state.settings.time_zone,
       min_break_minutes: state.settings.min_break_minutes,
-      days: period.days.map(day => reply_for(day, survey)),
+      days: period.days.map(
+        day => reply_for(day, history.load_in(state, day.span).totals(), survey)
+      ),
     }
   })
 }
 
-fn reply_for(day: Day, survey: Survey) -> DayReply {
-  totals = survey.minute_totals(day.span)
+fn reply_for(day: Day, totals: Totals, survey: Survey) -> DayReply {
+  tally = survey.minute_totals(day.span)
   stretches = survey.stretches.filter(stretch => stretch.overlaps(day.span))
   DayReply {
     date: day.date,
-    confirmed: day.is_over and totals.is_confirmed(),
-    minutes: totals,
+    confirmed: day.is_over and tally.is_confirmed(),
+    totals,
+    minutes: tally,
     longest_stretch: stretches.min_by(stretch => -stretch.size()).map(longest => LongestStretch {
       from: Stamp(longest.from),
       to: Stamp(longest.to),

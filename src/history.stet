@@ -1,7 +1,12 @@
 // Reads what was recorded out of the store.
 import ./breaks
+import ./calendar { Period }
+import ./effort { Load, Usage }
+import ./layouts { Layout }
+import ./schedule
 import ./spans { Span }
 import ./state { State }
+import ./strokes { Stroke }
 import ./timeline { Mark, Source }
 
 // Each device by name, with its active minutes in `window`.
@@ -10,13 +15,49 @@ pub fn sources_in(state: State, window: Span) -> Map<Text, Source> {
   for (name, device) in state.devices.all().to_list() {
     keys = state.counts.all().from((name, window.from)).before((name, window.to)).keys()
     sources[name] = Source {
-      in_service: Span { from: device.since, to: device.until else Int.max_value() },
+      in_service: device.in_service(),
       reported: device.reported,
       active: keys.map(((_, minute)) => minute),
     }
   }
 
   sources
+}
+
+// Whether the period is over, and every device has reported all that it owes of it.
+pub fn is_confirmed(state: State, period: Period) -> Bool {
+  period.is_over and state.devices.all().values().all(device => {
+    owed = device.in_service().overlap(period.span) else return true
+    device.reported.any(span => span.includes(owed))
+  })
+}
+
+// What was counted in `span`, for each device and each layout that it had.
+pub fn usages_in(state: State, span: Span) -> List<Usage> {
+  var usages = List<Usage>()
+  for (name, device) in state.devices.all().to_list() {
+    var by_layout = Map<Text?, Map<Stroke, Int>>()
+    for row in state.counts.all().from((name, span.from)).before((name, span.to)) {
+      edit totals = by_layout.get_or_insert(schedule.layout_at(device.switches, row.key().1), Map())
+      for (stroke, count) in row.value() { totals.get_or_insert(stroke, 0) += count }
+    }
+
+    for layout, counts in by_layout {
+      usages.push(Usage { device: name, layout: layout_named(state, layout), counts })
+    }
+  }
+
+  usages
+}
+
+// Before a device has its first layout, no key is placed.
+fn layout_named(state: State, name: Text?) -> Layout {
+  found = name else return Layout { keys: Map() }
+  state.layouts.get(found) else panic("State.rules keeps every layout that a device has")
+}
+
+pub fn load_in(state: State, span: Span) -> Load {
+  effort.load_of(usages_in(state, span), state.weights)
 }
 
 // The timeline of a window around some span, with the breaks and stretches that reach into that

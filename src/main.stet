@@ -14,6 +14,7 @@ import ./access
 import ./days
 import ./devices
 import ./layout_routes
+import ./load_views
 import ./preferences
 import ./reports
 import ./timeline_view
@@ -26,6 +27,7 @@ fn add_routes(edit router: http.Router<Text>) {
   timeline_view.add_routes(edit router)
   days.add_routes(edit router)
   layout_routes.add_routes(edit router)
+  load_views.add_routes(edit router)
   router.health("/healthz", () => true)
 }
 

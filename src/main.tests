@@ -275,3 +275,61 @@ test "a layout can't be changed or removed once a device has it" {
     expect owner().put("/layouts/colemak", qwerty).status() == 200
   })
 }
+
+// The desk goes from QWERTY to Colemak at 08:30, and the laptop keeps QWERTY. With the default
+// weights, an e costs 15 on QWERTY and 11 on Colemak, left_ctrl+c costs 60 on both, and
+// left_ctrl+p costs 59 on both.
+fn record_a_morning() -> TestClient {
+  save_layouts()
+  (desk, laptop) = (add_device("desk", "08:00"), add_device("laptop", "08:00"))
+  _ = switch_layout("desk", "08:00", "qwerty")
+  _ = switch_layout("desk", "08:30", "colemak")
+  _ = switch_layout("laptop", "08:00", "qwerty")
+  _ = report(desk, "08:00", "09:00", [
+    ("08:29", `{"e":10,"left_ctrl+c":2}`),
+    ("08:30", `{"e":10}`),
+    ("08:50", `{"left_ctrl+p":5,"f5":1}`),
+  ])
+  _ = report(laptop, "08:00", "09:00", [("08:30", `{"e":100,"left_click":2}`)])
+  desk
+}
+
+test "effort follows each device's layout at the time" {
+  with_server(() => {
+    _ = record_a_morning()
+    load = owner().get("/load?{today}")
+    totals: Str = `{"effort":2220,"left_hand":2065,"right_hand":140,"unplaced":15,"keys":121,"shortcuts":7,"clicks":2}`
+    expect load.json_at("load.totals") == totals
+    expect owner().get("/days?{today}").json_at("days.0.totals") == totals
+    expect load.json_at("load.keys.0") == `{"name":"e","count":120,"effort":1760,"percent":79.3}`
+    expect load.text_at("load.shortcuts.0.name") == "left_ctrl+p"
+    expect load.int_at("load.shortcuts.1.effort") == 120
+    expect load.text_at("load.fingers.0.name") == "left_middle"
+    expect load.int_at("load.devices.0.effort") == 1530
+    expect load.json_at("load.unplaced_keys") == `["f5"]`
+    expect owner().get("/load?{today}&limit=1").int_at("load.shortcuts.size") == 1
+  })
+}
+
+test "the owner's weights apply to all of history" {
+  with_server(() => {
+    _ = record_a_morning()
+    changed = owner().patch("/weights", `{"fingers":{"right_middle":21},"unplaced":0}`)
+    expect changed.int_at("fingers.left_pinky") == 20
+    expect owner().patch("/weights", `{"held":-1}`).status() == 400
+    expect owner().get("/weights").body == changed.body
+    expect owner().get("/load").int_at("load.totals.effort") == 2220 + 100 - 15
+  })
+}
+
+test "a period's load is confirmed once it's over and all reported" {
+  with_server(() => {
+    desk = add_device("desk", "02-28T12:00")
+    yesterday: Str = "/load?from=2027-02-28&to=2027-02-28"
+    _ = report(desk, "02-28T12:00", "02-28T23:59")
+    expect owner().get(yesterday).json_at("confirmed") == "false"
+    _ = report(desk, "02-28T23:59", "09:00")
+    expect owner().get(yesterday).json_at("confirmed") == "true"
+    expect owner().get("/load").json_at("confirmed") == "false"
+  })
+}

@@ -86,7 +86,7 @@ fn record(edit state: State, name: Str, report: Report, now: Int) -> Int {
     fail error.bad_request("only minutes that have ended can be reported", code: "in_the_future")
   }
 
-  if span.from < device.since or (device.until is some(until) and span.to > until) {
+  if not device.in_service().includes(span) {
     fail error.conflict("the device wasn't in service for all of that", code: "out_of_service")
   }
 

@@ -9,6 +9,7 @@ import ./layouts { Layout }
 import ./schedule { Switch }
 import ./spans { Span }
 import ./strokes { Stroke }
+import ./weights { Weights }
 
 const name_characters = ascii_set("abcdefghijklmnopqrstuvwxyz0123456789-_")
 
@@ -25,6 +26,8 @@ pub data Device {
   reported: List<Span> = [],
   switches: List<Switch> = [],
 }
+
+pub fn Device.in_service(self) -> Span { Span { from: @since, to: @until else Int.max_value() } }
 
 // How often one name may be counted in a minute.
 pub type Count = Int where 0 <= it <= 100_000
@@ -52,6 +55,7 @@ pub fn Settings.zone(self) -> Zone {
 
 pub type State {
   pub settings: Settings = Settings {},
+  pub weights: Weights = Weights {},
   pub devices: store.Table<Text, Device> = store.Table(),  // by name
   pub layouts: store.Table<Text, Layout> = store.Table(),  // by name
   // By device and minute.
@@ -80,7 +84,7 @@ pub State is saved_state.Stored {
 
   fn rules(before: State, after: State, edit tx: Tx) {
     // A new table won't compile until it's listed here.
-    State { settings: _, devices, layouts, counts, tokens: _ } = after
+    State { settings: _, weights: _, devices, layouts, counts, tokens: _ } = after
 
     counts_are_fixed = counts.all_old_rows(before.counts, _ => false)
     tx.guard_rule("recorded counts never change", counts_are_fixed)
