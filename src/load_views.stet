@@ -4,12 +4,18 @@ import time { Date }
 import server/http { Request }
 import server/verbs { Verbs }
 import ./access { Owner }
-import ./breakdown { Breakdown, breakdown_of }
+import ./breakdown { Breakdown, Line, breakdown_of, top_shortcuts }
 import ./calendar { Dates }
-import ./history
+import ./effort { Load, Totals }
+import ./history { Survey }
+import ./minutes { Stamp, minute_of }
+import ./spans { Span }
 import ./state { database }
 
-pub fn add_routes(edit router: http.Router<Text>) { router.read("GET /load", show_load) }
+pub fn add_routes(edit router: http.Router<Text>) {
+  router.read("GET /load", show_load)
+  router.read("GET /stretches", show_stretches)
+}
 
 type Limit = Int where 1 <= it <= 1_000
 data Top is http.Query { limit: Limit = 20 }
@@ -27,4 +33,53 @@ fn show_load(_: Owner, request: Request, dates: Dates, top: Top) -> LoadReply {
       load: breakdown_of(history.load_in(state, period.span), top.limit),
     }
   })
+}
+
+const shortcuts_per_stretch = 3
+
+data StretchReply {
+  from: Stamp,
+  to: Stamp,
+  minutes: Int,
+  active_minutes: Int,
+  confirmed: Bool,
+  totals: Totals,
+  devices: List<Text>,
+  shortcuts: List<Line>,
+}
+
+// `count` is how many stretches there are, including those beyond the limit.
+data StretchesReply is Json { from: Date, to: Date, count: Int, stretches: List<StretchReply> }
+
+fn show_stretches(_: Owner, request: Request, dates: Dates, top: Top) -> StretchesReply {
+  now = Clock.now()
+  database.read(request, state => {
+    period = calendar.period_of(dates, state.settings.zone(), now)
+    survey = history.survey(state, period.span, minute_of(now))
+
+    // A Load is large, so only the total is kept for the ranking.
+    efforts = survey.stretches.map(stretch => (history.load_in(state, stretch).total, stretch))
+    hardest = efforts.sorted_by(((total, _)) => -total)
+    StretchesReply {
+      from: period.from,
+      to: period.to,
+      count: hardest.size,
+      stretches: hardest.first_items(top.limit).map(((_, stretch)) => {
+        stretch_reply(stretch, history.load_in(state, stretch), survey)
+      }),
+    }
+  })
+}
+
+fn stretch_reply(stretch: Span, load: Load, survey: Survey) -> StretchReply {
+  StretchReply {
+    from: Stamp(stretch.from),
+    to: Stamp(stretch.to),
+    minutes: stretch.size(),
+    active_minutes: survey.minute_totals(stretch).active,
+    confirmed: survey.is_confirmed(stretch),
+    totals: load.totals(),
+    devices: load.by_device.keys(),
+    shortcuts: top_shortcuts(load, shortcuts_per_stretch),
+  }
 }

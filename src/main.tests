@@ -4,7 +4,7 @@ import json
 import keys { FakeKeys }
 import time
 import server/scenarios {
-  Reply, TestClient, anonymous, as_user, checkpoint, count_files_containing, kill, start,
+  Reply, TestClient, anonymous, as_user, checkpoint, count_files_containing, kill, start, wait,
 }
 
 const owner_token: Str = "the-owner-token-for-tests"
@@ -331,5 +331,25 @@ test "a period's load is confirmed once it's over and all reported" {
     _ = report(desk, "02-28T23:59", "09:00")
     expect owner().get(yesterday).json_at("confirmed") == "true"
     expect owner().get("/load").json_at("confirmed") == "false"
+  })
+}
+
+test "stretches run across devices, and are ranked by effort" {
+  with_server(() => {
+    desk = record_a_morning()
+    wait(10m)
+    _ = report(desk, "09:00", "09:10", [("09:02", `{"left_ctrl+c":10}`)])
+    found = owner().get("/stretches?{today}")
+    expect [0, 1, 2].map(index => found.int_at("stretches.{index}.totals.effort"))
+      == [1910, 600, 310]
+    expect found.text_at("stretches.0.from") == at("08:29")
+    expect found.int_at("stretches.0.active_minutes") == 2
+    expect found.json_at("stretches.0.devices") == `["desk","laptop"]`
+    expect found.text_at("stretches.0.shortcuts.0.name") == "left_ctrl+c"
+    expect [0, 1, 2].map(index => found.json_at("stretches.{index}.confirmed"))
+      == ["true", "false", "true"]
+
+    limited = owner().get("/stretches?{today}&limit=1")
+    expect limited.int_at("count") == 3 and limited.int_at("stretches.size") == 1
   })
 }
