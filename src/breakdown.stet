@@ -1,7 +1,13 @@
 // How a Load is shown to the owner: each list has its largest effort first.
 import json { Json }
+import server/http
 import ./effort { Load, Share, Totals }
 import ./layouts { Finger }
+
+type Limit = Int where 1 <= it <= 1_000
+
+// How many lines a caller wants of a ranking.
+pub data Top is http.Query { limit: Limit = 20 }
 
 type Percent = Decimal(1)
 

@@ -45,15 +45,24 @@ pub type Load {
   pub readonly unplaced_keys: Set<Text> = Set(),
 }
 
+pub fn Load.new() -> Load { Load {} }
+
 pub fn load_of(usages: [Usage], weights: Weights) -> Load {
-  var load = Load {}
+  var load = Load()
+  _ = load.add_usages(usages, weights)
+  load
+}
+
+// Returns the effort that was added.
+pub fn Load.add_usages(edit self, usages: [Usage], weights: Weights) -> Int {
+  before = @total
   for usage in usages {
     for stroke, count in usage.counts {
-      load.add(usage.device, stroke, count, presses_of(stroke, usage.layout, weights))
+      @add(usage.device, stroke, count, presses_of(stroke, usage.layout, weights))
     }
   }
 
-  load
+  @total - before
 }
 
 fn Load.add(edit self, device: Str, stroke: Stroke, count: Int, presses: [Press]) {

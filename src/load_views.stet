@@ -4,7 +4,7 @@ import time { Date }
 import server/http { Request }
 import server/verbs { Verbs }
 import ./access { Owner }
-import ./breakdown { Breakdown, Line, breakdown_of, top_shortcuts }
+import ./breakdown { Breakdown, Line, Top, breakdown_of, top_shortcuts }
 import ./calendar { Dates }
 import ./effort { Load, Totals }
 import ./history { Survey }
@@ -16,9 +16,6 @@ pub fn add_routes(edit router: http.Router<Text>) {
   router.read("GET /load", show_load)
   router.read("GET /stretches", show_stretches)
 }
-
-type Limit = Int where 1 <= it <= 1_000
-data Top is http.Query { limit: Limit = 20 }
 
 data LoadReply is Json { from: Date, to: Date, confirmed: Bool, load: Breakdown }
 

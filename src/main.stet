@@ -16,6 +16,7 @@ import ./devices
 import ./layout_routes
 import ./load_views
 import ./preferences
+import ./replay
 import ./reports
 import ./timeline_view
 import ./state { database }
@@ -28,6 +29,7 @@ fn add_routes(edit router: http.Router<Text>) {
   days.add_routes(edit router)
   layout_routes.add_routes(edit router)
   load_views.add_routes(edit router)
+  replay.add_routes(edit router)
   router.health("/healthz", () => true)
 }
 

@@ -4,7 +4,8 @@ import json
 import keys { FakeKeys }
 import time
 import server/scenarios {
-  Reply, TestClient, anonymous, as_user, checkpoint, count_files_containing, kill, start, wait,
+  Reply, TestClient, anonymous, as_user, checkpoint, count_files_containing,
+  count_writes_containing, kill, start, wait,
 }
 
 const owner_token: Str = "the-owner-token-for-tests"
@@ -351,5 +352,39 @@ test "stretches run across devices, and are ranked by effort" {
 
     limited = owner().get("/stretches?{today}&limit=1")
     expect limited.int_at("count") == 3 and limited.int_at("stretches.size") == 1
+  })
+}
+
+test "a replay prices the same counts under another layout" {
+  with_server(() => {
+    _ = record_a_morning()
+    everywhere = owner().get("/replay?layout=colemak")
+    expect everywhere.json_at("recorded") == owner().get("/load").json_at("load")
+    expect everywhere.int_at("change") == 110 * (11 - 15)
+    expect everywhere.json_at("days.6") == `{"date":"2027-03-01","recorded":2220,"proposed":1780}`
+    expect everywhere.text_at("proposed.fingers.0.name") == "right_middle"
+    expect everywhere.int_at("proposed.totals.keys") == 121
+
+    expect owner().get("/replay?layout=colemak&device=desk").int_at("change") == 10 * (11 - 15)
+    expect owner().get("/replay?layout=qwerty&device=laptop").int_at("change") == 0
+    expect owner().get("/replay?layout=dvorak").text_at("error") == "unknown_layout"
+    expect owner().get("/replay?layout=qwerty&device=pi").text_at("error") == "unknown_device"
+  })
+}
+
+test "trying a layout leaves history as it was" {
+  with_server(() => {
+    _ = record_a_morning()
+    views = ["/load", "/days", "/stretches", "/timeline", "/devices"]
+    before = views.map(path => owner().get(path).body)
+
+    expect owner().put("/layouts/idea", qwerty.replace("left_middle", "left_thumb")).status() == 201
+    writes = count_writes_containing("")
+    expect owner().get("/replay?layout=idea").int_at("change") < 0
+    expect writes > 0 and count_writes_containing("") == writes
+    expect owner().put("/layouts/idea", colemak).status() == 200
+    expect owner().delete("/layouts/idea").status() == 204
+
+    expect views.map(path => owner().get(path).body) == before
   })
 }
