@@ -12,11 +12,14 @@ import server/verbs
 import ./state { database, State, Token }
 
 const device_role = 1
+const coach_role = 2
 pub const owner_role = 3
 
 const device_prefix: Str = "device:"
+const coach_prefix: Str = "coach:"
 
 pub type Owner = http.Staff<Text>
+pub type OwnerOrCoach = verbs.HasRole<Text, coach_role>
 
 // A device that's calling with its own token. Not even the owner may report in its place.
 pub check Reporter { pub caller: http.SignedIn<Text>, pub device: Text }
@@ -37,6 +40,19 @@ pub fn set_device_token(edit state: State, name: Str, hash: [u8]) {
 
 pub fn revoke_device_token(edit state: State, name: Str) {
   state.tokens.remove("{device_prefix}{name}")
+}
+
+// A coach is nothing more than a named token.
+pub fn coaches(state: State) -> List<Text> {
+  state.tokens.all().with_prefix(coach_prefix).keys().map(id => copy id.trim_prefix(coach_prefix))
+}
+
+pub fn set_coach_token(edit state: State, name: Str, hash: [u8]) {
+  state.tokens.put("{coach_prefix}{name}", Token { hash: codec.hex(hash), role: coach_role })
+}
+
+pub fn revoke_coach_token(edit state: State, name: Str) {
+  state.tokens.remove("{coach_prefix}{name}")
 }
 
 pub fn owner_key() -> keys.Key {

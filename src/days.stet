@@ -1,9 +1,10 @@
-// The route for daily totals and rest patterns.
+// The route for daily totals and rest patterns. It's all that a coach can see, so keep the names
+// of keys, devices and layouts out of its reply, along with any effort for less than a day.
 import json { Json }
 import time { Date }
 import server/http { Request }
 import server/verbs { Verbs }
-import ./access { Owner }
+import ./access { OwnerOrCoach }
 import ./calendar { Dates, Day }
 import ./effort { Totals }
 import ./history { Survey }
@@ -28,7 +29,7 @@ DayReply is Json { writes_null = true }
 
 data DaysReply is Json { time_zone: Text, min_break_minutes: Int, days: List<DayReply> }
 
-fn show_days(_: Owner, request: Request, dates: Dates) -> DaysReply {
+fn show_days(_: OwnerOrCoach, request: Request, dates: Dates) -> DaysReply {
   now = Clock.now()
   database.read(request, state => {
     period = calendar.period_of(dates, state.settings.zone(), now)

@@ -11,6 +11,7 @@ import server/http
 import server/saved_state
 import server/saved_state_disk
 import ./access
+import ./coaches
 import ./days
 import ./devices
 import ./layout_routes
@@ -30,6 +31,7 @@ fn add_routes(edit router: http.Router<Text>) {
   layout_routes.add_routes(edit router)
   load_views.add_routes(edit router)
   replay.add_routes(edit router)
+  coaches.add_routes(edit router)
   router.health("/healthz", () => true)
 }
 

@@ -5,7 +5,7 @@ import keys { FakeKeys }
 import time
 import server/scenarios {
   Reply, TestClient, anonymous, as_user, checkpoint, count_files_containing,
-  count_writes_containing, kill, start, wait,
+  count_writes_containing, kill, served_routes, start, wait,
 }
 
 const owner_token: Str = "the-owner-token-for-tests"
@@ -53,6 +53,13 @@ fn save_layouts() {
 fn switch_layout(device: Str, from: Str, layout: Str, query: Str = "") -> Reply {
   body = json.object().put("layout", layout).finish()
   owner().put("/devices/{device}/layouts/{at(from)}{query}", body)
+}
+
+fn add_coach(name: Str) -> TestClient {
+  with_token(
+    name,
+    owner().post("/coaches", json.object().put("name", name).finish()).text_at("token"),
+  )
 }
 
 fn retire(name: Str, until: Str) -> Reply {
@@ -386,5 +393,52 @@ test "trying a layout leaves history as it was" {
     expect owner().delete("/layouts/idea").status() == 204
 
     expect views.map(path => owner().get(path).body) == before
+  })
+}
+
+test "a coach sees daily totals and rest patterns until their token is revoked" {
+  with_server(() => {
+    _ = record_a_morning()
+    coach = add_coach("kim")
+    expect coach.get("/days?{today}").body
+      == [
+        `{"time_zone":"UTC","min_break_minutes":5,"days":[{"date":"2027-03-01","confirmed":false,`,
+        `"totals":{"effort":2220,"left_hand":2065,"right_hand":140,"unplaced":15,"keys":121,`,
+        `"shortcuts":7,"clicks":2},`,
+        `"minutes":{"active":3,"rest":57,"unconfirmed":0,"untracked":480,"active_unconfirmed":0},`,
+        `"longest_stretch":{"from":"2027-03-01T08:29:00Z","to":"2027-03-01T08:31:00Z","minutes":2,`,
+        `"confirmed":true},"breaks":[`,
+        `{"from":"2027-03-01T08:00:00Z","to":"2027-03-01T08:29:00Z","minutes":29},`,
+        `{"from":"2027-03-01T08:31:00Z","to":"2027-03-01T08:50:00Z","minutes":19},`,
+        `{"from":"2027-03-01T08:51:00Z","to":"2027-03-01T09:00:00Z","minutes":9}]}]}`,
+      ].join("")
+
+    expect owner().post("/coaches", `{"name":"kim"}`).text_at("error") == "name_taken"
+    expect owner().get("/coaches").body == `{"coaches":["kim"]}`
+    expect owner().delete("/coaches/desk").status() == 404
+    expect owner().delete("/coaches/kim").status() == 204
+    expect coach.get("/days").status() == 401
+  })
+}
+
+// This finds the routes by itself, so it covers any that's added later.
+test "each kind of token is refused by every route but its own" {
+  with_server(() => {
+    desk = record_a_morning()
+    callers: List<(TestClient, Int, List<Text>)> = [
+      (anonymous(), 401, []),
+      (add_coach("desk"), 403, ["GET /days"]),
+      (desk, 403, ["GET /device", "POST /reports"]),
+    ]
+
+    routes = served_routes().filter(((_, pattern)) => pattern != "/healthz")
+    expect routes.size >= 20
+    for (client, refusal, allowed) in callers {
+      for (method, pattern) in routes {
+        path = pattern.replace(":name", "desk").replace(":from", at("08:00"))
+        status = client.call(method, path, if method == "GET" { "" } else { "\{}" }).status()
+        expect (status == refusal) == not allowed.has("{method} {pattern}")
+      }
+    }
   })
 }
