@@ -2,7 +2,10 @@
 // 2027-03-01, just after 09:00 UTC.
 import json
 import keys { FakeKeys }
+import tasks
 import time
+import server/access_test { Customer }
+import server/request_search
 import server/scenarios {
   Reply, TestClient, anonymous, as_user, checkpoint, count_files_containing,
   count_writes_containing, kill, served_routes, start, wait,
@@ -441,4 +444,77 @@ test "each kind of token is refused by every route but its own" {
       }
     }
   })
+}
+
+fn effort_today() -> Int { owner().get("/load?{today}").int_at("load.totals.effort") }
+
+test "reports that arrive together are each counted once" {
+  with_server(() => {
+    (desk, laptop) = (add_device("desk", "08:00"), add_device("laptop", "08:00"))
+    statuses = simulate(only: [], () => tasks.map_index(4, index => match index {
+      0 => report(desk, "08:00", "08:20", [("08:10", one_key)]).status()
+      1 => report(desk, "08:10", "09:00", [("08:10", one_key)]).status()
+      2 => report(laptop, "08:00", "09:00", [("08:10", one_key)]).status()
+      else => report(laptop, "08:00", "09:00", [("08:11", one_key)]).status()
+    }))
+
+    expect statuses[..2] == [200, 200] and statuses[2..].sorted() == [200, 409]
+    expect effort_today() == 2 * 15
+    minutes = owner().get("/timeline?{today}")
+    expect minutes.int_at("minutes.active") == if statuses[2] == 200 { 1 } else { 2 }
+    expect minutes.int_at("minutes.unconfirmed") == 0
+  })
+}
+
+test "a layout that's removed as a device is given it goes one way or the other" {
+  with_server(() => {
+    save_layouts()
+    _ = add_device("desk", "08:00")
+    statuses = simulate(only: [], () => tasks.map_index(2, index => {
+      if index == 0 { return switch_layout("desk", "08:00", "qwerty").status() }
+      owner().delete("/layouts/qwerty").status()
+    }))
+
+    expect statuses == [200, 409] or statuses == [409, 204]
+  })
+}
+
+fn report_ten_minutes(device: TestClient, tens: Int) -> Reply {
+  report(device, "08:{tens}0", "08:{tens + 1}0", [("08:{tens}5", one_key)])
+}
+
+// Each run has a different crash, power loss, full disk or failed sync.
+test "whatever fails, an accepted report is kept whole and a retry isn't counted twice" {
+  set_time_limit(5m)
+  with_server(() => {
+    desk = add_device("desk", "08:00")
+    replies = simulate(() => tasks.map_index(2, tens => report_ten_minutes(desk, tens)))
+
+    // A report that was kept without its counts would show as ten minutes of rest.
+    kept = owner().get("/timeline?{today}")
+    expect kept.int_at("minutes.rest") == 9 * kept.int_at("minutes.active")
+    for tens, reply in replies {
+      retry = report_ten_minutes(desk, tens)
+      expect retry.status() == 200
+      if reply.end is :status(200) { expect retry.int_at("new_active_minutes") == 0 }
+    }
+
+    expect effort_today() == 2 * 15
+  })
+}
+
+// The search takes two customers, but there's one diary, so they share its owner.
+fn set_up_callers(name: Str) -> Customer {
+  device = add_device(name, "08:00")
+  _ = owner().put("/layouts/{name}", `{"keys":{"a":{"finger":"left_pinky","reach":"home"}}}`)
+  _ = switch_layout(name, "08:00", name)
+  _ = report(device, "08:00", "08:30", [("08:10", `{"a":2,"left_ctrl+a":1}`)])
+  _ = owner().get("/replay?layout={name}&device={name}&{today}")
+  Customer { people: [owner(), device, add_coach(name)] }
+}
+
+// This sends generated requests, and fails if one breaks a rule, panics or gets a 500.
+test "no sequence of requests breaks a rule" (seed: request_search.Seed) {
+  set_time_limit(5m)
+  request_search.run(with_server, seed, set_up_callers)
 }
