@@ -6,6 +6,9 @@ import tasks
 import time
 import server/access_test { Customer }
 import server/request_search
+import ./model {
+  Computer, Doing, Keyboard, Minute, Model, midnight, minutes_in, runs_where, world_size,
+}
 import server/scenarios {
   Reply, TestClient, anonymous, as_user, checkpoint, count_files_containing,
   count_writes_containing, kill, served_routes, start, wait,
@@ -517,4 +520,146 @@ fn set_up_callers(name: Str) -> Customer {
 test "no sequence of requests breaks a rule" (seed: request_search.Seed) {
   set_time_limit(5m)
   request_search.run(with_server, seed, set_up_callers)
+}
+
+type Action =
+  | send(Computer, Minute, Minute)
+  | switch_to(Computer, Minute, Keyboard)
+  | stop(Computer, Minute)
+  | crash
+
+type Actions = List<Action> where it.size <= 10
+type ShortBreak = Int where 1 <= it <= 4
+type Deeds = List<(Computer, Minute, Doing)> where it.size <= 20
+
+fn time_of(minute: Int) -> Text {
+  if minute < midnight {
+    "02-28T23:{60 - midnight + minute}"
+  } else {
+    "00:{(minute - midnight).zero_pad(2)}"
+  }
+}
+
+// Sends a report of what was really done from `from` up to `to`.
+fn send_truth(
+  edit diary: Model,
+  client: TestClient,
+  computer: Computer,
+  from: Int,
+  to: Int,
+  deeds: Deeds,
+) {
+  var listed = List<(Text, Text)>(), done = Map<(Computer, Int), Doing>()
+  for minute in from..to {
+    doing = deeds.first_where(it => it.0 == computer and it.1 == minute)?.2 else :nothing
+    done[(computer, minute)] = doing
+    if doing is :typing { listed.push((time_of(minute), `{"s":3}`)) }
+    if doing is :cutting { listed.push((time_of(minute), `{"left_ctrl+x":1}`)) }
+  }
+
+  status = report(client, time_of(from), time_of(to), listed).status()
+  if diary.until[Int(computer)] < world_size {
+    expect status == 401
+  } else if not diary.owes(computer, from) {
+    expect status == 409
+  } else {
+    expect status == 200
+    for key, doing in done { diary.reported[key] = doing }
+  }
+}
+
+// The `from` and `to` of each item of a list in a reply.
+fn spans_at(reply: Reply, path: Str) -> List<(Text, Text)> {
+  List.filled_by(reply.int_at("{path}.size"), index => {
+    (reply.text_at("{path}.{index}.from"), reply.text_at("{path}.{index}.to"))
+  })
+}
+
+fn as_times(runs: [(Int, Int)]) -> List<(Text, Text)> {
+  runs.map(((from, to)) => (at(time_of(from)), at(time_of(to))))
+}
+
+fn expect_agreement(diary: Model) {
+  // The second day goes on, unreported, until 09:00.
+  for (date, from, to) in [("2027-02-28", 0, midnight), ("2027-03-01", midnight, midnight + 540)] {
+    day = owner().get("/days?from={date}&to={date}")
+    minutes = minutes_in(from, to)
+    expect day.int_at("days.0.minutes.active") == minutes.count(it => diary.is_active(it))
+    expect day.int_at("days.0.minutes.rest") == minutes.count(it => diary.is_rest(it))
+    expect day.int_at("days.0.minutes.unconfirmed")
+      == minutes.count(it => diary.is_awaited(it) and not diary.is_active(it))
+    expect day.int_at("days.0.minutes.active_unconfirmed")
+      == minutes.count(it => diary.is_awaited(it) and diary.is_active(it))
+    expect day.int_at("days.0.totals.effort")
+      == minutes_in(from, min(to, world_size)).sum(it => diary.effort(it))
+    expect spans_at(day, "days.0.breaks")
+      == as_times(runs_where(from, min(to, world_size), it => diary.is_in_break(it)))
+  }
+
+  runs = runs_where(0, world_size, it => diary.is_in_stretch(it))
+  hardest = runs.sorted_by(((from, to)) => -minutes_in(from, to).sum(it => diary.effort(it)))
+  stretches = owner().get("/stretches")
+  expect spans_at(stretches, "stretches") == as_times(hardest)
+  for index, (from, to) in hardest {
+    is_awaited =
+      minutes_in(from - diary.min_break, to + diary.min_break).any(it => diary.is_awaited(it))
+    expect stretches.json_at("stretches.{index}.confirmed") == "{not is_awaited}"
+  }
+
+  expect owner().get("/replay?layout=colemak").int_at("proposed.totals.effort")
+    == minutes_in(0, world_size).sum(it => diary.effort(it, :colemak))
+}
+
+test "the server agrees with a plain diary" (
+  since: [Minute; 2],
+  min_break: ShortBreak,
+  deeds: Deeds,
+  actions: Actions,
+) {
+  set_time_limit(5m)
+  with_server(() => {
+    save_layouts()
+    _ = owner().patch("/settings", json.object().put("min_break_minutes", min_break).finish())
+    clients = Computer.all.map(it => add_device(it.name, time_of(since[Int(it)])))
+    var diary = Model { since, min_break }
+    for action in actions {
+      match action {
+        :send(computer, a, b) => {
+          send_truth(edit diary, clients[Int(computer)], computer, min(a, b), max(a, b) + 1, deeds)
+        }
+        :switch_to(computer, from, keyboard) => {
+          reply =
+            switch_layout(computer.name, time_of(from), keyboard.name, "?correct_history=true")
+          expect reply.status() == 200
+          diary.switches[(computer, from)] = keyboard
+        }
+        :stop(computer, until) => {
+          is_too_early = until < since[Int(computer)]
+            or diary.reported.any(((by, minute), _) => by == computer and minute >= until)
+          expect retire(computer.name, time_of(until)).status()
+            == if is_too_early { 409 } else { 200 }
+          if not is_too_early { diary.until[Int(computer)] = until }
+        }
+        :crash => {
+          kill()
+          start([])
+        }
+      }
+    }
+
+    expect_agreement(diary)
+
+    // Then each computer catches up, by sending everything again.
+    for computer in Computer.all {
+      send_truth(
+        edit diary,
+        clients[Int(computer)],
+        computer,
+        since[Int(computer)],
+        world_size,
+        deeds,
+      )
+      expect_agreement(diary)
+    }
+  })
 }
