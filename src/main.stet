@@ -25,13 +25,18 @@ import ./state { database }
 fn add_routes(edit router: http.Router<Text>) {
   devices.add_routes(edit router)
   reports.add_routes(edit router)
-  preferences.add_routes(edit router)
-  timeline_view.add_routes(edit router)
-  days.add_routes(edit router)
   layout_routes.add_routes(edit router)
-  load_views.add_routes(edit router)
-  replay.add_routes(edit router)
+  preferences.add_routes(edit router)
   coaches.add_routes(edit router)
+
+  // These may read a year of minutes, which takes about a second.
+  router.with(http.Options { slow: :finish }, group => {
+    timeline_view.add_routes(edit group)
+    days.add_routes(edit group)
+    load_views.add_routes(edit group)
+    replay.add_routes(edit group)
+  })
+
   router.health("/healthz", () => true)
 }
 

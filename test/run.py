@@ -1,0 +1,129 @@
+#!/usr/bin/env python3
+"""Runs the built server on a full year of typing, and on the largest requests that it allows."""
+import datetime
+import json
+import os
+import subprocess
+import time
+import urllib.error
+import urllib.request
+
+OWNER = "the-owner-token-for-this-script"
+LETTERS = "abcdefghijklmnopqrstuvwxyz"
+START = datetime.datetime(2024, 1, 1)  # A leap year is the longest period that can be asked for.
+YEAR = "from=2024-01-01&to=2024-12-31"
+DAY = 1440
+
+
+def start_server():
+    server = subprocess.Popen(
+        [os.environ["PROGRAM"]], env={**os.environ, "OWNER_TOKEN": OWNER},
+        stdout=subprocess.PIPE, stderr=open("server.log", "a"))
+    assert server.stdout.readline(), "the server didn't start"
+    return server
+
+
+def call(method, path, body=None, token=OWNER):
+    request = urllib.request.Request(
+        os.environ["URL"] + path, method=method,
+        data=None if body is None else json.dumps(body, separators=(",", ":")).encode(),
+        headers={"authorization": f"Bearer {token}", "content-type": "application/json"})
+    try:
+        with urllib.request.urlopen(request) as reply:
+            return json.load(reply)
+    except urllib.error.HTTPError as refusal:
+        raise AssertionError(f"{method} {path}: {refusal.code} {refusal.read()}") from None
+
+
+def get(path):
+    began = time.monotonic()
+    reply = call("GET", path)
+    print(f"{time.monotonic() - began:5.2f} s  GET {path}")
+    return reply
+
+
+def stamp(minute):
+    return (START + datetime.timedelta(minutes=minute)).strftime("%Y-%m-%dT%H:%M:00Z")
+
+
+def add_device(name, since=0):
+    token = call("POST", "/devices", {"name": name, "since": stamp(since)})["token"]
+    call("PUT", f"/devices/{name}/layouts/{stamp(since)}", {"layout": "home"})
+    return token
+
+
+def report(token, start, end, minutes, counts):
+    listed = [{"at": stamp(minute), "counts": counts} for minute in minutes]
+    return call("POST", "/reports", {"from": stamp(start), "to": stamp(end), "minutes": listed}, token)
+
+
+def record_a_year():
+    """Nine stretches of 50 minutes a day at the desk. The laptop joins in for part of each."""
+    for name, reach in [("home", "home"), ("far", "far")]:
+        keys = {key: {"finger": "left_index", "reach": reach} for key in [*LETTERS, "left_ctrl"]}
+        call("PUT", f"/layouts/{name}", {"keys": keys})
+
+    counts = {key: 4 for key in LETTERS} | {f"left_ctrl+{key}": 1 for key in LETTERS[:14]}
+    for name, per_hour in [("desk", 50), ("laptop", 5)]:
+        token = add_device(name)
+        for first in range(0, 366, 6):
+            minutes = [day * DAY + hour * 60 + minute for day in range(first, first + 6)
+                       for hour in range(9, 18) for minute in range(per_hour)]
+            report(token, first * DAY, (first + 6) * DAY, minutes, counts)
+
+
+def check_the_year():
+    per_stretch = 55 * (26 * 4 * 10 + 14 * 35)
+    days = get(f"/days?{YEAR}")["days"]
+    assert len(days) == 366
+    for day in days:
+        assert day["confirmed"] and day["totals"]["effort"] == 9 * per_stretch, day
+        assert day["minutes"]["active"] == 450 and day["minutes"]["rest"] == DAY - 450, day
+        assert len(day["breaks"]) == 10 and day["longest_stretch"]["minutes"] == 50, day
+
+    assert get(f"/load?{YEAR}&limit=1000")["load"]["totals"]["effort"] == 366 * 9 * per_stretch
+    assert get(f"/stretches?{YEAR}&limit=1000")["count"] == 366 * 9
+    assert get(f"/replay?{YEAR}&layout=far")["change"] == 366 * 9 * 55 * (26 * 4 + 14 * 2) * 10
+
+
+def check_the_limits():
+    """In 2025: the most minutes, names and gaps that a device may send, and then the most devices."""
+    first = 366 * DAY
+    token = add_device("busy", first)
+    end = first + 2 * 10_080
+    assert report(token, first, end, range(first, end, 2), {key: 100_000 for key in LETTERS}) \
+        == {"new_active_minutes": 10_080}
+    report(token, end, end + 360, range(end, end + 360), {chr(0x4E00 + n): 1 for n in range(1000)})
+    for minute in range(end + 361, end + 361 + 2 * 999, 2):
+        report(token, minute, minute + 1, [], {})
+
+    try:
+        report(token, end + DAY * 5, end + DAY * 6, [], {})
+        raise SystemExit("a 1,001st span was accepted")
+    except AssertionError as refusal:
+        assert "too_many_gaps" in str(refusal), refusal
+
+    report(token, end + 360, end + DAY * 6, [], {})
+    for number in range(97):
+        add_device(f"spare-{number}", first)
+
+    call("PATCH", "/settings", {"min_break_minutes": 1})
+    assert len(get("/timeline?from=2025-01-01&to=2025-01-31")["segments"]) == 2 * 10_080 + 2
+    next_year = "from=2025-01-01&to=2026-01-01"
+    assert get(f"/stretches?{next_year}&limit=1000")["count"] == 10_081
+    assert not get(f"/days?{next_year}")["days"][0]["confirmed"]
+    assert len(get(f"/load?{next_year}")["load"]["unplaced_keys"]) == 1000
+
+
+server = start_server()
+try:
+    record_a_year()
+    server.kill()  # What was accepted is really on the disk.
+    server.wait()
+    server = start_server()
+    check_the_year()
+    check_the_limits()
+    server.terminate()
+    assert server.wait(30) == 0, "the server didn't stop cleanly"
+finally:
+    server.kill()
