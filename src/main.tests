@@ -2,6 +2,7 @@
 // 2027-03-01, just after 09:00 UTC.
 import json
 import keys { FakeKeys }
+import random
 import tasks
 import time
 import server/access_test { Customer }
@@ -610,13 +611,7 @@ fn expect_agreement(diary: Model) {
     == minutes_in(0, world_size).sum(it => diary.effort(it, :colemak))
 }
 
-test "the server agrees with a plain diary" (
-  since: [Minute; 2],
-  min_break: ShortBreak,
-  deeds: Deeds,
-  actions: Actions,
-) {
-  set_time_limit(5m)
+fn compare_with_model(since: [Minute; 2], min_break: ShortBreak, deeds: Deeds, actions: Actions) {
   with_server(() => {
     save_layouts()
     _ = owner().patch("/settings", json.object().put("min_break_minutes", min_break).finish())
@@ -662,4 +657,37 @@ test "the server agrees with a plain diary" (
       expect_agreement(diary)
     }
   })
+}
+
+test "the server agrees with a plain diary" (
+  since: [Minute; 2],
+  min_break: ShortBreak,
+  deeds: Deeds,
+  actions: Actions,
+) {
+  set_time_limit(5m)
+  compare_with_model(since, min_break, deeds, actions)
+}
+
+// Generated lists are mostly short, and seldom put two active minutes just a break apart.
+test "the server agrees with a plain diary when much is going on" {
+  set_time_limit(5m)
+  var rng = random.new(each(0..24))
+  since: [Minute; 2] = [rng.below(3), rng.below(8)]
+  min_break = 1 + rng.below(4)
+  deeds = List.filled_by(12, _ => {
+    (Computer.all[rng.below(2)], Minute(rng.below(world_size)), Doing.all[rng.below(3)])
+  })
+
+  actions = List.filled_by(10, _ => {
+    (computer, minute) = (Computer.all[rng.below(2)], rng.below(world_size))
+    match rng.below(16) {
+      0 => Action.crash
+      1 => :stop(computer, minute)
+      2..=6 => :switch_to(computer, minute, Keyboard.all[rng.below(2)])
+      else => :send(computer, minute, rng.below(world_size))
+    }
+  })
+
+  compare_with_model(since, min_break, deeds, actions)
 }
