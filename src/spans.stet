@@ -22,8 +22,17 @@ pub fn covers(spans: [Span], minute: Int) -> Bool { spans.any(span => span.has(m
 // Returns `spans` with the minutes of `added` too. If they were in order with a gap between each
 // two, they still are.
 pub fn with_span(spans: [Span], added: Span) -> List<Span> {
+  claim every minute: Int {
+    covers(result, minute) == (covers(spans, minute) or added.has(minute))
+  }
+
   var earlier = List<Span>(), later = List<Span>(), joined = added
-  for span in spans {
+  for at, span in spans {
+    invariant every minute: Int {
+      (covers(earlier, minute) or joined.has(minute) or covers(later, minute))
+        == (covers(spans[..at], minute) or added.has(minute))
+    }
+
     if span.to < joined.from {
       earlier.push(span)
     } else if span.from > joined.to {
@@ -39,10 +48,20 @@ pub fn with_span(spans: [Span], added: Span) -> List<Span> {
 // Says for each minute of `window` whether one of `spans` has it.
 pub fn flags_of(spans: [Span], window: Span) -> List<Bool> {
   require window.from <= window.to
+  claim result.size == window.to - window.from
+  claim every at in 0..result.size { result[at] == covers(spans, window.from + at) }
 
   var flags = List.filled(window.size(), false)
-  for span in spans {
+  for done, span in spans {
+    invariant every at in 0..flags.size { flags[at] == covers(spans[..done], window.from + at) }
+
     for minute in max(span.from, window.from)..min(span.to, window.to) {
+      invariant every at in 0..flags.size {
+        flags[at]
+          == (covers(spans[..done], window.from + at)
+            or span.from <= window.from + at < min(minute, span.to))
+      }
+
       flags[minute - window.from] = true
     }
   }

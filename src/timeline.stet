@@ -21,12 +21,36 @@ pub fn Mark.status(self) -> Status {
   if @is_tracked { :rest } else { :untracked }
 }
 
+spec fn is_true_of(mark: Mark, sources: [Source], minute: Int) -> Bool {
+  mark.is_tracked == sources.any(source => source.in_service.has(minute))
+    and mark.is_active == sources.any(source => source.active.has(minute))
+    and mark.is_unconfirmed == sources.any(source => {
+      source.in_service.has(minute) and not spans.covers(source.reported, minute)
+    })
+}
+
 // Returns a mark for each minute of `window`.
 pub fn marks_of(sources: [Source], window: Span) -> List<Mark> {
   require window.from <= window.to
+  claim result.size == window.to - window.from
+  claim every at in 0..result.size { is_true_of(result[at], sources, window.from + at) }
+
+  // The owner is never told that they rested when they may have been typing.
+  claim every at in 0..result.size {
+    if result[at].status() is :rest {
+      every source in sources {
+        not source.active.has(window.from + at)
+          and if source.in_service.has(window.from + at) {
+            spans.covers(source.reported, window.from + at)
+          }
+      }
+    }
+  }
 
   var marks = List.filled(window.size(), Mark {})
-  for source in sources {
+  for done, source in sources {
+    invariant every at in 0..marks.size { is_true_of(marks[at], sources[..done], window.from + at) }
+
     reported = spans.flags_of(source.reported, window)
     active =
       spans.flags_of(source.active.map(minute => Span { from: minute, to: minute + 1 }), window)
@@ -57,6 +81,10 @@ pub data MinuteTotals is Json {
 }
 
 pub fn minute_totals(marks: [Mark]) -> MinuteTotals {
+  claim result.active + result.rest + result.unconfirmed + result.untracked == marks.size
+  claim result.active == marks.count(mark => mark.is_active)
+  claim result.unconfirmed + result.active_unconfirmed == marks.count(mark => mark.is_unconfirmed)
+
   MinuteTotals {
     active: marks.count(mark => mark.status() is :active),
     rest: marks.count(mark => mark.status() is :rest),
