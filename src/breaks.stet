@@ -3,8 +3,31 @@
 import ./spans { Span }
 import ./timeline { Mark }
 
+spec fn is_all_rest(marks: [Mark], from: Int, to: Int) -> Bool {
+  0 <= from and to <= marks.size and every at in from..to { marks[at].status() is :rest }
+}
+
+// Whether `stretch` begins and ends with an active minute, and has no pause as long as a break.
+spec fn is_unbroken(stretch: Span, marks: [Mark], first: Int, min_break: Int) -> Bool {
+  first <= stretch.from < stretch.to <= first + marks.size
+    and marks[stretch.from - first].is_active
+    and marks[stretch.to - first - 1].is_active
+    and every at in stretch.from - first..stretch.to - first {
+      any next in at..stretch.to - first { next < at + min_break and marks[next].is_active }
+    }
+}
+
 // A real break is a run of at least `min_break` minutes of rest.
 pub fn breaks_of(marks: [Mark], first: Int, min_break: Int) -> List<Span> {
+  claim every found in result {
+    found.to - found.from >= min_break and is_all_rest(marks, found.from - first, found.to - first)
+  }
+
+  // No real break is missed.
+  claim every start in 0..marks.size, at in start..start + min_break {
+    if is_all_rest(marks, start, start + min_break) { spans.covers(result, first + at) }
+  }
+
   rests = spans.runs_of(marks.map(mark => mark.status() is :rest), first)
   rests.filter(rest => rest.size() >= min_break)
 }
@@ -12,8 +35,28 @@ pub fn breaks_of(marks: [Mark], first: Int, min_break: Int) -> List<Span> {
 // A stretch runs from one active minute to another, and goes on through any pause that's shorter
 // than a break.
 pub fn stretches_of(marks: [Mark], first: Int, min_break: Int) -> List<Span> {
+  require min_break >= 1
+  claim every stretch in result { is_unbroken(stretch, marks, first, min_break) }
+  claim every at in 0..marks.size {
+    if marks[at].is_active { spans.covers(result, first + at) }
+  }
+
+  claim every index in 1..result.size { result[index].from - result[index - 1].to >= min_break }
+
   var stretches = List<Span>()
   for at, mark in marks {
+    invariant every stretch in stretches {
+      is_unbroken(stretch, marks, first, min_break) and stretch.to <= first + at
+    }
+
+    invariant every earlier in 0..at {
+      if marks[earlier].is_active { spans.covers(stretches, first + earlier) }
+    }
+
+    invariant every index in 1..stretches.size {
+      stretches[index].from - stretches[index - 1].to >= min_break
+    }
+
     if not mark.is_active { continue }
     minute = first + at
     if stretches.last() is some(last) and minute - last.to < min_break {

@@ -44,6 +44,10 @@ pub type Load {
   pub readonly by_device: Map<Text, Share> = Map(),
   pub readonly unplaced_keys: Set<Text> = Set(),
 }
+  // No effort goes missing from any of them, and none is counted twice.
+  claim @total == @by_finger.values().sum(share => share.effort)
+  claim @total == @by_stroke.values().sum(share => share.effort)
+  claim @total == @by_device.values().sum(share => share.effort)
 
 pub fn Load.new() -> Load { Load {} }
 
@@ -84,6 +88,8 @@ fn add_share<K: Key + Copy + Owned>(
   count: Int,
   effort: Int,
 ) {
+  claim shares.values().sum(it => it.effort) == (old shares).values().sum(it => it.effort) + effort
+
   edit share = shares.get_or_insert(key, Share {})
   share.count += count
   share.effort += effort
@@ -101,6 +107,8 @@ pub data Totals is Json {
 }
 
 pub fn Load.totals(self) -> Totals {
+  claim result.effort == result.left_hand + result.right_hand + result.unplaced
+
   Totals {
     effort: @total,
     left_hand: @effort_of(:left),

@@ -7,6 +7,13 @@ pub data Switch { from: Int, layout: Text }
 
 // The switch that's in force in `minute`, if any had been made by then.
 pub fn switch_at(switches: [Switch], minute: Int) -> Switch? {
+  claim (result is none) == every switch in switches { switch.from > minute }
+  claim if result is some(found) {
+    switches.has(found)
+      and found.from <= minute
+      and every switch in switches { switch.from <= found.from or switch.from > minute }
+  }
+
   switches.filter(switch => switch.from <= minute).max_by(switch => switch.from)
 }
 

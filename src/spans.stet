@@ -69,10 +69,32 @@ pub fn flags_of(spans: [Span], window: Span) -> List<Bool> {
   flags
 }
 
+// Whether all of `run` is flagged, and the minute on either side of it isn't.
+pub spec fn is_whole_run(run: Span, flags: [Bool], first: Int) -> Bool {
+  first <= run.from < run.to <= first + flags.size
+    and every at in run.from - first..run.to - first { flags[at] }
+    and (run.from == first or not flags[run.from - first - 1])
+    and (run.to == first + flags.size or not flags[run.to - first])
+}
+
 // Returns each unbroken run of true flags, in order. `flags[0]` is about the minute `first`.
 pub fn runs_of(flags: [Bool], first: Int) -> List<Span> {
+  claim every run in result { is_whole_run(run, flags, first) }
+  claim every at in 0..flags.size {
+    if flags[at] { covers(result, first + at) }
+  }
+
   var runs = List<Span>(), start = 0
   for at, flag in flags {
+    invariant 0 <= start <= at and (start == 0 or not flags[start - 1])
+    invariant every inside in start..at { flags[inside] }
+    invariant every run in runs { is_whole_run(run, flags, first) }
+    invariant every earlier in 0..at {
+      if flags[earlier] and (earlier < start or at == flags.size or not flags[at]) {
+        covers(runs, first + earlier)
+      }
+    }
+
     if not flag {
       start = at + 1
     } else if at + 1 == flags.size or not flags[at + 1] {
