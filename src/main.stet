@@ -23,6 +23,15 @@ import ./timeline_view
 import ./state { database }
 
 fn add_routes(edit router: http.Router<Text>) {
+  // A route that's added later is the owner's alone, unless it's listed here.
+  claim before http.Router.adds(_, route, _) {
+    route.entry is :staff
+      or route.text == "GET /days"
+      or route.text == "GET /device"
+      or route.text == "POST /reports"
+      or route.text == "GET /healthz"
+  }
+
   devices.add_routes(edit router)
   reports.add_routes(edit router)
   layout_routes.add_routes(edit router)

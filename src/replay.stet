@@ -12,8 +12,12 @@ import ./history
 import ./layouts { Layout }
 import ./state { database, Name }
 
-// A `read` can't save, which is why trying a layout leaves history alone.
-pub fn add_routes(edit router: http.Router<Text>) { router.read("GET /replay", show_replay) }
+pub fn add_routes(edit router: http.Router<Text>) {
+  // Trying a layout saves nothing.
+  claim before http.Router.adds(_, route, _) { not route.writes }
+
+  router.read("GET /replay", show_replay)
+}
 
 // With a `device`, the others keep the layouts that they had.
 data Proposal is http.Query { layout: Name, device: Name? }

@@ -28,6 +28,7 @@ data SentReport is Json { from: Stamp, to: Stamp, minutes: SentMinutes }
 
 // `active` has the minutes of `span` in which something was pressed.
 data Report { span: Span, active: Map<Int, Counts> }
+  where every minute, _ in active { span.has(minute) }
 
 fn read_report(sent: SentReport) -> Report {
   span = Span { from: sent.from.minute, to: sent.to.minute }
@@ -96,6 +97,11 @@ fn record(edit state: State, name: Str, report: Report, now: Int) -> Int {
 
   var added = 0
   for minute, counts in report.active {
+    invariant every other: Text, at: Int {
+      identical(state.counts.row((other, at)), (old state).counts.row((other, at)))
+        or (other == name and span.has(at) and not spans.covers(device.reported, at))
+    }
+
     if not spans.covers(device.reported, minute) {
       state.counts.insert((name, minute), counts)
       added += 1

@@ -87,13 +87,16 @@ pub State is saved_state.Stored {
     State { settings: _, weights: _, devices, layouts, counts, tokens: _ } = after
 
     counts_are_fixed = counts.all_old_rows(before.counts, _ => false)
-    tx.guard_rule("recorded counts never change", counts_are_fixed)
+    kept_counts_are_fixed = tx.keeps_rule("recorded counts never change", counts_are_fixed)
+    proved require kept_counts_are_fixed
 
     counted_once = counts.all_changes(before.counts, ((device, minute), _, _) => {
       after.has_reported(device, minute) and not before.has_reported(device, minute)
     })
 
-    tx.guard_rule("counts only arrive with the first report of their minute", counted_once)
+    kept_counted_once =
+      tx.keeps_rule("counts only arrive with the first report of their minute", counted_once)
+    proved require kept_counted_once
 
     reports_stay = devices.all_changes(before.devices, (_, old_device, new_device) => {
       was = old_device else return true

@@ -11,8 +11,9 @@ fn sample_state() -> State {
   state
 }
 
-fn is_allowed(make_edit: fn(edit State)) -> Bool {
-  before = sample_state()
+fn is_allowed(make_edit: fn(edit State)) -> Bool { is_allowed_from(sample_state(), make_edit) }
+
+fn is_allowed_from(before: State, make_edit: fn(edit State)) -> Bool {
   var after = copy before, tx = saved_state.fake_tx("", Moment.epoch())
   make_edit(edit after)
   saved_state.run_rules(before, after, edit tx)
@@ -46,4 +47,12 @@ test "a device's layouts exist" {
   expect not is_allowed(state => {
     _ = state.devices.update("desk", desk => desk.switches.push(Switch { from: 0, layout: "none" }))
   })
+}
+
+test "a layout that's in use never changes" {
+  var before = sample_state()
+  before.layouts.put("mine", Layout { keys: Map() })
+  _ = before.devices.update("desk", desk => desk.switches.push(Switch { from: 0, layout: "mine" }))
+  expect not is_allowed_from(before, state => state.layouts.remove("mine"))
+  expect is_allowed_from(before, state => state.layouts.put("other", Layout { keys: Map() }))
 }

@@ -16,6 +16,9 @@ pub Status is Json
 
 // An active minute is active whatever the missing devices turn out to say.
 pub fn Mark.status(self) -> Status {
+  claim (result is :active) == @is_active
+  claim (result is :rest) == (@is_tracked and not @is_active and not @is_unconfirmed)
+
   if @is_active { return :active }
   if @is_unconfirmed { return :unconfirmed }
   if @is_tracked { :rest } else { :untracked }
