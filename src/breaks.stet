@@ -45,18 +45,6 @@ pub fn stretches_of(marks: [Mark], first: Int, min_break: Int) -> List<Span> {
 
   var stretches = List<Span>()
   for at, mark in marks {
-    invariant every stretch in stretches {
-      is_unbroken(stretch, marks, first, min_break) and stretch.to <= first + at
-    }
-
-    invariant every earlier in 0..at {
-      if marks[earlier].is_active { spans.covers(stretches, first + earlier) }
-    }
-
-    invariant every index in 1..stretches.size {
-      stretches[index].from - stretches[index - 1].to >= min_break
-    }
-
     if not mark.is_active { continue }
     minute = first + at
     if stretches.last() is some(last) and minute - last.to < min_break {

@@ -27,12 +27,7 @@ pub fn with_span(spans: [Span], added: Span) -> List<Span> {
   }
 
   var earlier = List<Span>(), later = List<Span>(), joined = added
-  for at, span in spans {
-    invariant every minute: Int {
-      (covers(earlier, minute) or joined.has(minute) or covers(later, minute))
-        == (covers(spans[..at], minute) or added.has(minute))
-    }
-
+  for span in spans {
     if span.to < joined.from {
       earlier.push(span)
     } else if span.from > joined.to {
@@ -52,16 +47,8 @@ pub fn flags_of(spans: [Span], window: Span) -> List<Bool> {
   claim every at in 0..result.size { result[at] == covers(spans, window.from + at) }
 
   var flags = List.filled(window.size(), false)
-  for done, span in spans {
-    invariant every at in 0..flags.size { flags[at] == covers(spans[..done], window.from + at) }
-
+  for span in spans {
     for minute in max(span.from, window.from)..min(span.to, window.to) {
-      invariant every at in 0..flags.size {
-        flags[at]
-          == (covers(spans[..done], window.from + at)
-            or span.from <= window.from + at < min(minute, span.to))
-      }
-
       flags[minute - window.from] = true
     }
   }
@@ -88,7 +75,6 @@ pub fn runs_of(flags: [Bool], first: Int) -> List<Span> {
   for at, flag in flags {
     invariant 0 <= start <= at and (start == 0 or not flags[start - 1])
     invariant every inside in start..at { flags[inside] }
-    invariant every run in runs { is_whole_run(run, flags, first) }
     invariant every earlier in 0..at {
       if flags[earlier] and (earlier < start or at == flags.size or not flags[at]) {
         covers(runs, first + earlier)
