@@ -6,6 +6,13 @@
   laptop that stays shut for a week shouldn't turn that week into one stretch, so a stretch ends
   there, and is marked unconfirmed. Later reports can only make it longer.
 - **Is there more than one owner?** Taken as no: one server keeps one person's diary.
+- **Does effort add up when two devices are active in one minute?** Taken as yes: the minute counts
+  once, and both devices' presses count. So a remote desktop has to be counted at one end only.
+- **May a real layout be backdated?** Taken as yes, for a switch that the owner forgot to note, but
+  only if they ask for it as a correction. The counts themselves never change.
+- **Can a wrong report be withdrawn, or old history be deleted?** The spec doesn't ask, so neither can.
+- **May a coach see today?** Taken as yes, along with the times of breaks and of the longest stretch.
+  A coach who asks again and again can watch today's totals grow.
 
 ## Rules that must always hold
 
@@ -20,3 +27,25 @@
 6. My coach sees daily totals and rest patterns, and nothing else. A computer's token only reports
    for that computer.
 7. What I typed is never stored: only how often each key was pressed in a minute.
+
+## Other rules
+
+- A device that was off has to report that time as idle when it's back, or it stays unconfirmed.
+- Only minutes that have ended by the server's clock can be reported or shown.
+- A report may overlap earlier ones if it agrees with them. If it doesn't, all of it is refused.
+- A count of 0 is no activity. Two spellings of one shortcut in a minute are added together.
+- A device can't be retired before its last reported minute, and its name is never used again. A
+  retired device can be given a new token, to send what it still owes.
+- Before a device has its first layout, all of its keys are unplaced.
+- Weights, the time zone and a break's length apply to all of history, so that days can be compared.
+- Any key or click with a modifier held is a shortcut, so a capital letter is one.
+- A stretch is shown whole, with all of its effort, in each day or period that it touches. A break is
+  judged whole too, but each day lists only its own part, which may be shorter than a break.
+- A stretch is confirmed once a break's length on either side of it has passed and been reported too.
+- Equal efforts are ranked by name, and equal stretches by time.
+- Names have 1 to 40 of a-z, 0-9, - and _. Times and dates are from 2000 to 2999. A weight is 0 to
+  1,000, and a break's length is 1 to 240 minutes.
+- A view covers at most 366 days, or 31 for the timeline, and a ranking at most 1,000 lines.
+- A report has at most 4 MiB, 10,080 listed minutes, 1,000 names in a minute and 100,000 for a count.
+- There can be 100 devices, 100 coaches and 1,000 layouts. A device can have 1,000 switches of layout,
+  and 1,000 separate reported spans, after which it has to fill a gap before it leaves another.

@@ -1,3 +1,105 @@
 # Typing Load Diary
 
-An HTTP service that totals hand effort from the key counts of several computers.
+An HTTP service that shows a programmer with sore hands where the strain comes from. Each of your
+computers posts per-minute counts of keys, shortcuts and clicks, and never the text. The service
+charges them to fingers by dated layouts and your own weights, finds the real breaks across all of
+the computers, and ranks the shortcuts and unbroken stretches that cost the most. You can replay the
+past under another layout, and give a coach a token that shows only daily totals and rest patterns.
+
+The program that counts the keys on each computer isn't part of this project.
+
+## Running it
+
+    stet build
+    export OWNER_TOKEN=$(openssl rand -hex 16)
+    tmp/main &
+
+It listens on `HOST`:`PORT` (127.0.0.1:8080) and keeps its data in the folder `DATA` (data). To reach
+it from other computers, put it behind a proxy that does TLS, and list its names in `HOSTS`.
+
+    owner() { curl -s -H "Authorization: Bearer $OWNER_TOKEN" "127.0.0.1:8080$@"; echo; }
+
+    # Save two layouts, add a computer, and say which layout it has.
+    owner /layouts/qwerty -X PUT --json @layouts/qwerty.json > /dev/null
+    owner /layouts/colemak -X PUT --json @layouts/colemak.json > /dev/null
+    DESK=$(owner /devices --json '{"name": "desk", "since": "2027-01-04T09:00:00Z"}' |
+      sed 's/.*"token":"\([^"]*\)".*/\1/')
+    owner /devices/desk/layouts/2027-01-04T09:00:00Z -X PUT --json '{"layout": "qwerty"}'
+
+    # The computer accounts for an hour. The minutes that it doesn't list were idle.
+    curl -s 127.0.0.1:8080/reports -H "Authorization: Bearer $DESK" --json '{
+      "from": "2027-01-04T09:00:00Z", "to": "2027-01-04T10:00:00Z", "minutes": [
+        {"at": "2027-01-04T09:10:00Z", "counts": {"e": 40, "t": 31, "left_ctrl+c": 6}},
+        {"at": "2027-01-04T09:12:00Z", "counts": {"e": 12, "left_click": 9}}]}'
+
+    owner '/days?from=2027-01-04&to=2027-01-04'
+    owner '/load?from=2027-01-04&to=2027-01-04'
+    owner '/replay?layout=colemak&from=2027-01-04&to=2027-01-04'
+
+## Routes
+
+Every route but `GET /healthz` takes a bearer token, which is the owner's unless it says otherwise.
+
+| Route | What it does |
+|-|-|
+| `POST /reports` | **A device's token.** Accounts for the minutes from `from` up to `to`. It's safe to send again |
+| `GET /device` | **A device's token.** Shows that device, with the spans that it has reported |
+| `GET /days` | **The owner's or a coach's token.** Each day's totals, minutes, breaks and longest stretch |
+| `GET /load` | Effort by finger, device, shortcut and key, largest first |
+| `GET /stretches` | Unbroken stretches by effort, each with its costliest shortcuts |
+| `GET /timeline` | Which minutes were active, rest or unconfirmed, and what each device has yet to report |
+| `GET /replay?layout=NAME` | The load as recorded and as it would have been. Add `device=NAME` to change only one |
+| `GET`, `POST /devices` | Lists devices, or adds `{"name", "since"?}` and shows its token once |
+| `POST /devices/:name/token` | Replaces a device's token |
+| `POST /devices/:name/retire` | Takes `{"until"?}`. Stops waiting for its reports from then on, and revokes its token |
+| `PUT`, `DELETE /devices/:name/layouts/:from` | Sets `{"layout"}` from a time on. If that affects reported minutes, it takes `?correct_history=true` |
+| `GET /layouts`; `GET`, `PUT`, `DELETE /layouts/:name` | Layouts, as in layouts/qwerty.json. One that a device has or had can't change |
+| `GET`, `PATCH /weights` | The weights below |
+| `GET`, `PATCH /settings` | `time_zone` (UTC) and `min_break_minutes` (5) |
+| `GET`, `POST /coaches`; `DELETE /coaches/:name` | Lists coaches, adds `{"name"}` and shows the token once, or revokes it |
+
+The five views take the dates `from` and `to`, which are both included, and default to the last seven
+days. Rankings take a `limit` (20). Times are whole minutes in RFC 3339, and a span doesn't include
+its `to`. A refusal looks like `{"error": "already_reported", "message": "…"}`.
+
+**Names in `counts`.** A key is named for what it types, and not for where it is: one character that
+isn't a capital, or a name that's listed in src/strokes.stet, such as `space`, `f5` or `left_click`.
+A shortcut has its modifiers first, as in `left_ctrl+left_shift+t`, and a capital is `left_shift+a`.
+Count each press under one name only.
+
+**Effort.** A press costs the weight of its finger (`fingers`) plus that of its `reach`, or
+`unplaced` if the layout lacks the key. A mouse button adds `click`. A shortcut is a press of each of
+its keys, where each modifier adds `held`, and also `same_hand` if that hand presses the last key too.
+
+**Minutes.** A minute is `active` if any device counted something, and `rest` if every device in
+service has reported it idle. Otherwise it's `unconfirmed`, or `untracked` if no device was in
+service. An active minute that still awaits another device is also counted in `active_unconfirmed`.
+A break is at least `min_break_minutes` of rest in a row, and a stretch is activity with no pause
+that long. A day, a period or a stretch is `confirmed` once it's over and fully reported.
+
+## What's proved, and what's tested
+
+Proved, given what was read from the store:
+- A minute is marked rest exactly when some device was in service, each one in service has reported
+  it, and none was active. It's marked unconfirmed exactly when one of them hasn't reported it.
+- Each minute goes into just one of active, rest, unconfirmed and untracked, however many devices
+  were used in it.
+- Every break that's found is all rest and long enough, and no real break is missed. Every active
+  minute is in a stretch, no stretch has a pause as long as a break, and two stretches are at least a
+  break apart.
+- The effort by finger, by stroke and by device each add up to the total, as do the two hands and the
+  unplaced keys.
+- The layout that's chosen for a minute comes from the device's latest switch by then.
+
+Proved of the routes:
+- None changes or removes recorded counts, or adds any to a minute that was already reported.
+- The replay route is one that can't save.
+- All are the owner's alone, but for `/days`, `/device`, `/reports` and `/healthz`.
+
+Checked on every change: a reported minute stays reported, and a layout that's in use stays as it is.
+
+Only tested: reading the right rows for a period, what a press costs, the rankings, time zones and
+midnight, when something is `confirmed`, who may call `/days`, `/device` and `/reports`, what a
+coach's reply holds, and that typed text is refused. The tests compare the server with a plain model,
+race its writes, fail its disk, and run the built program on a year of typing, of which each view
+takes about a second.
