@@ -691,3 +691,89 @@ test "the server agrees with a plain diary when much is going on" {
 
   compare_with_model(since, min_break, deeds, actions)
 }
+
+// In Kathmandu, a day ends at 18:15 UTC. The desk is used on both sides of two such midnights, and
+// it owes part of the evening that follows. An e costs 15 on QWERTY and 11 on Colemak.
+fn record_around_midnights() {
+  save_layouts()
+  desk = add_device("desk", "02-27T00:00")
+  _ = switch_layout("desk", "02-27T00:00", "qwerty")
+  sent = report(desk, "02-27T00:00", "02-28T18:20", [
+    ("02-27T18:14", `{"e":1}`),
+    ("02-27T18:30", `{"e":10}`),
+    ("02-28T18:14", `{"e":100}`),
+    ("02-28T18:15", `{"e":1000}`),
+  ])
+
+  expect sent.status() == 200
+  expect report(desk, "02-28T23:00", "01:00", [("02-28T23:30", `{"e":10000}`)]).status() == 200
+}
+
+fn set_zone(name: Str) {
+  expect owner().patch("/settings", json.object().put("time_zone", name).finish()).status() == 200
+}
+
+test "every view's days are those of the owner's time zone" {
+  with_server(() => {
+    record_around_midnights()
+    set_zone("Asia/Kathmandu")
+    sunday: Str = "from=2027-02-28&to=2027-02-28"
+
+    days = add_coach("kim").get("/days?{sunday}")
+    expect days.text_at("time_zone") == "Asia/Kathmandu"
+    expect days.int_at("days.0.totals.keys") == 110 and days.json_at("days.0.confirmed") == "true"
+    expect days.json_at("days.0.minutes")
+      == `{"active":2,"rest":1438,"unconfirmed":0,"untracked":0,"active_unconfirmed":0}`
+    expect spans_at(days, "days.0.breaks")
+      == [(at("02-27T18:15"), at("02-27T18:30")), (at("02-27T18:31"), at("02-28T18:14"))]
+
+    load = owner().get("/load?{sunday}")
+    expect load.int_at("load.totals.keys") == 110 and load.json_at("confirmed") == "true"
+
+    expect spans_at(owner().get("/stretches?{sunday}"), "stretches")
+      == [(at("02-28T18:14"), at("02-28T18:16")), (at("02-27T18:30"), at("02-27T18:31"))]
+
+    timeline = spans_at(owner().get("/timeline?{sunday}"), "segments")
+    expect timeline.first()?.0 == at("02-27T18:15") and timeline.last()?.1 == at("02-28T18:15")
+
+    replay = owner().get("/replay?layout=colemak&{sunday}")
+    expect replay.json_at("days") == `[{"date":"2027-02-28","recorded":1650,"proposed":1210}]`
+    expect replay.json_at("confirmed") == "true"
+
+    // The same counts fall on other days once the zone is changed back.
+    set_zone("UTC")
+    in_utc = owner().get("/load?{sunday}")
+    expect in_utc.int_at("load.totals.keys") == 11_100 and in_utc.json_at("confirmed") == "false"
+  })
+}
+
+test "a view with no dates ends on the owner's today" {
+  with_server(() => {
+    save_layouts()
+    set_zone("Pacific/Honolulu")  // where it's still Sunday
+    for path in ["/load", "/stretches", "/timeline", "/replay?layout=qwerty"] {
+      view = owner().get(path)
+      expect view.text_at("from") == "2027-02-22" and view.text_at("to") == "2027-02-28"
+    }
+
+    expect owner().get("/days").text_at("days.6.date") == "2027-02-28"
+  })
+}
+
+test "the hour that the clocks repeat makes its day longer" {
+  with_server(() => {
+    set_zone("Europe/Berlin")
+    added = owner().post("/devices", `{"name":"desk","since":"2026-10-24T00:00:00+02:00"}`)
+    body = [
+      `{"from":"2026-10-24T00:00:00+02:00","to":"2026-10-27T00:00:00+01:00","minutes":[`,
+      `{"at":"2026-10-25T02:30:00+02:00","counts":{"a":1}},`,
+      `{"at":"2026-10-25T02:30:00+01:00","counts":{"a":10}},`,
+      `{"at":"2026-10-25T23:59:00+01:00","counts":{"a":100}}]}`,
+    ].join("")
+
+    expect with_token("desk", added.text_at("token")).post("/reports", body).status() == 200
+    days = owner().get("/days?from=2026-10-24&to=2026-10-26")
+    expect [0, 1, 2].map(day => days.int_at("days.{day}.totals.keys")) == [0, 111, 0]
+    expect [0, 1, 2].map(day => days.int_at("days.{day}.minutes.rest")) == [1440, 1497, 1440]
+  })
+}
