@@ -23,6 +23,14 @@ pub fn breaks_of(marks: [Mark], first: Int, min_break: Int) -> List<Span> {
     found.to - found.from >= min_break and is_all_rest(marks, found.from - first, found.to - first)
   }
 
+  // One rest is one break: it's never cut short, split in two or listed twice.
+  claim every found in result {
+    not is_all_rest(marks, found.from - first - 1, found.from - first)
+      and not is_all_rest(marks, found.to - first, found.to - first + 1)
+  }
+
+  claim spans.are_apart(result)
+
   // No real break is missed.
   claim every start in 0..marks.size, at in start..start + min_break {
     if is_all_rest(marks, start, start + min_break) { spans.covers(result, first + at) }
@@ -59,6 +67,11 @@ pub fn stretches_of(marks: [Mark], first: Int, min_break: Int) -> List<Span> {
 
 // A stretch can still change until it has been reported along with a break's length on either side.
 pub fn is_confirmed(stretch: Span, marks: [Mark], first: Int, min_break: Int) -> Bool {
+  require stretch.from <= stretch.to and min_break >= 1
+  claim result == every at in stretch.from - min_break - first..stretch.to + min_break - first {
+    0 <= at < marks.size and not marks[at].is_unconfirmed
+  }
+
   around =
     marks.slice(stretch.from - min_break - first, stretch.to + min_break - first) else return false
   not around.any(mark => mark.is_unconfirmed)

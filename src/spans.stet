@@ -19,6 +19,11 @@ pub fn Span.overlap(self, other: Span) -> Span? {
 
 pub fn covers(spans: [Span], minute: Int) -> Bool { spans.any(span => span.has(minute)) }
 
+// Whether the spans are in order, with a gap between each two.
+pub spec fn are_apart(spans: [Span]) -> Bool {
+  every later in 0..spans.size, earlier in 0..later { spans[earlier].to < spans[later].from }
+}
+
 // Returns `spans` with the minutes of `added` too. If they were in order with a gap between each
 // two, they still are.
 pub fn with_span(spans: [Span], added: Span) -> List<Span> {
@@ -67,6 +72,7 @@ pub spec fn is_whole_run(run: Span, flags: [Bool], first: Int) -> Bool {
 // Returns each unbroken run of true flags, in order. `flags[0]` is about the minute `first`.
 pub fn runs_of(flags: [Bool], first: Int) -> List<Span> {
   claim every run in result { is_whole_run(run, flags, first) }
+  claim are_apart(result)
   claim every at in 0..flags.size {
     if flags[at] { covers(result, first + at) }
   }
@@ -74,6 +80,11 @@ pub fn runs_of(flags: [Bool], first: Int) -> List<Span> {
   var runs = List<Span>(), start = 0
   for at, flag in flags {
     invariant 0 <= start <= at and (start == 0 or not flags[start - 1])
+    invariant are_apart(runs)
+    invariant every run in runs {
+      run.to < first + start or (run.to == first + at and (at == flags.size or not flags[at]))
+    }
+
     invariant every inside in start..at { flags[inside] }
     invariant every earlier in 0..at {
       if flags[earlier] and (earlier < start or at == flags.size or not flags[at]) {

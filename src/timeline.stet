@@ -18,6 +18,7 @@ pub Status is Json
 pub fn Mark.status(self) -> Status {
   claim (result is :active) == @is_active
   claim (result is :rest) == (@is_tracked and not @is_active and not @is_unconfirmed)
+  claim (result is :unconfirmed) == (@is_unconfirmed and not @is_active)
 
   if @is_active { return :active }
   if @is_unconfirmed { return :unconfirmed }
@@ -70,6 +71,11 @@ pub fn marks_of(sources: [Source], window: Span) -> List<Mark> {
 
 // The parts of `window` that a device has yet to report.
 pub fn Source.unreported(self, window: Span) -> List<Span> {
+  claim every minute: Int {
+    spans.covers(result, minute)
+      == (window.has(minute) and @in_service.has(minute) and not spans.covers(@reported, minute))
+  }
+
   owed = @in_service.overlap(window) else return []
   spans.runs_of(spans.flags_of(@reported, owed).map(is_reported => not is_reported), owed.from)
 }
@@ -86,6 +92,9 @@ pub data MinuteTotals is Json {
 pub fn minute_totals(marks: [Mark]) -> MinuteTotals {
   claim result.active + result.rest + result.unconfirmed + result.untracked == marks.size
   claim result.active == marks.count(mark => mark.is_active)
+  claim result.rest
+    == marks.count(mark => mark.is_tracked and not mark.is_active and not mark.is_unconfirmed)
+  claim result.unconfirmed == marks.count(mark => mark.is_unconfirmed and not mark.is_active)
   claim result.unconfirmed + result.active_unconfirmed == marks.count(mark => mark.is_unconfirmed)
 
   MinuteTotals {
