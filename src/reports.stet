@@ -30,7 +30,26 @@ data SentReport is Json { from: Stamp, to: Stamp, minutes: SentMinutes }
 data Report { span: Span, active: Map<Int, Counts> }
   where every minute, _ in active { span.has(minute) }
 
+// Whether `report` has the span that was sent, and the counts of each minute that has any.
+spec fn Report.is_all_of(self, sent: SentReport) -> Bool {
+  @span.from == sent.from.minute
+    and @span.to == sent.to.minute
+    and every entry in sent.minutes {
+      read_counts(entry.counts) is some(counts)
+        and @active.get(entry.at.minute) == if counts.is_empty() { none } else { some(counts) }
+    }
+    and every minute, _ in @active { sent.minutes.any(entry => entry.at.minute == minute) }
+}
+
 fn read_report(sent: SentReport) -> Report {
+  claim if succeeds { result.is_all_of(sent) }
+  claim succeeds
+    == (sent.from.minute < sent.to.minute and every index, entry in sent.minutes {
+      sent.from.minute <= entry.at.minute < sent.to.minute
+        and read_counts(entry.counts) is not none
+        and every earlier in 0..index { sent.minutes[earlier].at.minute != entry.at.minute }
+    })
+
   span = Span { from: sent.from.minute, to: sent.to.minute }
   if span.from >= span.to {
     fail error.bad_request("from must be before to", code: "empty_span")
@@ -38,6 +57,25 @@ fn read_report(sent: SentReport) -> Report {
 
   var active = Map<Int, Counts>()
   for index, entry in sent.minutes {
+    invariant every done in 0..index {
+      span.has(sent.minutes[done].at.minute)
+        and active.has(sent.minutes[done].at.minute)
+        and identical(
+          active.get(sent.minutes[done].at.minute),
+          read_counts(sent.minutes[done].counts),
+        )
+        and every earlier in 0..done {
+          sent.minutes[earlier].at.minute != sent.minutes[done].at.minute
+        }
+    }
+
+    invariant every minute: Int {
+      if active.has(minute) {
+        any done in 0..index { sent.minutes[done].at.minute == minute }
+      }
+    }
+
+    prove entry.at.minute == sent.minutes[index].at.minute
     if not span.has(entry.at.minute) {
       fail error.bad_request("minutes[{index}] isn't between from and to", code: "outside_span")
     }
@@ -53,14 +91,47 @@ fn read_report(sent: SentReport) -> Report {
     )
   }
 
+  spec listed = active
   active.retain((_, counts) => not counts.is_empty())
+  prove every minute: Int {
+    active.get(minute)
+      == if listed.get(minute) is some(counts) and not counts.is_empty() {
+        some(counts)
+      } else {
+        none
+      }
+  }
+
   Report { span, active }
 }
 
 // The result is sorted, so the order in which keys were first pressed isn't kept.
 fn read_counts(sent: Map<Text, Count>) -> Counts? {
+  claim (result is not none) == every name, _ in sent { Stroke.parse(name) is not none }
+  claim if result is some(counts) {
+    counts.is_sorted() and every (_, count) in counts { count > 0 }
+  }
+
+  // Each stroke is counted as often as was sent, under all of its spellings.
+  claim if result is some(counts) {
+    every stroke: Stroke {
+      counts.sum(it => if it.0 == stroke { it.1 } else { 0 })
+        == sent.entry_list()
+          .sum(it => if Stroke.parse(it.key) == stroke { Int(it.value) } else { 0 })
+    }
+  }
+
   var totals = Map<Stroke, Int>()
   for name, count in sent {
+    invariant every _, total in totals { total > 0 }
+    invariant every wanted: Stroke {
+      totals.entry_list().sum(it => if it.key == wanted { it.value } else { 0 })
+          + _rest.entry_list()
+            .sum(it => if Stroke.parse(it.key) == wanted { Int(it.value) } else { 0 })
+        == sent.entry_list()
+          .sum(it => if Stroke.parse(it.key) == wanted { Int(it.value) } else { 0 })
+    }
+
     stroke = try Stroke.parse(name)
     if count > 0 { totals.get_or_insert(stroke, 0) += count }
   }
@@ -71,16 +142,54 @@ fn read_counts(sent: Map<Text, Count>) -> Counts? {
 data Receipt is Json { new_active_minutes: Int }
 
 fn receive(reporter: Reporter, request: Request, sent: SentReport) -> Response {
+  claim before record(_, _, report, _) { report.is_all_of(sent) }
+
   report = read_report(sent)
   database.write(request, reporter.caller, (state, tx) => {
+    claim if succeeds { record returned _ }
+
     added = record(edit state, reporter.device, report, minute_of(tx.now))
     http.json_of(200, Receipt { new_active_minutes: added })
   })
 }
 
+// Whether the report's minutes have ended, were in service and agree with what's recorded, and
+// the device has room for them.
+spec fn is_acceptable(report: Report, state: State, name: Str, now: Int) -> Bool {
+  device = state.devices.row(name) else return false
+  device.since <= report.span.from
+    and report.span.to <= now
+    and report.span.to <= (device.until else now)
+    and every minute in report.span.from..report.span.to {
+      recorded = state.counts.row((name, minute))
+      if recorded is not none or spans.covers(device.reported, minute) {
+        recorded == report.active.get(minute)
+      }
+    }
+    and spans.with_span(device.reported, report.span).size <= max_spans
+}
+
 // Returns how many active minutes were new. A report may overlap earlier ones if it agrees with
 // them, so a device that's unsure what arrived can just send it again.
 fn record(edit state: State, name: Str, report: Report, now: Int) -> Int {
+  // Each minute of an accepted report has just the counts that the report gives it, so none that
+  // was active can pass for rest.
+  claim if succeeds {
+    every minute in report.span.from..report.span.to {
+      state.counts.row((name, minute)) == report.active.get(minute)
+    }
+  }
+
+  // Those minutes are now reported, and no others are.
+  claim if succeeds {
+    every minute: Int {
+      state.has_reported(name, minute)
+        == ((old state).has_reported(name, minute) or report.span.has(minute))
+    }
+  }
+
+  claim succeeds == is_acceptable(report, old state, name, now)
+
   var device = error.found(state.devices.get(name))
   span = report.span
   if span.to > now {
@@ -92,11 +201,34 @@ fn record(edit state: State, name: Str, report: Report, now: Int) -> Int {
   }
 
   for row in state.counts.all().from((name, span.from)).before((name, span.to)) {
+    invariant every at in span.from..span.to {
+      if state.counts.row((name, at)) is some(recorded)
+          and _rest.rows_left().get((name, at)) is none {
+        report.active.get(at) == recorded
+      }
+    }
+
+    spec found = row.key().1
+    prove span.has(found) and identical(state.counts.row((name, found)), some(row.value()))
     if report.active.get(row.key().1) != row.value() { fail contradiction() }
+  }
+
+  prove every at in span.from..span.to {
+    if state.counts.row((name, at)) is some(recorded) { report.active.get(at) == recorded }
   }
 
   var added = 0
   for minute, counts in report.active {
+    invariant every at in span.from..span.to {
+      if report.active.has(at) and not _rest.has(at) {
+        state.counts.row((name, at)) == report.active.get(at)
+          and (not spans.covers(device.reported, at)
+            or (old state).counts.row((name, at)) is not none)
+      } else {
+        identical(state.counts.row((name, at)), (old state).counts.row((name, at)))
+      }
+    }
+
     invariant every other: Text, at: Int {
       identical(state.counts.row((other, at)), (old state).counts.row((other, at)))
         or (other == name and span.has(at) and not spans.covers(device.reported, at))

@@ -65,7 +65,7 @@ pub type State {
 
 pub State is store.Tables
 
-fn State.has_reported(self, device: Str, minute: Int) -> Bool {
+pub fn State.has_reported(self, device: Str, minute: Int) -> Bool {
   @devices.get(device) is some(found) and spans.covers(found.reported, minute)
 }
 

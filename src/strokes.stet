@@ -51,6 +51,8 @@ pub Stroke is Equal, Ordered, store.Row
 // Reads a name such as "e", "left_click" or "left_ctrl+left_shift+t". The modifiers may come in any
 // order.
 pub fn Stroke.parse(name: Str) -> Stroke? {
+  claim if result is some(stroke) { is_key(stroke.key) }
+
   var held: u16 = 0, rest = name
   while rest.cut('+') is (first, some(after)) and modifier_bit(first) is some(bit) {
     if (held & bit) != 0 { return none }
