@@ -22,15 +22,23 @@ pub type Owner = http.Staff<Text>
 pub type OwnerOrCoach = verbs.HasRole<Text, coach_role>
 
 // A device that's calling with its own token. Not even the owner may report in its place.
-pub check Reporter { pub caller: http.SignedIn<Text>, pub device: Text }
+pub check Reporter { pub readonly caller: http.SignedIn<Text> }
 
 pub Reporter is verbs.Caller<Text> {
   checks = ["device"]
 
   fn admit(take by: http.SignedIn<Text>, _given: (), edit _tx: verbs.NoDatabase) -> Reporter {
-    device: Text = by.id.strip_prefix(device_prefix) else fail error.forbidden()
-    Reporter { caller: by, device }
+    _ = device_of(by.id)
+    Reporter { caller: by }
   }
+}
+
+// The device that a caller is. Any other caller is refused.
+pub fn device_of(caller_id: Str) -> Text {
+  claim succeeds == caller_id.starts_with("device:")
+  claim if succeeds { caller_id == "device:{result}" }
+
+  caller_id.strip_prefix(device_prefix) else fail error.forbidden()
 }
 
 // Replaces any token that the device had.

@@ -7,7 +7,7 @@ import server/verbs { Verbs }
 import ./access { Owner, Reporter }
 import ./minutes { Interval, Stamp, minute_of }
 import ./schedule
-import ./state { database, Device, Name }
+import ./state { database, Device, Name, State }
 
 const max_devices = 100
 const max_switches = 1_000
@@ -53,7 +53,24 @@ fn list(_: Owner, request: Request) -> DeviceList {
 }
 
 fn show_own(reporter: Reporter) -> DeviceReply {
-  reply_for(reporter.device, error.found(database.state().devices.get(reporter.device)))
+  claim if succeeds {
+    any own_reply(_, name) returned reply {
+      reporter.caller.id == "device:{name}" and reply == result
+    }
+  }
+
+  own_reply(database.state(), access.device_of(reporter.caller.id))
+}
+
+// The reply is made from that device's row, and from nothing else in the diary.
+fn own_reply(state: State, name: Str) -> DeviceReply {
+  claim if state.devices.row(name) is some(device) {
+    succeeds and result == reply_for(name, device)
+  } else {
+    fails refusal and identical(refusal, error.not_found())
+  }
+
+  reply_for(name, state.devices.get(name) else fail error.not_found())
 }
 
 // Returns the minute that was sent, or the present one if none was.

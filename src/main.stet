@@ -32,6 +32,11 @@ fn add_routes(edit router: http.Router<Text>) {
       or route.text == "GET /healthz"
   }
 
+  // Of those, only a report saves anything.
+  claim before http.Router.adds(_, route, _) {
+    route.entry is :staff or not route.writes or route.text == "POST /reports"
+  }
+
   devices.add_routes(edit router)
   reports.add_routes(edit router)
   layout_routes.add_routes(edit router)

@@ -7,6 +7,7 @@ import tasks
 import time
 import server/access_test { Customer }
 import server/request_search
+import server/two_worlds
 import ./model {
   Computer, Doing, Keyboard, Minute, Model, midnight, minutes_in, runs_where, world_size,
 }
@@ -775,5 +776,24 @@ test "the hour that the clocks repeat makes its day longer" {
     days = owner().get("/days?from=2026-10-24&to=2026-10-26")
     expect [0, 1, 2].map(day => days.int_at("days.{day}.totals.keys")) == [0, 111, 0]
     expect [0, 1, 2].map(day => days.int_at("days.{day}.minutes.rest")) == [1440, 1497, 1440]
+  })
+}
+
+// The names sort next to each other, so a walk that strayed from one's rows would find the other's.
+test "a device can't tell what another one reported, or what the owner has set for it" {
+  other_name = each<Str>("des", "desk-2")
+  two_worlds.run(with_server, worlds => {
+    _ = owner().put("/layouts/mine", `{"keys":{"a":{"finger":"left_pinky","reach":"home"}}}`)
+    (desk, other) = (add_device("desk", "08:00"), add_device(other_name, "08:00"))
+    _ = worlds.secretly(owner: owner(), outsiders: [desk, anonymous()], () => {
+      _ = switch_layout(other_name, "08:00", "mine")
+      _ = report(other, "08:00", "08:30", [("08:10", one_key), ("08:20", one_key)])
+      retire(other_name, "08:30")
+    })
+
+    // These would be a repeat and a contradiction of the other's report.
+    expect report(desk, "08:00", "08:15", [("08:10", one_key)]).int_at("new_active_minutes") == 1
+    expect report(desk, "08:15", "09:00").status() == 200
+    worlds.also_get(["/device?name={other_name}", "/device?device={other_name}"])
   })
 }

@@ -148,7 +148,7 @@ fn receive(reporter: Reporter, request: Request, sent: SentReport) -> Response {
   database.write(request, reporter.caller, (state, tx) => {
     claim if succeeds { record returned _ }
 
-    added = record(edit state, reporter.device, report, minute_of(tx.now))
+    added = record(edit state, access.device_of(tx.user_id), report, minute_of(tx.now))
     http.json_of(200, Receipt { new_active_minutes: added })
   })
 }

@@ -31,6 +31,8 @@ pub fn with_span(spans: [Span], added: Span) -> List<Span> {
     covers(result, minute) == (covers(spans, minute) or added.has(minute))
   }
 
+  claim every span in spans { result.any(wider => wider.includes(span)) }
+
   var earlier = List<Span>(), later = List<Span>(), joined = added
   for span in spans {
     if span.to < joined.from {

@@ -5,6 +5,7 @@ import tzdata
 import zone { Zone }
 import server/saved_state { Tx }
 import server/store
+import ./access
 import ./layouts { Layout }
 import ./schedule { Switch }
 import ./spans { Span }
@@ -84,7 +85,7 @@ pub State is saved_state.Stored {
 
   fn rules(before: State, after: State, edit tx: Tx) {
     // A new table won't compile until it's listed here.
-    State { settings: _, weights: _, devices, layouts, counts, tokens: _ } = after
+    State { settings, weights, devices, layouts, counts, tokens } = after
 
     counts_are_fixed = counts.all_old_rows(before.counts, _ => false)
     kept_counts_are_fixed = tx.keeps_rule("recorded counts never change", counts_are_fixed)
@@ -104,7 +105,31 @@ pub State is saved_state.Stored {
       was.reported.all(span => device.reported.any(wider => wider.includes(span)))
     })
 
-    tx.guard_rule("a reported minute stays reported", reports_stay)
+    kept_reports_stay = tx.keeps_rule("a reported minute stays reported", reports_stay)
+    proved require kept_reports_stay
+
+    reports_are_own = devices.all_changes(before.devices, (name, old_device, new_device) => {
+      tx.user_id == "device:{name}"
+        or (new_device?.reported else []) == (old_device?.reported else [])
+    })
+
+    kept_reports_are_own =
+      tx.keeps_rule("only a device's own token reports for it", reports_are_own)
+    proved require kept_reports_are_own
+
+    only_reports = settings == before.settings
+      and weights == before.weights
+      and layouts.all_changes(before.layouts, (_, _, _) => false)
+      and tokens.all_changes(before.tokens, (_, _, _) => false)
+      and devices.all_changes(before.devices, (_, old_device, new_device) => {
+        old_device is some(was)
+          and new_device is some(device)
+          and device == Device { ..was, reported: device.reported }
+      })
+
+    // A proof doesn't know that the owner's routes run with the owner's role.
+    is_owner = tx.role == access.owner_role
+    tx.guard_rule("only the owner does anything but report", is_owner or only_reports)
 
     used_layouts_are_fixed = layouts.all_changes(before.layouts, (name, _, _) => {
       not before.is_layout_in_use(name) and not after.is_layout_in_use(name)

@@ -11,13 +11,23 @@ fn sample_state() -> State {
   state
 }
 
-fn is_allowed(make_edit: fn(edit State)) -> Bool { is_allowed_from(sample_state(), make_edit) }
+table Caller | id: Str         | role: Int {
+  owner      | "OWNER_TOKEN"   | 3
+  coach      | "coach:desk"    | 2
+  desk       | "device:desk"   | 1
+  laptop     | "device:laptop" | 1
+}
 
-fn is_allowed_from(before: State, make_edit: fn(edit State)) -> Bool {
-  var after = copy before, tx = saved_state.fake_tx("", Moment.epoch())
+// The name of the first rule that the change breaks, if it breaks any.
+fn broken_rule(by: Caller, make_edit: fn(edit State)) -> Text? {
+  broken_rule_from(sample_state(), by, make_edit)
+}
+
+fn broken_rule_from(before: State, by: Caller, make_edit: fn(edit State)) -> Text? {
+  var after = copy before, tx = saved_state.fake_tx(by.id, Moment.epoch(), by.role)
   make_edit(edit after)
   saved_state.run_rules(before, after, edit tx)
-  tx.broken_rule is none
+  tx.broken_rule.map(rule => copy Str(rule.text()))
 }
 
 fn set_reported(edit state: State, from: Int, to: Int) {
@@ -25,34 +35,77 @@ fn set_reported(edit state: State, from: Int, to: Int) {
 }
 
 test "recorded counts never change" {
-  expect not is_allowed(state => state.counts.put(("desk", 12), one_press(2)))
-  expect not is_allowed(state => state.counts.remove(("desk", 12)))
+  rule: Str = "recorded counts never change"
+  expect broken_rule(:desk, state => state.counts.put(("desk", 12), one_press(2))) == rule
+  expect broken_rule(:desk, state => state.counts.remove(("desk", 12))) == rule
+}
+
+fn report_minute_20(edit state: State) {
+  state.counts.put(("desk", 20), one_press(1))
+  set_reported(edit state, 10, 21)
 }
 
 test "counts only arrive with the first report of their minute" {
-  expect not is_allowed(state => state.counts.put(("desk", 13), one_press(1)))
-  expect not is_allowed(state => state.counts.put(("desk", 20), one_press(1)))
-  expect is_allowed(state => {
-    state.counts.put(("desk", 20), one_press(1))
-    set_reported(edit state, 10, 21)
-  })
+  rule: Str = "counts only arrive with the first report of their minute"
+  expect broken_rule(:desk, state => state.counts.put(("desk", 13), one_press(1))) == rule
+  expect broken_rule(:desk, state => state.counts.put(("desk", 20), one_press(1))) == rule
+  expect broken_rule(:desk, report_minute_20) is none
 }
 
 test "a reported minute stays reported" {
-  expect not is_allowed(state => set_reported(edit state, 11, 30))
-  expect not is_allowed(state => state.devices.remove("desk"))
+  rule: Str = "a reported minute stays reported"
+  expect broken_rule(:desk, state => set_reported(edit state, 11, 30)) == rule
+  expect broken_rule(:owner, state => state.devices.remove("desk")) == rule
+}
+
+test "only a device's own token reports for it" {
+  rule: Str = "only a device's own token reports for it"
+  by = each(Caller.owner, :coach, :laptop)
+  expect broken_rule(by, report_minute_20) == rule
+  expect broken_rule(by, state => set_reported(edit state, 10, 21)) == rule
+  expect broken_rule(by, state => {
+    state.devices.put("pi", Device { since: 0, reported: [Span { from: 0, to: 1 }] })
+  }) == rule
+}
+
+type OwnersEdit = setting | weight | layout | token | new_device | retirement
+
+fn make_owners_edit(edit state: State, kind: OwnersEdit) {
+  match kind {
+    :setting => state.settings.min_break_minutes = 1
+    :weight => state.weights.held = 0
+    :layout => state.layouts.put("mine", Layout { keys: Map() })
+    :token => state.tokens.put("coach:kim", Token { hash: "00", role: 2 })
+    :new_device => state.devices.put("pi", Device { since: 0 })
+    :retirement => {
+      _ = state.devices.update("desk", desk => { desk.until = 20 })
+    }
+  }
+}
+
+test "only the owner does anything but report" {
+  kind = each(OwnersEdit.all)
+  expect broken_rule(:owner, state => make_owners_edit(edit state, kind)) is none
+  expect broken_rule(each(Caller.coach, :desk), state => make_owners_edit(edit state, kind))
+    == "only the owner does anything but report"
 }
 
 test "a device's layouts exist" {
-  expect not is_allowed(state => {
-    _ = state.devices.update("desk", desk => desk.switches.push(Switch { from: 0, layout: "none" }))
-  })
+  expect broken_rule(:owner, state => {
+    _ = state.devices.update("desk", desk => desk.switches.push(Switch {
+      from: 20,
+      layout: "none",
+    }))
+  }) == "a device's layouts exist"
 }
 
 test "a layout that's in use never changes" {
   var before = sample_state()
   before.layouts.put("mine", Layout { keys: Map() })
   _ = before.devices.update("desk", desk => desk.switches.push(Switch { from: 0, layout: "mine" }))
-  expect not is_allowed_from(before, state => state.layouts.remove("mine"))
-  expect is_allowed_from(before, state => state.layouts.put("other", Layout { keys: Map() }))
+  expect broken_rule_from(before, :owner, state => state.layouts.remove("mine"))
+    == "A device has or had this layout, so save your changes under another name."
+  expect broken_rule_from(before, :owner, state => state.layouts.put("other", Layout {
+    keys: Map(),
+  })) is none
 }
