@@ -7,7 +7,7 @@ import server/verbs { Verbs }
 import ./access { Owner, Reporter }
 import ./minutes { Interval, Stamp, minute_of }
 import ./schedule
-import ./state { database, Device, Name, State }
+import ./state { database, Consent, Device, Name, State }
 
 const max_devices = 100
 const max_switches = 1_000
@@ -127,7 +127,6 @@ fn retire(owner: Owner, request: Request, name: Str, sent: Retirement) -> Respon
   })
 }
 
-data Consent is http.Query { correct_history: Bool = false }
 data SentSwitch is Json { layout: Name }
 
 fn switch_layout(
@@ -141,8 +140,7 @@ fn switch_layout(
   database.write(request, owner, (state, _) => {
     device = error.found(state.devices.get(name))
     if not state.layouts.has(sent.layout) { fail error.conflict(code: "unknown_layout") }
-    changed = with_switch(device, from.minute, sent.layout, consent)
-    state.devices.put(name, changed)
+    changed = set_switch(edit state, name, device, from.minute, sent.layout, consent)
     http.json_of(200, reply_for(name, changed))
   })
 }
@@ -157,23 +155,35 @@ fn remove_switch(
   database.write(request, owner, (state, _) => {
     device = error.found(state.devices.get(name))
     if not device.switches.any(switch => switch.from == from.minute) { fail error.not_found() }
-    state.devices.put(name, with_switch(device, from.minute, none, consent))
+    _ = set_switch(edit state, name, device, from.minute, none, consent)
     http.empty(204)
   })
 }
 
 // The owner may have forgotten to note a switch, so the past can be corrected. But they have to ask
 // for that, or someone who only meant to try a layout would change their totals.
-fn with_switch(device: Device, from: Int, layout: Text?, consent: Consent) -> Device {
-  if not consent.correct_history
-      and schedule.changes_history(device.switches, from, layout, device.reported) {
-    fail error.conflict(
-      "reported minutes would get another layout, which takes correct_history=true",
-      code: "changes_history",
-    )
+fn set_switch(
+  edit state: State,
+  name: Str,
+  device: Device,
+  from: Int,
+  layout: Text?,
+  consent: Consent,
+) -> Device {
+  switches = schedule.with_switch(device.switches, from, layout)
+  if schedule.changes_history(device.switches, switches, device.reported) {
+    if not consent.correct_history {
+      fail error.conflict(
+        "reported minutes would get another layout, which takes correct_history=true",
+        code: "changes_history",
+      )
+    }
+
+    state.note_correction(consent)
   }
 
-  switches = schedule.with_switch(device.switches, from, layout)
   if switches.size > max_switches { fail error.conflict(code: "too_many_switches") }
-  Device { ..device, switches }
+  changed = Device { ..device, switches }
+  state.devices.put(name, changed)
+  changed
 }

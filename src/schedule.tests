@@ -23,7 +23,7 @@ test "history changes just when a reported minute gets another layout" (
       if layout_at(switches, minute) != layout_at(changed, minute) { differs = true }
     }
 
-    expect changes_history(switches, from, layout, [reported]) == differs
+    expect changes_history(switches, changed, [reported]) == differs
     switches = changed
   }
 }

@@ -3,6 +3,7 @@ import error
 import json { Json }
 import tzdata
 import zone { Zone }
+import server/http
 import server/saved_state { Tx }
 import server/store
 import ./access
@@ -62,12 +63,25 @@ pub type State {
   // By device and minute.
   pub counts: store.Table<(Text, Int), Counts, store.OnDisk> = store.Table(),
   pub tokens: store.Table<Text, Token, store.InMemory, TokenIndexes> = store.Table(),  // by caller
+  corrections: Int = 0,  // How many changes have called `note_correction`.
 }
 
 pub State is store.Tables
 
 pub fn State.has_reported(self, device: Str, minute: Int) -> Bool {
   @devices.get(device) is some(found) and spans.covers(found.reported, minute)
+}
+
+// Whether a request says correct_history=true. No other module can make one up.
+pub type Consent { pub readonly correct_history: Bool = false }
+
+pub Consent is http.Query
+
+// Lets this change give reported minutes another layout.
+pub fn State.note_correction(edit self, consent: Consent) {
+  proved require consent.correct_history
+
+  @corrections += 1
 }
 
 pub fn State.is_layout_in_use(self, name: Str) -> Bool {
@@ -85,7 +99,7 @@ pub State is saved_state.Stored {
 
   fn rules(before: State, after: State, edit tx: Tx) {
     // A new table won't compile until it's listed here.
-    State { settings, weights, devices, layouts, counts, tokens } = after
+    State { settings, weights, devices, layouts, counts, tokens, corrections } = after
 
     counts_are_fixed = counts.all_old_rows(before.counts, _ => false)
     kept_counts_are_fixed = tx.keeps_rule("recorded counts never change", counts_are_fixed)
@@ -119,6 +133,7 @@ pub State is saved_state.Stored {
 
     only_reports = settings == before.settings
       and weights == before.weights
+      and corrections == before.corrections
       and layouts.all_changes(before.layouts, (_, _, _) => false)
       and tokens.all_changes(before.tokens, (_, _, _) => false)
       and devices.all_changes(before.devices, (_, old_device, new_device) => {
@@ -130,6 +145,19 @@ pub State is saved_state.Stored {
     // A proof doesn't know that the owner's routes run with the owner's role.
     is_owner = tx.role == access.owner_role
     tx.guard_rule("only the owner does anything but report", is_owner or only_reports)
+
+    layouts_stay = devices.all_changes(before.devices, (_, old_device, new_device) => {
+      was = old_device else return true
+      device = new_device else return false
+      device.switches == was.switches
+        or not schedule.changes_history(was.switches, device.switches, was.reported)
+    })
+
+    kept_layouts_stay = tx.keeps_rule(
+      "a reported minute keeps its layout, unless that's corrected",
+      layouts_stay or corrections > before.corrections,
+    )
+    proved require kept_layouts_stay
 
     used_layouts_are_fixed = layouts.all_changes(before.layouts, (name, _, _) => {
       not before.is_layout_in_use(name) and not after.is_layout_in_use(name)

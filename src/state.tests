@@ -68,7 +68,7 @@ test "only a device's own token reports for it" {
   }) == rule
 }
 
-type OwnersEdit = setting | weight | layout | token | new_device | retirement
+type OwnersEdit = setting | weight | layout | token | new_device | retirement | correction
 
 fn make_owners_edit(edit state: State, kind: OwnersEdit) {
   match kind {
@@ -77,6 +77,7 @@ fn make_owners_edit(edit state: State, kind: OwnersEdit) {
     :layout => state.layouts.put("mine", Layout { keys: Map() })
     :token => state.tokens.put("coach:kim", Token { hash: "00", role: 2 })
     :new_device => state.devices.put("pi", Device { since: 0 })
+    :correction => state.note_correction(Consent { correct_history: true })
     :retirement => {
       _ = state.devices.update("desk", desk => { desk.until = 20 })
     }
@@ -88,6 +89,32 @@ test "only the owner does anything but report" {
   expect broken_rule(:owner, state => make_owners_edit(edit state, kind)) is none
   expect broken_rule(each(Caller.coach, :desk), state => make_owners_edit(edit state, kind))
     == "only the owner does anything but report"
+}
+
+fn set_switches(edit state: State, switches: [(Int, Str)]) {
+  _ = state.devices.update("desk", desk => {
+    desk.switches = switches.map(((from, layout)) => Switch { from, layout })
+  })
+}
+
+test "a reported minute keeps its layout, unless that's corrected" {
+  var before = sample_state()
+  for name in ["old", "new"] { before.layouts.put(name, Layout { keys: Map() }) }
+  set_switches(edit before, [(0, "old")])
+
+  rewrites: List<List<(Int, Str)>> = [[], [(0, "new")], [(11, "old")], [(0, "old"), (19, "new")]]
+  for switches in rewrites {
+    expect broken_rule_from(before, :owner, state => set_switches(edit state, switches))
+      == "a reported minute keeps its layout, unless that's corrected"
+    expect broken_rule_from(before, :owner, state => {
+      set_switches(edit state, switches)
+      state.note_correction(Consent { correct_history: true })
+    }) is none
+  }
+
+  expect broken_rule_from(before, :owner, state => {
+    set_switches(edit state, [(0, "new"), (10, "old"), (20, "new")])
+  }) is none
 }
 
 test "a device's layouts exist" {

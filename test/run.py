@@ -87,13 +87,16 @@ def check_the_year():
 
 
 def check_the_limits():
-    """In 2025: the most minutes, names and gaps that a device may send, and then the most devices."""
+    """In 2025: the most minutes, names, gaps and switches for one device, and then the most devices."""
     first = 366 * DAY
     token = add_device("busy", first)
     end = first + 2 * 10_080
     assert report(token, first, end, range(first, end, 2), {key: 100_000 for key in LETTERS}) \
         == {"new_active_minutes": 10_080}
     report(token, end, end + 360, range(end, end + 360), {chr(0x4E00 + n): 1 for n in range(1000)})
+    for minute in range(end + 363, end + 361 + 2 * 999, 2):
+        call("PUT", f"/devices/busy/layouts/{stamp(minute)}", {"layout": "home"})
+
     for minute in range(end + 361, end + 361 + 2 * 999, 2):
         report(token, minute, minute + 1, [], {})
 
@@ -102,6 +105,10 @@ def check_the_limits():
         raise SystemExit("a 1,001st span was accepted")
     except AssertionError as refusal:
         assert "too_many_gaps" in str(refusal), refusal
+
+    # Each of the 1,000 switches is checked against each of those spans.
+    busy = call("PUT", f"/devices/busy/layouts/{stamp(end + 361)}", {"layout": "home"})
+    assert len(busy["layouts"]) == len(busy["reported"]) == 1000
 
     report(token, end + 360, end + DAY * 6, [], {})
     for number in range(97):
