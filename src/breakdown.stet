@@ -25,6 +25,16 @@ pub data Breakdown is Json {
 
 // `limit` is how many shortcuts, and how many keys, to show.
 pub fn breakdown_of(load: Load, limit: Size) -> Breakdown {
+  claim result.totals == load.totals()
+  claim result.fingers.size == Finger.all.size
+  claim every finger in Finger.all {
+    any shown in result.fingers {
+      shown.name == finger.name
+        and shown.effort == load.shows(:finger(finger), :effort)
+        and shown.count == load.shows(:finger(finger), :count)
+    }
+  }
+
   fingers =
     Finger.all.map(finger => line(finger.name, load.by_finger.get(finger) else Share {}, load))
   keys = load.by_stroke.filter_map((stroke, share) => {

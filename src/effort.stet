@@ -1,14 +1,33 @@
 // Turns counts into effort, by a layout and the owner's weights.
 import json { Json }
 import ./layouts { Finger, Hand, Layout, Place }
+import ./pricing { Figure, Part }
 import ./strokes { Kind, Stroke }
 import ./weights { Weights }
 
 // One key going down once. `finger` is none if the layout doesn't place the key.
 data Press { key: Text, finger: Finger?, effort: Int }
 
+spec fn Press.charge(self, part: Part, figure: Figure, device: Str, stroke: Stroke) -> Int {
+  if not part.includes(device, stroke, @finger) { return 0 }
+  if figure is :effort { @effort } else { 1 }
+}
+
+spec fn are_presses_of(presses: [Press], stroke: Stroke, layout: Layout, weights: Weights) -> Bool {
+  held = stroke.held_list()
+  presses.size == held.size + 1
+    and every at, modifier in held {
+      presses[at].finger == pricing.finger_for(modifier, layout)
+        and presses[at].effort == pricing.held_cost(modifier, stroke, layout, weights)
+    }
+    and presses[held.size].finger == pricing.finger_for(stroke.key, layout)
+    and presses[held.size].effort == pricing.last_cost(stroke, layout, weights)
+}
+
 // The presses that make a stroke: each modifier, and then the key itself.
 fn presses_of(stroke: Stroke, layout: Layout, weights: Weights) -> List<Press> {
+  claim are_presses_of(result, stroke, layout, weights)
+
   place = layout.keys.get(stroke.key)
   held = stroke.held_keys().map(modifier => {
     modifier_place = layout.keys.get(modifier)
@@ -49,9 +68,45 @@ pub type Load {
   claim @total == @by_stroke.values().sum(share => share.effort)
   claim @total == @by_device.values().sum(share => share.effort)
 
-pub fn Load.new() -> Load { Load {} }
+// What this shows for `part`.
+pub spec fn Load.shows(self, part: Part, figure: Figure) -> Int {
+  match part {
+    :whole => if figure is :effort {
+      @total
+    } else {
+      @by_stroke.entry_list().sum(it => it.value.count)
+    }
+    :finger(finger) => @by_finger.get(finger)?.shows(figure) else 0
+    :hand(hand) => @by_finger.entry_list()
+      .sum(it => if it.key?.hand == hand { it.value.shows(figure) } else { 0 })
+    :stroke(stroke) => @by_stroke.get(stroke)?.shows(figure) else 0
+    :kind(kind) => @by_stroke.entry_list()
+      .sum(it => if it.key.kind() == kind { it.value.shows(figure) } else { 0 })
+    :device(device) => @by_device.get(device)?.shows(figure) else 0
+  }
+}
+
+spec fn Share.shows(self, figure: Figure) -> Int {
+  if figure is :effort { @effort } else { @count }
+}
+
+// What all of its strokes add to that figure of `part`.
+pub spec fn Usage.charge(self, part: Part, figure: Figure, weights: Weights) -> Int {
+  @counts.entry_list()
+    .sum(it => it.value * pricing.charge(part, figure, @device, it.key, @layout, weights))
+}
+
+pub fn Load.new() -> Load {
+  claim every part: Part, figure: Figure { result.shows(part, figure) == 0 }
+
+  Load {}
+}
 
 pub fn load_of(usages: [Usage], weights: Weights) -> Load {
+  claim every part: Part, figure: Figure {
+    result.shows(part, figure) == usages.sum(usage => usage.charge(part, figure, weights))
+  }
+
   var load = Load()
   _ = load.add_usages(usages, weights)
   load
@@ -59,30 +114,68 @@ pub fn load_of(usages: [Usage], weights: Weights) -> Load {
 
 // Returns the effort that was added.
 pub fn Load.add_usages(edit self, usages: [Usage], weights: Weights) -> Int {
+  // Every stroke is charged in full, to the finger that its layout gives each of its keys.
+  claim every part: Part, figure: Figure {
+    @shows(part, figure)
+      == (old self).shows(part, figure) + usages.sum(usage => usage.charge(part, figure, weights))
+  }
+
+  claim result == @total - old @total
+
   before = @total
-  for usage in usages {
+  for done, usage in usages {
+    invariant every part: Part, figure: Figure {
+      @shows(part, figure)
+        == (old self).shows(part, figure)
+          + usages[..done].sum(it => it.charge(part, figure, weights))
+    }
+
+    spec earlier = self
     for stroke, count in usage.counts {
-      @add(usage.device, stroke, count, presses_of(stroke, usage.layout, weights))
+      invariant every part: Part, figure: Figure {
+        @shows(part, figure) + _rest.entry_list().sum(
+          it => it.value * pricing.charge(part, figure, usage.device, it.key, usage.layout, weights)
+        ) == earlier.shows(part, figure) + usage.charge(part, figure, weights)
+      }
+
+      @add(usage.device, stroke, count, usage.layout, weights)
     }
   }
 
   @total - before
 }
 
-fn Load.add(edit self, device: Str, stroke: Stroke, count: Int, presses: [Press]) {
+fn Load.add(edit self, device: Str, stroke: Stroke, count: Int, layout: Layout, weights: Weights) {
+  claim every part: Part, figure: Figure {
+    @shows(part, figure)
+      == (old self).shows(part, figure)
+        + count * pricing.charge(part, figure, device, stroke, layout, weights)
+  }
+
+  presses = presses_of(stroke, layout, weights)
   var effort = 0
-  for each_press in presses {
+  for done, each_press in presses {
+    invariant effort == count * presses[..done].sum(it => it.effort)
+    invariant every part: Part, figure: Figure {
+      if part.counts_presses() {
+        @shows(part, figure)
+          == (old self).shows(part, figure)
+            + count * presses[..done].sum(it => it.charge(part, figure, device, stroke))
+      }
+    }
+
     effort += count * each_press.effort
     add_share(edit @by_finger, each_press.finger, count, count * each_press.effort)
     if each_press.finger is none { @unplaced_keys.add(each_press.key) }
   }
 
+  proof presses_add_up(presses, device, stroke, layout, weights)
   add_share(edit @by_stroke, stroke, count, effort)
   add_share(edit @by_device, copy device, count, effort)
   @total += effort
 }
 
-fn add_share<K: Key + Copy + Owned>(
+inline fn add_share<K: Key + Copy + Owned>(
   edit shares: Map<K, Share>,
   take key: K,
   count: Int,
@@ -108,6 +201,13 @@ pub data Totals is Json {
 
 pub fn Load.totals(self) -> Totals {
   claim result.effort == result.left_hand + result.right_hand + result.unplaced
+  claim result.effort == @shows(:whole, :effort)
+    and result.left_hand == @shows(:hand(:left), :effort)
+    and result.right_hand == @shows(:hand(:right), :effort)
+    and result.unplaced == @shows(:hand(none), :effort)
+    and result.keys == @shows(:kind(:key), :count)
+    and result.shortcuts == @shows(:kind(:shortcut), :count)
+    and result.clicks == @shows(:kind(:click), :count)
 
   Totals {
     effort: @total,
@@ -126,4 +226,41 @@ fn Load.effort_of(self, hand: Hand?) -> Int {
 
 fn Load.count_of(self, kind: Kind) -> Int {
   @by_stroke.entry_list().sum(it => if it.key.kind() == kind { it.value.count } else { 0 })
+}
+
+// A stroke's presses add up to what src/pricing.stet charges for it.
+proof fn presses_add_up(
+  presses: [Press],
+  device: Str,
+  stroke: Stroke,
+  layout: Layout,
+  weights: Weights,
+) {
+  require are_presses_of(presses, stroke, layout, weights)
+  claim every part: Part, figure: Figure {
+    pricing.charge(part, figure, device, stroke, layout, weights)
+      == if part.counts_presses() {
+        presses.sum(it => it.charge(part, figure, device, stroke))
+      } else if not part.includes(device, stroke, none) {
+        0
+      } else if figure is :effort {
+        presses.sum(it => it.effort)
+      } else {
+        1
+      }
+  } by {
+    spec held = stroke.held_list()
+    prove every n in 0..=held.size {
+      held[..n].sum(it => pricing.held_charge(part, figure, device, it, stroke, layout, weights))
+        == if part.counts_presses() {
+          presses[..n].sum(it => it.charge(part, figure, device, stroke))
+        } else if part.includes(device, stroke, none) and figure is :effort {
+          presses[..n].sum(it => it.effort)
+        } else {
+          0
+        }
+    }
+
+    prove presses == presses[..held.size] + [presses[held.size]]
+  }
 }

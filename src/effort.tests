@@ -48,3 +48,20 @@ test "totals tell the hands and the kinds of stroke apart" {
     clicks: 1,
   }
 }
+
+// src/pricing.stet takes these two facts from the code that it checks.
+test "a finger's effort goes to the hand in its name" {
+  finger = each(Finger.all)
+  layout = Layout { keys: Map.of_pairs([("a", Place { finger, reach: :home })]) }
+  counts = Map.of_pairs([(stroke("a"), 1)])
+  totals = load_of([Usage { device: "desk", layout, counts }], Weights {}).totals()
+  expect totals.effort > 0
+  expect totals.effort
+    == if finger.name.starts_with("left_") { totals.left_hand } else { totals.right_hand }
+}
+
+test "every mouse button is a click" {
+  button = each("left_click", "right_click", "middle_click", "back_click", "forward_click")
+  clicked = load([("fn+{button}", 1), (button, 1)]).totals()
+  expect clicked.clicks == 1 and clicked.shortcuts == 1 and clicked.keys == 0
+}

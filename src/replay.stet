@@ -73,6 +73,13 @@ fn show_replay(
 }
 
 fn replayed(usages: [Usage], layout: Layout, device: Text?) -> List<Usage> {
+  // The same strokes are priced, and only the chosen device's layout differs.
+  claim result.size == usages.size
+  claim every at, usage in usages {
+    is_chosen = device is none or device == usage.device
+    identical(result[at], Usage { ..usage, layout: if is_chosen { layout } else { usage.layout } })
+  }
+
   usages.map(usage => {
     if device is none or device == usage.device { Usage { ..usage, layout } } else { copy usage }
   })

@@ -66,9 +66,22 @@ pub fn Stroke.parse(name: Str) -> Stroke? {
 
 fn modifier_bit(name: Str) -> u16? { modifiers.find(name).map(at => u16(1) << at) }
 
+pub spec fn Stroke.held_list(self) -> [Text] { @held_among(modifiers.size) }
+
+// Those of the first `count` modifiers that are held.
+spec fn Stroke.held_among(self, count: Int) -> [Text] {
+  if count <= 0 or count > modifiers.size { return [] }
+  @held_among(count - 1)
+    + if ((@held >> (count - 1)) & 1) == 1 { [modifiers[count - 1]] } else { [] }
+}
+
 pub fn Stroke.held_keys(self) -> List<Text> {
+  claim result == @held_list()
+
   var held = List<Text>()
   for at, modifier in modifiers {
+    invariant held == @held_among(at)
+
     if ((@held >> at) & 1) == 1 { held.push(modifier) }
   }
 
