@@ -1,62 +1,95 @@
 // Reads what was recorded out of the store.
 import ./breaks
 import ./calendar { Period }
-import ./effort { Load, Usage }
-import ./layouts { Layout }
-import ./schedule
+import ./effort { Load }
+import ./pricing { Figure, Part }
+import ./recorded
 import ./spans { Span }
 import ./state { State }
-import ./strokes { Stroke }
+import ./usage { usages_in }
 import ./timeline { Mark, Source }
 
 // Each device by name, with its active minutes in `window`.
 pub fn sources_in(state: State, window: Span) -> Map<Text, Source> {
+  claim every minute in window.from..window.to {
+    timeline.is_true_of(recorded.mark_at(state, minute), result.values(), minute)
+  }
+
   var sources = Map<Text, Source>()
-  for (name, device) in state.devices.all().to_list() {
-    keys = state.counts.all().from((name, window.from)).before((name, window.to)).keys()
+  devices = state.devices.all().to_list()
+  for done, (name, device) in devices {
+    invariant every i in 0..done {
+      sources.get(devices[i].0) is some(source)
+        and is_source_of(source, state, devices[i].0, window)
+    }
+
+    invariant every known, source in sources { is_source_of(source, state, known, window) }
+
     sources[name] = Source {
       in_service: device.in_service(),
       reported: device.reported,
-      active: keys.map(((_, minute)) => minute),
+      active: active_minutes(state, name, window),
+    }
+  }
+
+  prove every (name, device) in devices {
+    sources.get(name) is some(source)
+      and sources.values().has(source)
+      and source.in_service == device.in_service()
+      and source.reported == device.reported
+      and is_source_of(source, state, name, window)
+  }
+
+  prove every source in sources.values() {
+    any (name, device) in devices {
+      source.in_service == device.in_service()
+        and source.reported == device.reported
+        and is_source_of(source, state, name, window)
     }
   }
 
   sources
 }
 
+spec fn is_source_of(source: Source, state: State, name: Text, window: Span) -> Bool {
+  state.devices.row(name) is some(device)
+    and source.in_service == device.in_service()
+    and source.reported == device.reported
+    and every minute in window.from..window.to {
+      source.active.has(minute) == recorded.was_active(state, name, minute)
+    }
+}
+
+fn active_minutes(state: State, name: Str, window: Span) -> List<Int> {
+  claim every minute in window.from..window.to {
+    result.has(minute) == recorded.was_active(state, name, minute)
+  }
+
+  keys = state.counts.all().from((name, window.from)).before((name, window.to)).keys()
+  prove every key in keys { key.0 == name and state.counts.row(key) is not none }
+  prove every key in keys { recorded.was_active(state, name, key.1) }
+  keys.map(((_, minute)) => minute)
+}
+
 // Whether the period is over, and every device has reported all that it owes of it.
 pub fn is_confirmed(state: State, period: Period) -> Bool {
+  claim if result {
+    period.is_over and every minute in period.span.from..period.span.to {
+      not recorded.mark_at(state, minute).is_unconfirmed
+    }
+  }
+
   period.is_over and state.devices.all().values().all(device => {
     owed = device.in_service().overlap(period.span) else return true
     device.reported.any(span => span.includes(owed))
   })
 }
 
-// What was counted in `span`, for each device and each layout that it had.
-pub fn usages_in(state: State, span: Span) -> List<Usage> {
-  var usages = List<Usage>()
-  for (name, device) in state.devices.all().to_list() {
-    var by_layout = Map<Text?, Map<Stroke, Int>>()
-    for row in state.counts.all().from((name, span.from)).before((name, span.to)) {
-      edit totals = by_layout.get_or_insert(schedule.layout_at(device.switches, row.key().1), Map())
-      for (stroke, count) in row.value() { totals.get_or_insert(stroke, 0) += count }
-    }
-
-    for layout, counts in by_layout {
-      usages.push(Usage { device: name, layout: layout_named(state, layout), counts })
-    }
+pub fn load_in(state: State, span: Span) -> Load {
+  claim every part: Part, figure: Figure {
+    result.shows(part, figure) == recorded.charge(state, span, part, figure)
   }
 
-  usages
-}
-
-// Before a device has its first layout, no key is placed.
-fn layout_named(state: State, name: Text?) -> Layout {
-  found = name else return Layout { keys: Map() }
-  state.layouts.get(found) else panic("State.rules keeps every layout that a device has")
-}
-
-pub fn load_in(state: State, span: Span) -> Load {
   effort.load_of(usages_in(state, span), state.weights)
 }
 

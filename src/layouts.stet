@@ -25,3 +25,6 @@ pub type KeyName = Text where strokes.is_key(it), "must name a key or a mouse bu
 
 // A key that's left out is unplaced. It still counts, but for neither hand.
 pub data Layout { keys: Map<Text, Place> }
+
+// What a device has before its first layout: no key is placed.
+pub const no_layout = Layout { keys: Map() }

@@ -55,6 +55,7 @@ pub spec fn charge(
   layout: Layout,
   weights: Weights,
 ) -> Int {
+  opaque
   held =
     stroke.held_list().sum(it => held_charge(part, figure, device, it, stroke, layout, weights))
   if not part.includes(device, stroke, finger_for(stroke.key, layout)) { return held }

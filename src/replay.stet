@@ -11,6 +11,7 @@ import ./effort { Load, Usage }
 import ./history
 import ./layouts { Layout }
 import ./state { database, Name }
+import ./usage { usages_in }
 
 pub fn add_routes(edit router: http.Router<Text>) {
   // Trying a layout saves nothing.
@@ -52,7 +53,7 @@ fn show_replay(
     period = calendar.period_of(dates, state.settings.zone(), now)
     var recorded = Load(), proposed = Load(), days = List<DayReply>()
     for day in period.days {
-      usages = history.usages_in(state, day.span)
+      usages = usages_in(state, day.span)
       days.push(DayReply {
         date: day.date,
         recorded: recorded.add_usages(usages, state.weights),

@@ -25,7 +25,7 @@ pub fn Mark.status(self) -> Status {
   if @is_tracked { :rest } else { :untracked }
 }
 
-spec fn is_true_of(mark: Mark, sources: [Source], minute: Int) -> Bool {
+pub spec fn is_true_of(mark: Mark, sources: [Source], minute: Int) -> Bool {
   mark.is_tracked == sources.any(source => source.in_service.has(minute))
     and mark.is_active == sources.any(source => source.active.has(minute))
     and mark.is_unconfirmed == sources.any(source => {

@@ -1,0 +1,81 @@
+// What the stored rows mean, a minute at a time. Only claims use this. It's kept apart from
+// src/history.stet, which it checks, so that one slip can't change both.
+import ./layouts { Layout }
+import ./pricing { Figure, Part }
+import ./schedule
+import ./spans { Span }
+import ./state { Device, State }
+import ./strokes { Stroke }
+import ./timeline { Mark }
+
+pub spec fn mark_at(state: State, minute: Int) -> Mark {
+  devices = state.devices.entries()
+  Mark {
+    is_tracked: devices.any(it => is_in_service(it.1, minute)),
+    is_active: devices.any(it => was_active(state, it.0, minute)),
+    is_unconfirmed: devices.any(
+      it => is_in_service(it.1, minute) and not has_reported(it.1, minute)
+    ),
+  }
+}
+
+spec fn is_in_service(device: Device, minute: Int) -> Bool {
+  device.since <= minute < (device.until else Int.max_value())
+}
+
+spec fn has_reported(device: Device, minute: Int) -> Bool {
+  device.reported.any(span => span.from <= minute < span.to)
+}
+
+pub spec fn was_active(state: State, name: Text, minute: Int) -> Bool {
+  Int.min_value() <= minute <= Int.max_value() and state.counts.row((name, minute)) is not none
+}
+
+// What all that was counted in `span` adds to that figure of `part`.
+pub spec fn charge(state: State, span: Span, part: Part, figure: Figure) -> Int {
+  state.devices.entries().sum(it => device_charge(state, it.0, it.1, span, part, figure))
+}
+
+pub spec fn device_charge(
+  state: State,
+  name: Text,
+  device: Device,
+  span: Span,
+  part: Part,
+  figure: Figure,
+) -> Int {
+  range_list(span.from, span.to)
+    .sum(minute => minute_charge(state, name, device, minute, part, figure))
+}
+
+// A minute is priced by the layout that its device had then.
+pub spec fn minute_charge(
+  state: State,
+  name: Text,
+  device: Device,
+  minute: Int,
+  part: Part,
+  figure: Figure,
+) -> Int {
+  if not was_active(state, name, minute) { return 0 }
+  counts = state.counts.row((name, minute)) else return 0
+  counts_charge(state, name, schedule.layout_at(device.switches, minute), counts, part, figure)
+}
+
+pub spec fn counts_charge(
+  state: State,
+  name: Text,
+  layout: Text?,
+  counts: [(Stroke, Int)],
+  part: Part,
+  figure: Figure,
+) -> Int {
+  placed = layout_named(state, layout)
+  counts.sum(it => it.1 * pricing.charge(part, figure, name, it.0, placed, state.weights))
+}
+
+// With no layout, no key is placed.
+pub spec fn layout_named(state: State, name: Text?) -> Layout {
+  found = name else return layouts.no_layout
+  state.layouts.row(found) else layouts.no_layout
+}
