@@ -9,7 +9,8 @@ import ./calendar { Dates, Day }
 import ./effort { Totals }
 import ./history { Survey }
 import ./minutes { Interval, Stamp, minute_of }
-import ./state { database }
+import ./recorded
+import ./state { database, Settings, State }
 import ./timeline { MinuteTotals }
 
 pub fn add_routes(edit router: http.Router<Text>) { router.read("GET /days", show_days) }
@@ -27,21 +28,35 @@ data DayReply {
 
 DayReply is Json { writes_null = true }
 
-data DaysReply is Json { time_zone: Text, min_break_minutes: Int, days: List<DayReply> }
+pub data DaysReply is Json { time_zone: Text, min_break_minutes: Int, days: List<DayReply> }
 
 fn show_days(_: OwnerOrCoach, request: Request, dates: Dates) -> DaysReply {
   now = Clock.now()
-  database.read(request, state => {
-    period = calendar.period_of(dates, state.settings.zone(), now)
-    survey = history.survey(state, period.span, minute_of(now))
-    DaysReply {
-      time_zone: state.settings.time_zone,
-      min_break_minutes: state.settings.min_break_minutes,
-      days: period.days.map(
-        day => reply_for(day, history.load_in(state, day.span).totals(), survey)
-      ),
-    }
-  })
+  database.read(request, state => days_reply(state, dates, now))
+}
+
+// Put any new logic here or below, where src/privacy.stet's proof covers it.
+pub fn days_reply(state: State, dates: Dates, now: Moment) -> DaysReply {
+  period = calendar.period_of(dates, state.settings.zone(), now)
+  survey = history.survey(state, period.span, minute_of(now))
+  reply_from(state.settings, period.days, daily_totals(state, period.days), survey)
+}
+
+fn daily_totals(state: State, days: [Day]) -> List<Totals> {
+  claim result.size == days.size
+  claim every at, day in days { recorded.are_totals_of(result[at], state, day.span) }
+
+  var totals = List<Totals>()
+  for day in days { totals.push(history.load_in(state, day.span).totals()) }
+  totals
+}
+
+fn reply_from(settings: Settings, days: [Day], totals: [Totals], survey: Survey) -> DaysReply {
+  DaysReply {
+    time_zone: settings.time_zone,
+    min_break_minutes: settings.min_break_minutes,
+    days: List.filled_by(days.size, at => reply_for(days[at], totals[at], survey)),
+  }
 }
 
 fn reply_for(day: Day, totals: Totals, survey: Survey) -> DayReply {

@@ -5,7 +5,7 @@ import ./effort { Load }
 import ./pricing { Figure, Part }
 import ./recorded
 import ./spans { Span }
-import ./state { State }
+import ./state { BreakMinutes, State }
 import ./usage { usages_in }
 import ./timeline { Mark, Source }
 
@@ -106,24 +106,69 @@ pub data Survey {
 // Looks far enough beyond `span` to see each stretch whole and to tell which rests are breaks, so
 // that midnight makes no difference to either.
 pub fn survey(state: State, span: Span, now: Int) -> Survey {
+  spec wanted = surveyed(state, span, now, 2 * state.settings.min_break_minutes + 240)
+  claim identical(some(result), wanted)
+
   min_break = state.settings.min_break_minutes
   var margin: Int = 2 * min_break + 240
   loop {
-    window = Span { from: span.from - margin, to: min(span.to + margin, now) }
-    marks = timeline.marks_of(sources_in(state, window).values(), window)
-    stretches = breaks.stretches_of(marks, window.from, min_break).filter(it => it.overlaps(span))
-    is_wide_enough = stretches.all(stretch => {
-      stretch.from - min_break >= window.from
-        and (stretch.to + min_break <= window.to or window.to == now)
-    })
+    invariant margin >= 1 and identical(surveyed(state, span, now, margin), wanted)
 
-    if is_wide_enough {
-      found = breaks.breaks_of(marks, window.from, min_break).filter(it => it.overlaps(span))
-      return Survey { window, marks, min_break, breaks: found, stretches }
+    window = Span { from: span.from - margin, to: min(span.to + margin, now) }
+    if survey_within(window, marks_in(state, window), span, now, min_break) is some(found) {
+      return found
     }
 
     margin *= 4
   }
+}
+
+// A survey depends on the diary only through a break's length and each minute's mark.
+pub spec fn surveyed(state: State, span: Span, now: Int, margin: Int) -> Survey? {
+  decreases Int.max_value() - margin
+
+  (from, to) = (span.from - margin, min(span.to + margin, now))
+  fits = Int.min_value() <= from <= to <= now <= Int.max_value() and to - from <= 1 << 48
+  if not fits or not 1 <= margin <= Int.max_value() { return none }
+  window = Span { from, to }
+  found = survey_within(
+    window,
+    recorded.marks_in(state, window),
+    span,
+    now,
+    state.settings.min_break_minutes,
+  )
+  if found is none and 4 * margin <= Int.max_value() {
+    surveyed(state, span, now, 4 * margin)
+  } else {
+    found
+  }
+}
+
+fn marks_in(state: State, window: Span) -> List<Mark> {
+  require window.from <= window.to
+  claim result == recorded.marks_in(state, window)
+
+  timeline.marks_of(sources_in(state, window).values(), window)
+}
+
+// Returns none if `window` is too narrow to show each stretch whole.
+fn survey_within(
+  window: Span,
+  take marks: List<Mark>,
+  span: Span,
+  now: Int,
+  min_break: BreakMinutes,
+) -> Survey? {
+  stretches = breaks.stretches_of(marks, window.from, min_break).filter(it => it.overlaps(span))
+  is_wide_enough = stretches.all(stretch => {
+    stretch.from - min_break >= window.from
+      and (stretch.to + min_break <= window.to or window.to == now)
+  })
+
+  if not is_wide_enough { return none }
+  found = breaks.breaks_of(marks, window.from, min_break).filter(it => it.overlaps(span))
+  Survey { window, marks, min_break, breaks: found, stretches }
 }
 
 pub fn Survey.minute_totals(self, span: Span) -> timeline.MinuteTotals {

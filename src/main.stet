@@ -17,6 +17,7 @@ import ./devices
 import ./layout_routes
 import ./load_views
 import ./preferences
+import ./privacy
 import ./replay
 import ./reports
 import ./timeline_view

@@ -781,6 +781,7 @@ test "the hour that the clocks repeat makes its day longer" {
 
 // The names sort next to each other, so a walk that strayed from one's rows would find the other's.
 test "a device can't tell what another one reported, or what the owner has set for it" {
+  set_time_limit(5m)
   other_name = each<Str>("des", "desk-2")
   two_worlds.run(with_server, worlds => {
     _ = owner().put("/layouts/mine", `{"keys":{"a":{"finger":"left_pinky","reach":"home"}}}`)
@@ -795,5 +796,72 @@ test "a device can't tell what another one reported, or what the owner has set f
     expect report(desk, "08:00", "08:15", [("08:10", one_key)]).int_at("new_active_minutes") == 1
     expect report(desk, "08:15", "09:00").status() == 200
     worlds.also_get(["/device?name={other_name}", "/device?device={other_name}"])
+  })
+}
+
+// One way for a diary to differ from the usual one, while each day's totals and each minute's mark
+// stay the same.
+type Difference = keys | shortcuts | unplaced_keys | time_of_day | devices | layout | weights
+
+// Two stretches of one minute each, yesterday evening. Every key is under the left pinky.
+fn record_an_evening(difference: Difference?) -> Reply {
+  (layout, finger) = if difference is some(:layout) {
+    ("other", "left_ring")
+  } else {
+    ("mine", "left_pinky")
+  }
+
+  reach = if difference is some(:layout) { "near" } else { "home" }  // 16 + 4 is 20 too
+  var keys = json.object()
+  for key in ["a", "b", "left_ctrl", "left_alt"] {
+    keys = keys.object(key, json.object().put("finger", finger).put("reach", reach))
+  }
+
+  expect owner().put("/layouts/{layout}", json.object().object("keys", keys).finish()).status()
+    == 201
+  if difference is some(:weights) {
+    expect owner().patch("/weights", `{"held":15,"same_hand":0}`).status() == 200
+  }
+
+  (early, late): (Text, Text) = match difference {
+    some(:keys) => (`{"b":9,"left_ctrl+a":2}`, `{"b":1,"f5":1}`)
+    some(:shortcuts) => (`{"a":9,"left_alt+b":1,"left_ctrl+b":1}`, `{"a":1,"f5":1}`)
+    some(:unplaced_keys) => (`{"a":9,"left_ctrl+a":2}`, `{"a":1,"z":1}`)
+    some(:time_of_day) => (`{"a":1,"f5":1}`, `{"a":9,"left_ctrl+a":2}`)
+    else => (`{"a":9,"left_ctrl+a":2}`, `{"a":1,"f5":1}`)
+  }
+
+  minutes: List<(Text, Text)> = [("02-28T20:10", early), ("02-28T20:40", late)]
+  if difference is not some(:devices) { return record_on("desk", layout, minutes) }
+  _ = record_on("laptop", layout, minutes[..1])
+  record_on("tablet", layout, minutes[1..])
+}
+
+fn record_on(name: Str, layout: Str, minutes: [(Text, Text)]) -> Reply {
+  device = add_device(name, "02-28T20:00")
+  expect switch_layout(name, "02-28T20:00", layout).status() == 200
+  sent = report(device, "02-28T20:00", "08:00", minutes)
+  expect sent.status() == 200
+  sent
+}
+
+test "a coach can't tell apart diaries with the same daily totals and rest patterns" {
+  set_time_limit(5m)
+  difference = each(Difference.all)
+  two_worlds.run(with_server, worlds => {
+    coach = add_coach("kim")
+    _ = worlds.secretly_either(
+      owner: owner(),
+      outsiders: [coach],
+      () => record_an_evening(none),
+      () => record_an_evening(difference),
+    )
+
+    expect coach.get("/days").int_at("days.5.totals.effort") == 10 * 20 + 2 * 55 + 15
+    worlds.also_get([
+      "/days?from=2027-02-28&to=2027-02-28&device=desk&layout=mine&limit=1",
+      "/days?from=2027-02-28T20:30:00Z",
+      "/days?from=2020-01-01",
+    ])
   })
 }

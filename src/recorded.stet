@@ -1,5 +1,6 @@
 // What the stored rows mean, a minute at a time. Only claims use this. It's kept apart from
 // src/history.stet, which it checks, so that one slip can't change both.
+import ./effort { Totals }
 import ./layouts { Layout }
 import ./pricing { Figure, Part }
 import ./schedule
@@ -19,6 +20,10 @@ pub spec fn mark_at(state: State, minute: Int) -> Mark {
   }
 }
 
+pub spec fn marks_in(state: State, window: Span) -> [Mark] {
+  range_list(window.from, window.to).map(minute => mark_at(state, minute))
+}
+
 spec fn is_in_service(device: Device, minute: Int) -> Bool {
   device.since <= minute < (device.until else Int.max_value())
 }
@@ -29,6 +34,17 @@ spec fn has_reported(device: Device, minute: Int) -> Bool {
 
 pub spec fn was_active(state: State, name: Text, minute: Int) -> Bool {
   Int.min_value() <= minute <= Int.max_value() and state.counts.row((name, minute)) is not none
+}
+
+// Whether `totals` are those of all that was counted in `span`.
+pub spec fn are_totals_of(totals: Totals, state: State, span: Span) -> Bool {
+  totals.effort == charge(state, span, :whole, :effort)
+    and totals.left_hand == charge(state, span, :hand(:left), :effort)
+    and totals.right_hand == charge(state, span, :hand(:right), :effort)
+    and totals.unplaced == charge(state, span, :hand(none), :effort)
+    and totals.keys == charge(state, span, :kind(:key), :count)
+    and totals.shortcuts == charge(state, span, :kind(:shortcut), :count)
+    and totals.clicks == charge(state, span, :kind(:click), :count)
 }
 
 // What all that was counted in `span` adds to that figure of `part`.

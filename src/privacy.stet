@@ -1,0 +1,68 @@
+// Proves that a coach learns daily totals and rest patterns, and nothing else. Nothing calls this.
+import error
+import ./calendar { Dates }
+import ./days { DaysReply }
+import ./effort { Totals }
+import ./history
+import ./minutes { minute_of }
+import ./recorded
+import ./spans { Span }
+import ./state { State }
+
+// What a coach may know of the diaries `a` and `b` is the same: the time zone and a break's length,
+// whether each minute was tracked, active and unconfirmed, and the totals of each day asked about.
+// Their keys, shortcuts, devices, layouts and weights can differ in any other way.
+spec fn are_alike(a: State, b: State, dates: Dates, now: Moment) -> Bool {
+  a.settings.time_zone == b.settings.time_zone
+    and a.settings.min_break_minutes == b.settings.min_break_minutes
+    and every minute: Int { recorded.mark_at(a, minute) == recorded.mark_at(b, minute) }
+    and if calendar.period_of(dates, a.settings.zone(), now) returns period {
+      every day in period.days, totals: Totals {
+        recorded.are_totals_of(totals, a, day.span) == recorded.are_totals_of(totals, b, day.span)
+      }
+    }
+}
+
+type Outcome = replied(DaysReply) | refused(error.Error)
+
+fn outcome_of(state: State, dates: Dates, now: Moment) -> Outcome {
+  :replied(days.days_reply(state, dates, now) catch refusal { return :refused(refusal) })
+}
+
+// `fails nothing` makes sure that refusals are caught and compared too.
+pub fn alike_diaries_look_the_same(a: State, b: State, dates: Dates, now: Moment) -> ProofOnly<Bool>
+    fails nothing {
+  claim result
+
+  (first, second) = (outcome_of(a, dates, now), outcome_of(b, dates, now))
+  prove if are_alike(a, b, dates, now) {
+    every span: Span, margin: Int {
+      identical(
+        history.surveyed(a, span, minute_of(now), margin),
+        history.surveyed(b, span, minute_of(now), margin),
+      )
+    }
+  } by {
+    prove every span: Span, margin: Int {
+      identical(
+        history.surveyed(a, span, minute_of(now), margin),
+        history.surveyed(b, span, minute_of(now), margin),
+      )
+    } by {
+      same_surveys(a, b, span, minute_of(now), margin)
+    }
+  }
+
+  proof_only(if are_alike(a, b, dates, now) { identical(first, second) })
+}
+
+proof fn same_surveys(a: State, b: State, span: Span, now: Int, margin: Int) {
+  require a.settings.min_break_minutes == b.settings.min_break_minutes
+  require every minute: Int { recorded.mark_at(a, minute) == recorded.mark_at(b, minute) }
+  decreases Int.max_value() - margin
+  claim identical(history.surveyed(a, span, now, margin), history.surveyed(b, span, now, margin))
+
+  prove every window: Span { recorded.marks_in(a, window) == recorded.marks_in(b, window) }
+
+  if 1 <= margin and 4 * margin <= Int.max_value() { same_surveys(a, b, span, now, 4 * margin) }
+}
