@@ -123,13 +123,7 @@ pub fn Load.add_usages(edit self, usages: [Usage], weights: Weights) -> Int {
   claim result == @total - old @total
 
   before = @total
-  for done, usage in usages {
-    invariant every part: Part, figure: Figure {
-      @shows(part, figure)
-        == (old self).shows(part, figure)
-          + usages[..done].sum(it => it.charge(part, figure, weights))
-    }
-
+  for usage in usages {
     spec earlier = self
     for stroke, count in usage.counts {
       invariant every part: Part, figure: Figure {

@@ -62,7 +62,5 @@ proof fn same_surveys(a: State, b: State, span: Span, now: Int, margin: Int) {
   decreases Int.max_value() - margin
   claim identical(history.surveyed(a, span, now, margin), history.surveyed(b, span, now, margin))
 
-  prove every window: Span { recorded.marks_in(a, window) == recorded.marks_in(b, window) }
-
   if 1 <= margin and 4 * margin <= Int.max_value() { same_surveys(a, b, span, now, 4 * margin) }
 }

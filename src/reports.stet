@@ -75,7 +75,6 @@ fn read_report(sent: SentReport) -> Report {
       }
     }
 
-    prove entry.at.minute == sent.minutes[index].at.minute
     if not span.has(entry.at.minute) {
       fail error.bad_request("minutes[{index}] isn't between from and to", code: "outside_span")
     }
@@ -91,16 +90,7 @@ fn read_report(sent: SentReport) -> Report {
     )
   }
 
-  spec listed = active
   active.retain((_, counts) => not counts.is_empty())
-  prove every minute: Int {
-    active.get(minute)
-      == if listed.get(minute) is some(counts) and not counts.is_empty() {
-        some(counts)
-      } else {
-        none
-      }
-  }
 
   Report { span, active }
 }

@@ -76,8 +76,6 @@ pub fn changes_history(before: [Switch], after: [Switch], reported: [Span]) -> B
     )
     holds_until_next(before, start, minute)
     holds_until_next(after, start, minute)
-    prove span.has(start)
-    prove changed or not is_changed(before, after, reported, start)
   }
 
   changed

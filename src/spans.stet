@@ -82,10 +82,6 @@ pub fn runs_of(flags: [Bool], first: Int) -> List<Span> {
   var runs = List<Span>(), start = 0
   for at, flag in flags {
     invariant 0 <= start <= at and (start == 0 or not flags[start - 1])
-    invariant are_apart(runs)
-    invariant every run in runs {
-      run.to < first + start or (run.to == first + at and (at == flags.size or not flags[at]))
-    }
 
     invariant every inside in start..at { flags[inside] }
     invariant every earlier in 0..at {

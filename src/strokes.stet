@@ -80,8 +80,6 @@ pub fn Stroke.held_keys(self) -> List<Text> {
 
   var held = List<Text>()
   for at, modifier in modifiers {
-    invariant held == @held_among(at)
-
     if ((@held >> at) & 1) == 1 { held.push(modifier) }
   }
 

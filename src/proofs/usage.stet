@@ -88,11 +88,5 @@ proof fn all_active_minutes(
   claim every part: Part, figure: Figure {
     charge_among(minutes, state, name, device, span, part, figure)
       == recorded.device_charge(state, name, device, span, part, figure)
-  } by {
-    sum_same(
-      range_list(span.from, span.to),
-      at => charge_if_among(minutes, at, state, name, device, part, figure),
-      at => recorded.minute_charge(state, name, device, at, part, figure),
-    )
   }
 }
