@@ -123,7 +123,8 @@ pub fn survey(state: State, span: Span, now: Int) -> Survey {
   }
 }
 
-// A survey depends on the diary only through a break's length and each minute's mark.
+// What `survey` finds from `margin` on. It reads only a break's length and each minute's mark,
+// which is what src/privacy.stet relies on.
 pub spec fn surveyed(state: State, span: Span, now: Int, margin: Int) -> Survey? {
   decreases Int.max_value() - margin
 

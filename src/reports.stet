@@ -138,6 +138,15 @@ fn receive(reporter: Reporter, request: Request, sent: SentReport) -> Response {
   database.write(request, reporter.caller, (state, tx) => {
     claim if succeeds { record returned _ }
 
+    // The change ends with the report's counts in the store, whatever is added to it later.
+    claim if succeeds {
+      name = access.device_of(tx.user_id)
+      every minute in report.span.from..report.span.to {
+        state.has_reported(name, minute)
+          and state.counts.row((name, minute)) == report.active.get(minute)
+      }
+    }
+
     added = record(edit state, access.device_of(tx.user_id), report, minute_of(tx.now))
     http.json_of(200, Receipt { new_active_minutes: added })
   })
