@@ -13,6 +13,8 @@
 - **Can a wrong report be withdrawn, or old history be deleted?** The spec doesn't ask, so neither can.
 - **May a coach see today?** Taken as yes, along with the times of breaks and of the longest stretch.
   A coach who asks again and again can watch today's totals grow.
+- **Is "active, but still awaiting a device" a rest pattern?** Taken as yes, since it says that a
+  day's totals may still grow. It does tell a coach that there's more than one computer.
 
 ## Rules that must always hold
 
@@ -21,11 +23,12 @@
 2. Nothing is counted twice: not a minute in which I used two computers, and not a report that was
    sent again.
 3. A minute that one of my computers hasn't reported yet is marked unconfirmed.
-4. Trying another layout never changes my history, and what was recorded stays as it was.
+4. Trying another layout never changes my history, and what was recorded stays as it was. A
+   reported minute only gets another layout if I ask for a correction.
 5. Each keystroke is charged to the finger that pressed it, by the layout that its computer had at
    the time, and no effort goes missing from a total.
 6. My coach sees daily totals and rest patterns, and nothing else. A computer's token only reports
-   for that computer.
+   for that computer, and shows nothing of the others.
 7. What I typed is never stored: only how often each key was pressed in a minute.
 
 ## Other rules

@@ -79,27 +79,63 @@ that long. A day, a period or a stretch is `confirmed` once it's over and fully 
 
 ## What's proved, and what's tested
 
-Proved, given what was read from the store:
-- A minute is marked rest exactly when some device was in service, each one in service has reported
-  it, and none was active. It's marked unconfirmed exactly when one of them hasn't reported it.
-- Each minute goes into just one of active, rest, unconfirmed and untracked, however many devices
-  were used in it.
-- Every break that's found is all rest and long enough, and no real break is missed. Every active
-  minute is in a stretch, no stretch has a pause as long as a break, and two stretches are at least a
-  break apart.
-- The effort by finger, by stroke and by device each add up to the total, as do the two hands and the
-  unplaced keys.
-- The layout that's chosen for a minute comes from the device's latest switch by then.
+The proofs take the store's word for its own reads and writes. They say nothing of timing, or of a
+request that panics.
 
-Proved of the routes:
-- None changes or removes recorded counts, or adds any to a minute that was already reported.
-- The replay route is one that can't save.
-- All are the owner's alone, but for `/days`, `/device`, `/reports` and `/healthz`.
+**Reports**
+- Proved: an accepted report marks just its own minutes as reported, and each of them then has just
+  the counts that were sent, with a shortcut's spellings added together. A report that's well
+  formed, over, in service, within the limit on gaps and in agreement with what's recorded passes
+  the checks on reports, and no other does.
+- Proved of every route: none changes or removes recorded counts, adds any to a minute that was
+  already reported, or makes a reported minute unreported.
+- Only tested: reading the JSON, its times and its names, which names are keys (so that typed text is
+  refused), what time it is, and that a report which passes is saved and outlasts a crash.
 
-Checked on every change: a reported minute stays reported, and a layout that's in use stays as it is.
+**Minutes, breaks and stretches**
+- Proved, from the stored rows: a minute is marked rest exactly when some device was in service, each
+  one in service has reported it, and none was active. It's marked as awaiting a device exactly when
+  one in service hasn't reported it. `/load` and `/replay` never call a period confirmed that has
+  such a minute.
+- Proved, given those marks: each minute goes into just one of active, rest, unconfirmed and
+  untracked, however many devices were used in it. Every break is all rest and long enough, none is
+  missed, and one rest is never cut short, split or listed twice. Every active minute is in a
+  stretch, no stretch has a pause as long as a break, and two stretches are at least a break apart.
+  A stretch is confirmed exactly when it and a break's length on either side are known and reported.
+- Only tested: which minutes are in a day (time zones, and changes of the clocks), that a view looks
+  far enough past midnight, each day's share of the breaks and stretches, when a day is confirmed,
+  that a fully reported period is, and the timeline's segments.
 
-Only tested: reading the right rows for a period, what a press costs, the rankings, time zones and
-midnight, when something is `confirmed`, who may call `/days`, `/device` and `/reports`, what a
-coach's reply holds, and that typed text is refused. The tests compare the server with a plain model,
-race its writes, fail its disk, and run the built program on a year of typing, of which each view
-takes about a second.
+**Effort**
+- Proved, from the stored rows: the effort and the count for each finger, hand, key, shortcut and
+  device in a span of time are what you get by pricing each stored stroke as "Effort" above says,
+  under the layout of its device's latest switch by that minute. src/pricing.stet and
+  src/recorded.stet spell that out. Fingers, strokes and devices each add up to the total, as do the
+  two hands and the unplaced keys. A replay prices the same strokes, and changes only the layout.
+- Only tested: which weight and hand belong to a finger, which weight to a reach, which strokes are
+  clicks or shortcuts, and that each view asks for the right span and layout. So are the rankings,
+  the percentages, the list of unplaced keys, and copying figures into a reply, apart from a
+  breakdown's totals and fingers.
+
+**History**
+- Proved of every route: a reported minute keeps its layout, unless the request says
+  `correct_history=true`. The replay route is one that can't save.
+- Checked on every change: a layout that's in use stays as it is, and a device's layouts exist.
+
+**Who sees and does what**
+- Proved: every route is the owner's alone, but for `/days`, `/device`, `/reports` and `/healthz`,
+  and of those only `/reports` can save.
+- Proved: `/days` gives two diaries the same reply, or the same refusal, if they have the same time
+  zone, length of a break, daily totals and marks, whatever their keys, shortcuts, devices, layouts
+  and weights. A minute's mark says whether any device was in service, any was active, and any is
+  awaited. The proof is in src/privacy.stet. It stops short of the handler, which only passes on the
+  dates and the time, and it doesn't show that a day's span is a whole day.
+- Proved: only a device's own token can report minutes for it, and `/device` is made from that
+  device's row alone.
+- Checked on every change: nobody but the owner does anything but report.
+- Only tested: which caller a token stands for, who may call `/days`, `/device` and `/reports`, and
+  that nothing else a coach or a device is sent gives anything away. For that, the tests run the
+  server on two diaries and compare its replies on every route.
+
+The tests also compare the server with a plain model, race its writes, fail its disk, and run the
+built program at its limits and on a year of typing, of which each view takes about a second.
