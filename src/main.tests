@@ -204,6 +204,23 @@ test "minutes are unconfirmed until the last device has reported them" {
   })
 }
 
+test "retiring a device again takes back its new token, and leaves its end where it was" {
+  with_server(() => {
+    (desk, laptop) = (add_device("desk", "08:00"), add_device("laptop", "08:00"))
+    _ = report(desk, "08:00", "09:00")
+    _ = retire("laptop", "08:30")
+    renewed = with_token("laptop", owner().post("/devices/laptop/token", "").text_at("token"))
+    expect report(renewed, "08:00", "08:20").status() == 200
+
+    expect owner().post("/devices/laptop/retire", "\{}").text_at("until") == at("08:30")
+    expect segments()[1..] == ["08:00 rest", "08:20 unconfirmed?", "08:30 rest"]
+    expect laptop.get("/device").status() == 401 and renewed.get("/device").status() == 401
+
+    // An end that's named still corrects it, either way.
+    for until in ["08:40", "08:20"] { expect retire("laptop", until).text_at("until") == at(until) }
+  })
+}
+
 // One key in every fourth minute from `from`, which is close enough to make a single stretch.
 fn steady_typing(from: Str, presses: Int) -> List<(Text, Text)> {
   start = time.parse_moment(at(from)) else panic("not a time")
