@@ -468,6 +468,58 @@ test "each kind of token is refused by every route but its own" {
   })
 }
 
+// A request for each route that saves, with all that's optional left out.
+const plain_writes: List<(Text, Text, Text)> = [
+  ("POST /devices", "/devices", `{"name":"pi"}`),
+  ("POST /devices/:name/token", "/devices/laptop/token", ""),
+  ("POST /devices/:name/retire", "/devices/laptop/retire", "\{}"),
+  (
+    "PUT /devices/:name/layouts/:from",
+    "/devices/desk/layouts/2027-03-01T09:00:00Z",
+    `{"layout":"qwerty"}`,
+  ),
+  ("DELETE /devices/:name/layouts/:from", "/devices/desk/layouts/2027-03-01T09:05:00Z", ""),
+  (
+    "POST /reports",
+    "/reports",
+    `{"from":"2027-03-01T09:00:00Z","to":"2027-03-01T09:05:00Z","minutes":[{"at":"2027-03-01T09:01:00Z","counts":{"a":1}}]}`,
+  ),
+  ("PUT /layouts/:name", "/layouts/new", `{"keys":{}}`),
+  ("DELETE /layouts/:name", "/layouts/idea", ""),
+  ("PATCH /settings", "/settings", `{"min_break_minutes":3}`),
+  ("PATCH /weights", "/weights", `{"held":1}`),
+  ("POST /coaches", "/coaches", `{"name":"lee"}`),
+  ("DELETE /coaches/:name", "/coaches/kim", ""),
+]
+
+// All that the owner can read.
+fn whole_diary() -> List<Text> {
+  served_routes()
+    .filter(((method, _)) => method == "GET")
+    .map(((_, pattern)) => owner().get("{pattern.replace(":name", "qwerty")}?layout=qwerty").body)
+}
+
+// A route that's added later fails this until it's listed above.
+test "no request changes the diary when it's sent again later" {
+  with_server(() => {
+    desk = record_a_morning()
+    _ = add_coach("kim")
+    _ = owner().put("/layouts/idea", qwerty)
+    _ = switch_layout("desk", "09:05", "colemak")
+    wait(10m)
+    for (method, pattern) in served_routes().filter(((method, _)) => method != "GET") {
+      (_, path, body) = plain_writes.first_where(it => it.0 == "{method} {pattern}")
+        else panic("list {method} {pattern} in plain_writes")
+      client = if path == "/reports" { copy desk } else { owner() }
+      expect client.call(method, path, body).status() < 300
+      wait(2m)
+      before = whole_diary()
+      expect client.call(method, path, body).status() < 500
+      expect whole_diary() == before
+    }
+  })
+}
+
 fn effort_today() -> Int { owner().get("/load?{today}").int_at("load.totals.effort") }
 
 test "reports that arrive together are each counted once" {
