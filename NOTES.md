@@ -38,7 +38,7 @@
 - A report may overlap earlier ones if it agrees with them. If it doesn't, all of it is refused.
 - A count of 0 is no activity. Two spellings of one shortcut in a minute are added together.
 - A device can't be retired before its last reported minute, and its name is never used again. A
-  retired device can be given a new token, to send what it still owes.
+  retired device can be given a new token, to send what it still owes. Retiring it again revokes that.
 - Before a device has its first layout, all of its keys are unplaced.
 - Weights, the time zone and a break's length apply to all of history, so that days can be compared.
 - Any key or click with a modifier held is a shortcut, so a capital letter is one.

@@ -51,7 +51,7 @@ Every route but `GET /healthz` takes a bearer token, which is the owner's unless
 | `GET /replay?layout=NAME` | The load as recorded and as it would have been. Add `device=NAME` to change only one |
 | `GET`, `POST /devices` | Lists devices, or adds `{"name", "since"?}` and shows its token once |
 | `POST /devices/:name/token` | Replaces a device's token |
-| `POST /devices/:name/retire` | Takes `{"until"?}`. Stops waiting for its reports from then on, and revokes its token |
+| `POST /devices/:name/retire` | Takes `{"until"?}`. Stops waiting for its reports from then on, and revokes its token. Without `until`, it's retired now, or keeps the end that it has |
 | `PUT`, `DELETE /devices/:name/layouts/:from` | Sets `{"layout"}` from a time on. If that affects reported minutes, it takes `?correct_history=true` |
 | `GET /layouts`; `GET`, `PUT`, `DELETE /layouts/:name` | Layouts, as in layouts/qwerty.json. One that a device has or had can't change |
 | `GET`, `PATCH /weights` | The weights below |

@@ -108,10 +108,11 @@ fn replace_token(owner: Owner, request: Request, name: Str) -> Response {
 
 data Retirement is Json { until: Stamp? }
 
+// A device that's retired already keeps its end, unless another is sent.
 fn retire(owner: Owner, request: Request, name: Str, sent: Retirement) -> Response {
   database.write(request, owner, (state, tx) => {
     var device = error.found(state.devices.get(name))
-    until = minute_by_now(sent.until, tx.now)
+    until = minute_by_now(sent.until else device.until.map(it => Stamp(it)), tx.now)
     if until < device.since {
       fail error.conflict("the device wasn't in service yet", code: "too_early")
     }
