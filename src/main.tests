@@ -387,6 +387,24 @@ test "stretches run across devices, and are ranked by effort" {
   })
 }
 
+test "a ranking of stretches isn't confirmed while a device may still add a harder one" {
+  with_server(() => {
+    (desk, laptop) = (add_device("desk", "02-28T08:00"), add_device("laptop", "02-28T08:00"))
+    _ = report(desk, "02-28T08:00", "09:00", [("02-28T10:00", one_key)])
+    _ = report(laptop, "02-28T08:00", "02-28T12:00")
+    yesterday: Str = "/stretches?from=2027-02-28&to=2027-02-28"
+    early = owner().get(yesterday)
+    expect early.int_at("count") == 1 and early.json_at("stretches.0.confirmed") == "true"
+    expect early.json_at("confirmed") == "false"
+
+    _ = report(laptop, "02-28T12:00", "09:00", [("02-28T20:00", `{"a":500}`)])
+    whole = owner().get(yesterday)
+    expect whole.text_at("stretches.0.from") == at("02-28T20:00")
+    expect whole.json_at("confirmed") == "true"
+    expect owner().get("/stretches").json_at("confirmed") == "false"  // Today isn't over.
+  })
+}
+
 test "a replay prices the same counts under another layout" {
   with_server(() => {
     _ = record_a_morning()
