@@ -367,6 +367,41 @@ test "a period's load is confirmed once it's over and all reported" {
   })
 }
 
+// The routes that take dates, including any that's added later.
+fn dated_views() -> List<Text> {
+  served_routes().filter_map(((method, pattern)) => {
+    if method != "GET" or pattern.has(':') { return none }
+    backward = owner().get("{pattern}?layout=mine&from=2027-02-28&to=2027-02-27")
+    if backward.status() == 400 { copy pattern } else { none }
+  })
+}
+
+// The laptop owes one minute: the day's first, one in or next to a stretch, one far from any, or
+// the day's last.
+test "no view shows a minute that's still owed as it would show an idle one" {
+  (from, to): (Str, Str) = each(
+    ("02-28T00:00", "02-28T00:01"),
+    ("02-28T10:00", "02-28T10:01"),
+    ("02-28T10:01", "02-28T10:02"),
+    ("02-28T20:00", "02-28T20:01"),
+    ("02-28T23:59", "00:00"),
+  )
+
+  with_server(() => {
+    _ = owner().put("/layouts/mine", `{"keys":{}}`)
+    (desk, laptop) = (add_device("desk", "02-27T00:00"), add_device("laptop", "02-27T00:00"))
+    _ = report(desk, "02-27T00:00", "09:00", [("02-28T10:00", one_key)])
+    _ = report(laptop, "02-27T00:00", from)
+    _ = report(laptop, to, "09:00")
+
+    paths = dated_views().map(view => "{view}?layout=mine&from=2027-02-28&to=2027-02-28")
+    expect paths.size >= 5
+    while_owed = paths.map(path => owner().get(path).body)
+    expect report(laptop, from, to).status() == 200
+    for index, path in paths { expect owner().get(path).body != while_owed[index] }
+  })
+}
+
 test "stretches run across devices, and are ranked by effort" {
   with_server(() => {
     desk = record_a_morning()
