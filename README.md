@@ -95,8 +95,8 @@ request that panics.
 **Minutes, breaks and stretches**
 - Proved, from the stored rows: a minute is marked rest exactly when some device was in service, each
   one in service has reported it, and none was active. It's marked as awaiting a device exactly when
-  one in service hasn't reported it. `/load` and `/replay` never call a period confirmed that has
-  such a minute.
+  one in service hasn't reported it. `/load`, `/stretches` and `/replay` never call a period
+  confirmed that has such a minute.
 - Proved, given those marks: each minute goes into just one of active, rest, unconfirmed and
   untracked, however many devices were used in it. Every break is all rest and long enough, none is
   missed, and one rest is never cut short, split or listed twice. Every active minute is in a

@@ -45,8 +45,15 @@ data StretchReply {
   shortcuts: List<Line>,
 }
 
-// `count` is how many stretches there are, including those beyond the limit.
-data StretchesReply is Json { from: Date, to: Date, count: Int, stretches: List<StretchReply> }
+// `count` is how many stretches there are, including those beyond the limit. Until the period is
+// `confirmed`, some may be missing.
+data StretchesReply is Json {
+  from: Date,
+  to: Date,
+  confirmed: Bool,
+  count: Int,
+  stretches: List<StretchReply>,
+}
 
 fn show_stretches(_: Owner, request: Request, dates: Dates, top: Top) -> StretchesReply {
   now = Clock.now()
@@ -60,6 +67,7 @@ fn show_stretches(_: Owner, request: Request, dates: Dates, top: Top) -> Stretch
     StretchesReply {
       from: period.from,
       to: period.to,
+      confirmed: history.is_confirmed(state, period),
       count: hardest.size,
       stretches: hardest.first_items(top.limit).map(((_, stretch)) => {
         stretch_reply(stretch, history.load_in(state, stretch), survey)
