@@ -309,6 +309,17 @@ test "a layout can't be changed or removed once a device has it" {
   })
 }
 
+test "a layout that's in use can be sent again with its keys in another order" {
+  with_server(() => {
+    a: Str = `"a":{"finger":"left_pinky","reach":"home"}`
+    b: Str = `"b":{"finger":"left_index","reach":"far"}`
+    expect owner().put("/layouts/mine", "\{\"keys\":\{{a},{b}}}").status() == 201
+    _ = add_device("desk", "08:00")
+    expect switch_layout("desk", "08:00", "mine").status() == 200
+    expect owner().put("/layouts/mine", "\{\"keys\":\{{b},{a}}}").status() == 200
+  })
+}
+
 // The desk goes from QWERTY to Colemak at 08:30, and the laptop keeps QWERTY. With the default
 // weights, an e costs 15 on QWERTY and 11 on Colemak, left_ctrl+c costs 60 on both, and
 // left_ctrl+p costs 59 on both.
