@@ -1,5 +1,7 @@
 // These tests break each rule in `State.rules` on purpose. The routes never do, so nothing else
 // would notice if a rule were weakened or removed.
+import random
+import ./layouts { Place }
 
 fn one_press(count: Int) -> Counts { [(Stroke.parse("e") else panic("e is a key"), count)] }
 
@@ -135,4 +137,31 @@ test "a layout that's in use never changes" {
   expect broken_rule_from(before, :owner, state => state.layouts.put("other", Layout {
     keys: Map(),
   })) is none
+}
+
+type Placings = List<(Text, Place)> where it.size <= 8
+
+// `moved` is one key's new place, or none to take it out.
+test "a layout that's in use is refused just when a key's place differs" (
+  placings: Placings,
+  seed: Int,
+  moved: (Text, Place?)?,
+) {
+  keys = Map.of_pairs(placings)
+  var before = sample_state()
+  before.layouts.put("mine", Layout { keys })
+  set_switches(edit before, [(0, "mine")])
+
+  var sent = keys.map((key, place) => (copy key, place)), rng = random.new(seed)
+  if moved is some((key, place)) {
+    sent.retain(it => it.0 != key)
+    if place is some(found) { sent.push((key, found)) }
+  }
+
+  rng.shuffle(edit sent)
+  refusal = broken_rule_from(before, :owner, state => {
+    state.layouts.put("mine", Layout { keys: Map.of_pairs(sent) })
+  })
+
+  expect (refusal is not none) == (moved is some((key, place)) and keys.get(key) != place)
 }
