@@ -159,8 +159,10 @@ pub State is saved_state.Stored {
     )
     proved require kept_layouts_stay
 
-    used_layouts_are_fixed = layouts.all_changes(before.layouts, (name, _, _) => {
-      not before.is_layout_in_use(name) and not after.is_layout_in_use(name)
+    // To the store, the same keys in another order are an edit, but `==` finds them equal.
+    used_layouts_are_fixed = layouts.all_changes(before.layouts, (name, old_layout, new_layout) => {
+      new_layout == old_layout
+        or (not before.is_layout_in_use(name) and not after.is_layout_in_use(name))
     })
 
     tx.guard_rule(
