@@ -1,6 +1,7 @@
 #!/usr/bin/env python3
 """Runs the built server on a full year of typing, and on the largest requests that it allows."""
 import datetime
+import itertools
 import json
 import os
 import subprocess
@@ -111,15 +112,42 @@ def check_the_limits():
     assert len(busy["layouts"]) == len(busy["reported"]) == 1000
 
     report(token, end + 360, end + DAY * 6, [], {})
-    for number in range(97):
-        add_device(f"spare-{number}", first)
-
+    spares = [add_device(f"spare-{number}", first) for number in range(97)]
     call("PATCH", "/settings", {"min_break_minutes": 1})
     assert len(get("/timeline?from=2025-01-01&to=2025-01-31")["segments"]) == 2 * 10_080 + 2
     next_year = "from=2025-01-01&to=2026-01-01"
     assert get(f"/stretches?{next_year}&limit=1000")["count"] == 10_081
     assert not get(f"/days?{next_year}")["days"][0]["confirmed"]
     assert len(get(f"/load?{next_year}")["load"]["unplaced_keys"]) == 1000
+    return spares
+
+
+def endless_names():
+    """Millions of valid names, no two of which are the same stroke."""
+    modifiers = ["left_ctrl", "right_ctrl", "left_alt", "right_alt", "left_shift", "right_shift", "fn"]
+    for code in range(0x20000, 0x2A6DF):
+        for size in range(len(modifiers) + 1):
+            for held in itertools.combinations(modifiers, size):
+                yield "+".join([*held, chr(code)])
+
+
+def flood(token, first, names):
+    """Reports 1,000 new names a minute until that's refused, or for two days. Returns how many got in."""
+    for done, minute in enumerate(range(first, first + 2 * DAY)):
+        try:
+            report(token, minute, minute + 1, [minute], dict.fromkeys(itertools.islice(names, 1000), 1))
+        except AssertionError as refusal:
+            assert ": 409 " in str(refusal), refusal
+            return done * 1000
+
+    return 2 * DAY * 1000
+
+
+def check_a_flood(spares):
+    """What a device gets in can't be withdrawn, so it must never stop a view from answering."""
+    kept = flood(spares[0], (366 + 59) * DAY, endless_names())
+    totals = get("/load?from=2025-03-01&to=2025-03-07")["load"]["totals"]
+    assert totals["keys"] + totals["shortcuts"] == kept > 0
 
 
 server = start_server()
@@ -129,7 +157,7 @@ try:
     server.wait()
     server = start_server()
     check_the_year()
-    check_the_limits()
+    check_a_flood(check_the_limits())
     server.terminate()
     assert server.wait(30) == 0, "the server didn't stop cleanly"
 finally:
