@@ -131,21 +131,39 @@ def endless_names():
                 yield "+".join([*held, chr(code)])
 
 
-def flood(token, first, names):
-    """Reports 1,000 new names a minute until that's refused, or for two days. Returns how many got in."""
-    for done, minute in enumerate(range(first, first + 2 * DAY)):
+def flood(token, first, minutes, names):
+    """Reports 1,000 new names a minute until that's refused. Returns how many got in."""
+    for done, minute in enumerate(range(first, first + minutes)):
         try:
             report(token, minute, minute + 1, [minute], dict.fromkeys(itertools.islice(names, 1000), 1))
         except AssertionError as refusal:
             assert ": 409 " in str(refusal), refusal
             return done * 1000
 
-    return 2 * DAY * 1000
+    return minutes * 1000
 
 
-def check_a_flood(spares):
+def check_every_view_after_floods(tokens):
+    """Many devices get in all the names that they can, in one stretch, and every view counts them."""
+    names = endless_names()
+    kept = sum(flood(token, (366 + 151) * DAY, 30, names) for token in tokens)
+    june = "from=2025-06-01&to=2025-06-30&limit=1000"
+    replay = get(f"/replay?{june}&layout=far")
+    for totals in [
+        replay["recorded"]["totals"],
+        replay["proposed"]["totals"],
+        get(f"/load?{june}")["load"]["totals"],
+        get(f"/days?{june}")["days"][0]["totals"],
+        get(f"/stretches?{june}")["stretches"][0]["totals"],
+    ]:
+        assert totals["keys"] + totals["shortcuts"] == kept > 0
+
+    assert get(f"/timeline?{june}")["minutes"]["active"] * 1000 * len(tokens) == kept
+
+
+def check_one_flood(token):
     """What a device gets in can't be withdrawn, so it must never stop a view from answering."""
-    kept = flood(spares[0], (366 + 59) * DAY, endless_names())
+    kept = flood(token, (366 + 59) * DAY, 2 * DAY, endless_names())
     totals = get("/load?from=2025-03-01&to=2025-03-07")["load"]["totals"]
     assert totals["keys"] + totals["shortcuts"] == kept > 0
 
@@ -157,7 +175,9 @@ try:
     server.wait()
     server = start_server()
     check_the_year()
-    check_a_flood(check_the_limits())
+    spares = check_the_limits()
+    check_every_view_after_floods(spares[1:])
+    check_one_flood(spares[0])
     server.terminate()
     assert server.wait(30) == 0, "the server didn't stop cleanly"
 finally:
