@@ -50,5 +50,7 @@
   1,000, and a break's length is 1 to 240 minutes.
 - A view covers at most 366 days, or 31 for the timeline, and a ranking at most 1,000 lines.
 - A report has at most 4 MiB, 10,080 listed minutes, 1,000 names in a minute and 100,000 for a count.
+- A device can report 10,000 different keys and shortcuts in all. A report that would add more is
+  refused, and ones with only its earlier names are still taken.
 - There can be 100 devices, 100 coaches and 1,000 layouts. A device can have 1,000 switches of layout,
   and 1,000 separate reported spans, after which it has to fill a gap before it leaves another.

@@ -86,11 +86,12 @@ request that panics.
 - Proved: an accepted report marks just its own minutes as reported, and each of them then has just
   the counts that were sent, with a shortcut's spellings added together. A report that's well
   formed, over, in service, within the limit on gaps and in agreement with what's recorded passes
-  the checks on reports, and no other does.
+  the checks on its minutes, and no other does.
 - Proved of every route: none changes or removes recorded counts, adds any to a minute that was
   already reported, or makes a reported minute unreported.
 - Only tested: reading the JSON, its times and its names, which names are keys (so that typed text is
-  refused), what time it is, and that a report which passes is saved and outlasts a crash.
+  refused), the limit on a device's different names, what time it is, and that a report which passes
+  is saved and outlasts a crash.
 
 **Minutes, breaks and stretches**
 - Proved, from the stored rows: a minute is marked rest exactly when some device was in service, each

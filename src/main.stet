@@ -44,8 +44,9 @@ fn add_routes(edit router: http.Router<Text>) {
   preferences.add_routes(edit router)
   coaches.add_routes(edit router)
 
-  // These may read a year of minutes, which takes about a second.
-  router.with(http.Options { slow: :finish }, group => {
+  // These may read a year of minutes, which takes about a second. The memory is for a replay when
+  // every device has reported all the different strokes that it may.
+  router.with(http.Options { slow: :finish, memory: 1 << 30 }, group => {
     timeline_view.add_routes(edit group)
     days.add_routes(edit group)
     load_views.add_routes(edit group)

@@ -150,6 +150,38 @@ test "a report that doesn't make sense is refused" {
   })
 }
 
+// The counts of 1,000 different keys, which no other `batch` has.
+fn thousand_keys(batch: Int) -> Text {
+  var counts = json.object()
+  for index in 0..1_000 {
+    key = Char.of(u32(0x4E00 + 1_000 * batch + index)) else panic("it's a character")
+    counts = counts.put("{key}", 1)
+  }
+
+  counts.finish()
+}
+
+test "a device that has used up its names can still report those, and others aren't held up" {
+  with_server(() => {
+    (desk, laptop) = (add_device("desk", "08:00"), add_device("laptop", "08:00"))
+    nine = List.filled_by(9, batch => ("08:0{batch}", thousand_keys(batch)))
+    expect report(desk, "08:00", "08:10", nine).status() == 200
+
+    // A refused report uses up nothing.
+    tenth = ("08:10", thousand_keys(9))
+    expect report(desk, "08:10", "08:20", [("08:11", one_key), tenth]).text_at("error")
+      == "too_many_names"
+    expect report(desk, "08:10", "08:20", [tenth]).status() == 200
+
+    kill()
+    start([])
+    expect report(desk, "08:20", "08:30", [("08:20", one_key)]).text_at("error") == "too_many_names"
+    expect report(desk, "08:00", "08:10", nine).int_at("new_active_minutes") == 0
+    expect report(desk, "08:20", "08:30", [("08:20", thousand_keys(0))]).status() == 200
+    expect report(laptop, "08:20", "08:30", [("08:20", one_key)]).status() == 200
+  })
+}
+
 test "typed text is refused, and reaches neither the disk nor the log" {
   with_server(() => {
     desk = add_device("desk", "08:00")

@@ -15,6 +15,10 @@ import ./strokes { Stroke }
 // How many separate spans a device may have reported, with gaps between them.
 const max_spans = 1_000
 
+// How many different strokes a device may ever report. A view keeps a line for each, and a report
+// can't be withdrawn. A full keyboard has under 8,000 with every mix of six modifiers.
+const max_strokes = 10_000
+
 pub fn add_routes(edit router: http.Router<Text>) {
   router.with(http.Options { max_body: 4 << 20, cpu: 5s }, group => {
     group.write("POST /reports", receive)
@@ -39,6 +43,15 @@ spec fn Report.is_all_of(self, sent: SentReport) -> Bool {
         and @active.get(entry.at.minute) == if counts.is_empty() { none } else { some(counts) }
     }
     and every minute, _ in @active { sent.minutes.any(entry => entry.at.minute == minute) }
+}
+
+fn Report.strokes(self) -> Set<Stroke> {
+  var found = Set<Stroke>()
+  for _, counts in @active {
+    for (stroke, _) in counts { found.add(stroke) }
+  }
+
+  found
 }
 
 fn read_report(sent: SentReport) -> Report {
@@ -136,7 +149,7 @@ fn receive(reporter: Reporter, request: Request, sent: SentReport) -> Response {
 
   report = read_report(sent)
   database.write(request, reporter.caller, (state, tx) => {
-    claim if succeeds { record returned _ }
+    claim if succeeds { record returned _ and extend_repertoire returned _ }
 
     // The change ends with the report's counts in the store, whatever is added to it later.
     claim if succeeds {
@@ -147,7 +160,9 @@ fn receive(reporter: Reporter, request: Request, sent: SentReport) -> Response {
       }
     }
 
-    added = record(edit state, access.device_of(tx.user_id), report, minute_of(tx.now))
+    device = access.device_of(tx.user_id)
+    added = record(edit state, device, report, minute_of(tx.now))
+    extend_repertoire(edit state, device, report.strokes())
     http.json_of(200, Receipt { new_active_minutes: added })
   })
 }
@@ -248,6 +263,20 @@ fn record(edit state: State, name: Str, report: Report, now: Int) -> Int {
 
   state.devices.put(name, device)
   added
+}
+
+fn extend_repertoire(edit state: State, name: Str, sent: Set<Stroke>) {
+  known = state.repertoires.get(name) else Set()
+  if known.has_all(sent) { return }
+  extended = known.union(sent)
+  if extended.size > max_strokes {
+    fail error.conflict(
+      "a device can report at most {max_strokes} different keys and shortcuts",
+      code: "too_many_names",
+    )
+  }
+
+  state.repertoires.put(name, extended)
 }
 
 fn contradiction() -> error.Error {

@@ -62,6 +62,8 @@ pub type State {
   pub layouts: store.Table<Text, Layout> = store.Table(),  // by name
   // By device and minute.
   pub counts: store.Table<(Text, Int), Counts, store.OnDisk> = store.Table(),
+  // By device: the different strokes that it has reported, which are limited.
+  pub repertoires: store.Table<Text, Set<Stroke>> = store.Table(),
   pub tokens: store.Table<Text, Token, store.InMemory, TokenIndexes> = store.Table(),  // by caller
   corrections: Int = 0,  // How many changes have called `note_correction`.
 }
@@ -99,7 +101,7 @@ pub State is saved_state.Stored {
 
   fn rules(before: State, after: State, edit tx: Tx) {
     // A new table won't compile until it's listed here.
-    State { settings, weights, devices, layouts, counts, tokens, corrections } = after
+    State { settings, weights, devices, layouts, counts, repertoires, tokens, corrections } = after
 
     counts_are_fixed = counts.all_old_rows(before.counts, _ => false)
     kept_counts_are_fixed = tx.keeps_rule("recorded counts never change", counts_are_fixed)
@@ -126,6 +128,7 @@ pub State is saved_state.Stored {
       tx.user_id == "device:{name}"
         or (new_device?.reported else []) == (old_device?.reported else [])
     })
+      and repertoires.all_changes(before.repertoires, (name, _, _) => tx.user_id == "device:{name}")
 
     kept_reports_are_own =
       tx.keeps_rule("only a device's own token reports for it", reports_are_own)

@@ -65,6 +65,7 @@ test "only a device's own token reports for it" {
   by = each(Caller.owner, :coach, :laptop)
   expect broken_rule(by, report_minute_20) == rule
   expect broken_rule(by, state => set_reported(edit state, 10, 21)) == rule
+  expect broken_rule(by, state => state.repertoires.put("desk", Set())) == rule
   expect broken_rule(by, state => {
     state.devices.put("pi", Device { since: 0, reported: [Span { from: 0, to: 1 }] })
   }) == rule

@@ -122,6 +122,17 @@ def check_the_limits():
     return spares
 
 
+def check_a_whole_keyboard(token):
+    """Far more names than anyone uses: 120 keys, with every mix of six modifiers."""
+    keys = [*LETTERS, *"0123456789`-=[]\\;',./", *map(chr, range(0x430, 0x450)), *(f"f{n + 1}" for n in range(24)),
+            *(f"numpad_{n}" for n in range(10)), "space", "enter", "tab", "up", "down", "left", "right"]
+    modifiers = ["left_ctrl", "right_ctrl", "left_alt", "left_shift", "right_shift", "left_meta"]
+    mixes = [held for size in range(7) for held in itertools.combinations(modifiers, size)]
+    assert len(keys) * len(mixes) == 120 * 64
+    for minute, held in enumerate(mixes, (366 + 243) * DAY):
+        report(token, minute, minute + 1, [minute], {"+".join([*held, key]): 1 for key in keys})
+
+
 def endless_names():
     """Millions of valid names, no two of which are the same stroke."""
     modifiers = ["left_ctrl", "right_ctrl", "left_alt", "right_alt", "left_shift", "right_shift", "fn"]
@@ -176,8 +187,9 @@ try:
     server = start_server()
     check_the_year()
     spares = check_the_limits()
-    check_every_view_after_floods(spares[1:])
+    check_every_view_after_floods(spares[2:])
     check_one_flood(spares[0])
+    check_a_whole_keyboard(spares[1])
     server.terminate()
     assert server.wait(30) == 0, "the server didn't stop cleanly"
 finally:
