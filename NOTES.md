@@ -11,10 +11,20 @@
 - **May a real layout be backdated?** Taken as yes, for a switch that the owner forgot to note, but
   only if they ask for it as a correction. The counts themselves never change.
 - **Can a wrong report be withdrawn, or old history be deleted?** The spec doesn't ask, so neither can.
+  So a faulty counter or a stolen device token spoils the totals and breaks of its minutes for good.
+- **Can a device's `since` be corrected?** Taken as no. One that's too early makes all the minutes
+  from then unconfirmed, until the device reports them. Before its first report it can be retired at
+  its `since`, and added again under another name.
 - **May a coach see today?** Taken as yes, along with the times of breaks and of the longest stretch.
-  A coach who asks again and again can watch today's totals grow.
+  So a coach who asks after every report learns each minute's counts and effort by hand, and may
+  guess a key that was pressed alone. Showing a coach only confirmed days would stop most of that,
+  but a laptop that stays shut would then hide every day.
 - **Is "active, but still awaiting a device" a rest pattern?** Taken as yes, since it says that a
   day's totals may still grow. It does tell a coach that there's more than one computer.
+- **Should a day wait for the next one before it's confirmed?** Taken as no. So a confirmed day can
+  still gain a break at midnight, once the other side of that rest is reported.
+- **Is a capital letter a shortcut?** Taken as yes, like any key or click with a modifier held. So
+  capitals and shifted symbols compete with real shortcuts in the rankings.
 
 ## Rules that must always hold
 
@@ -41,7 +51,6 @@
   retired device can be given a new token, to send what it still owes. Retiring it again revokes that.
 - Before a device has its first layout, all of its keys are unplaced.
 - Weights, the time zone and a break's length apply to all of history, so that days can be compared.
-- Any key or click with a modifier held is a shortcut, so a capital letter is one.
 - A stretch is shown whole, with all of its effort, in each day or period that it touches. A break is
   judged whole too, but each day lists only its own part, which may be shorter than a break.
 - A stretch is confirmed once a break's length on either side of it has passed and been reported too.

@@ -65,7 +65,8 @@ its `to`. A refusal looks like `{"error": "already_reported", "message": "…"}`
 **Names in `counts`.** A key is named for what it types, and not for where it is: one character that
 isn't a capital, or a name that's listed in src/strokes.stet, such as `space`, `f5` or `left_click`.
 A shortcut has its modifiers first, as in `left_ctrl+left_shift+t`, and a capital is `left_shift+a`.
-Count each press under one name only.
+Name a shifted symbol that way too, as in `left_shift+9`: the sample layouts don't place `(`. Count
+each press under one name only.
 
 **Effort.** A press costs the weight of its finger (`fingers`) plus that of its `reach`, or
 `unplaced` if the layout lacks the key. A mouse button adds `click`. A shortcut is a press of each of
@@ -105,14 +106,16 @@ request that panics.
   A stretch is confirmed exactly when it and a break's length on either side are known and reported.
 - Only tested: which minutes are in a day (time zones, and changes of the clocks), that a view looks
   far enough past midnight, each day's share of the breaks and stretches, when a day is confirmed,
-  that a fully reported period is, and the timeline's segments.
+  that a fully reported period is, the timeline's segments, and what adding or retiring a device
+  does to its time in service.
 
 **Effort**
 - Proved, from the stored rows: the effort and the count for each finger, hand, key, shortcut and
   device in a span of time are what you get by pricing each stored stroke as "Effort" above says,
   under the layout of its device's latest switch by that minute. src/pricing.stet and
-  src/recorded.stet spell that out. Fingers, strokes and devices each add up to the total, as do the
-  two hands and the unplaced keys. A replay prices the same strokes, and changes only the layout.
+  src/recorded.stet spell that out. Strokes and devices each add up to the total, as do the fingers
+  or the hands along with the unplaced keys. A replay prices the same strokes, and changes only the
+  layout.
 - Only tested: which weight and hand belong to a finger, which weight to a reach, which strokes are
   clicks or shortcuts, and that each view asks for the right span and layout. So are the rankings,
   the percentages, the list of unplaced keys, and copying figures into a reply, apart from a
@@ -130,7 +133,8 @@ request that panics.
   zone, length of a break, daily totals and marks, whatever their keys, shortcuts, devices, layouts
   and weights. A minute's mark says whether any device was in service, any was active, and any is
   awaited. The proof is in src/privacy.stet. It stops short of the handler, which only passes on the
-  dates and the time, and it doesn't show that a day's span is a whole day.
+  dates and the time, and it doesn't show that a day's span is a whole day. It's about one reply:
+  a coach who asks before and after a report learns what that report added to the day.
 - Proved: only a device's own token can report minutes for it, and `/device` is made from that
   device's row alone.
 - Checked on every change: nobody but the owner does anything but report.
@@ -139,4 +143,6 @@ request that panics.
   server on two diaries and compare its replies on every route.
 
 The tests also compare the server with a plain model, race its writes, fail its disk, and run the
-built program at its limits and on a year of typing, of which each view takes about a second.
+built program at its limits and on a year of typing, of which each view takes about a second. Several
+limits at once can be too much: `/stretches` times out on 260,000 stretches with 100 devices, and
+then needs a shorter period.
