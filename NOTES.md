@@ -2,29 +2,10 @@
 
 ## Open questions about the spec
 
-- **Does a silence that isn't confirmed end a stretch?** It's never called rest or a break. But a
-  laptop that stays shut for a week shouldn't turn that week into one stretch, so a stretch ends
-  there, and is marked unconfirmed. Later reports can only make it longer.
-- **Is there more than one owner?** Taken as no: one server keeps one person's diary.
-- **Does effort add up when two devices are active in one minute?** Taken as yes: the minute counts
-  once, and both devices' presses count. So a remote desktop has to be counted at one end only.
-- **May a real layout be backdated?** Taken as yes, for a switch that the owner forgot to note, but
-  only if they ask for it as a correction. The counts themselves never change.
-- **Can a wrong report be withdrawn, or old history be deleted?** The spec doesn't ask, so neither can.
-  So a faulty counter or a stolen device token spoils the totals and breaks of its minutes for good.
-- **Can a device's `since` be corrected?** Taken as no. One that's too early makes all the minutes
-  from then unconfirmed, until the device reports them. Before its first report it can be retired at
-  its `since`, and added again under another name.
-- **May a coach see today?** Taken as yes, along with the times of breaks and of the longest stretch.
+- **May a coach see today?** Taken as yes.
   So a coach who asks after every report learns each minute's counts and effort by hand, and may
   guess a key that was pressed alone. Showing a coach only confirmed days would stop most of that,
   but a laptop that stays shut would then hide every day.
-- **Is "active, but still awaiting a device" a rest pattern?** Taken as yes, since it says that a
-  day's totals may still grow. It does tell a coach that there's more than one computer.
-- **Should a day wait for the next one before it's confirmed?** Taken as no. So a confirmed day can
-  still gain a break at midnight, once the other side of that rest is reported.
-- **Is a capital letter a shortcut?** Taken as yes, like any key or click with a modifier held. So
-  capitals and shifted symbols compete with real shortcuts in the rankings.
 
 ## Rules that must always hold
 
@@ -40,9 +21,25 @@
 6. My coach sees daily totals and rest patterns, and nothing else. A computer's token only reports
    for that computer, and shows nothing of the others.
 7. What I typed is never stored: only how often each key was pressed in a minute.
+8. Each stroke counts as just one of a key, a shortcut and a click, and its effort doesn't depend on
+   which.
+9. A period is confirmed exactly when it's over and no computer owes any of it.
 
 ## Other rules
 
+- One server keeps one person's diary, so there's one owner.
+- A stroke that holds only shifts, and whose last key is named by one character, is a key. It's ranked
+  under its full name, such as `left_shift+a`. Any other stroke with a modifier is a shortcut.
+- When two devices are active in one minute, the minute counts once and both devices' presses count.
+  So a remote desktop has to be counted at one end only.
+- A silence as long as a break ends a stretch, even if it's unconfirmed and so is neither rest nor a
+  break. That stretch is marked unconfirmed, and later reports can only make it longer.
+- A layout can be backdated over reported minutes only with `correct_history=true`.
+- A report can't be withdrawn, and history can't be deleted.
+- A device's `since` can't be changed. Before its first report, the device can be retired at its
+  `since`, and added again under another name.
+- A coach's rest patterns include `active_unconfirmed`, which tells that there's more than one
+  computer, and the times of breaks and of the longest stretch.
 - A device that was off has to report that time as idle when it's back, or it stays unconfirmed.
 - Only minutes that have ended by the server's clock can be reported or shown.
 - A report may overlap earlier ones if it agrees with them. If it doesn't, all of it is refused.

@@ -76,7 +76,8 @@ its keys, where each modifier adds `held`, and also `same_hand` if that hand pre
 service has reported it idle. Otherwise it's `unconfirmed`, or `untracked` if no device was in
 service. An active minute that still awaits another device is also counted in `active_unconfirmed`.
 A break is at least `min_break_minutes` of rest in a row, and a stretch is activity with no pause
-that long. A day, a period or a stretch is `confirmed` once it's over and fully reported.
+that long. A day, a period or a stretch is `confirmed` once it's over and fully reported. A
+confirmed day may still gain a break at midnight, once the other side of that rest is reported.
 
 ## What's proved, and what's tested
 
