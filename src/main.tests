@@ -1030,3 +1030,62 @@ test "a coach can't tell apart diaries with the same daily totals and rest patte
     ])
   })
 }
+
+const the_fourth: Str = "from=2027-01-04&to=2027-01-04"
+
+fn add_qwerty_device(name: Str, since: Str) -> TestClient {
+  device = add_device(name, since)
+  expect switch_layout(name, since, "qwerty").status() == 200
+  device
+}
+
+test "a coach sees a day's totals only while that day is confirmed" {
+  with_server(() => {
+    save_layouts()
+    (desk, coach) = (add_qwerty_device("desk", "01-04T09:00"), add_coach("kim"))
+    day = "/days?{the_fourth}"
+    for (from, to, counts, effort) in [
+      ("01-04T09:00", "01-04T09:10", `{"e":10}`, 150),
+      ("01-04T09:10", "01-04T09:11", `{"space":1}`, 158),
+    ] {
+      expect report(desk, from, to, [(copy from, copy counts)]).status() == 200
+      expect coach.get(day).json_at("days.0.confirmed") == "false"
+      expect coach.get(day).json_at("days.0.totals") == "null"
+      expect owner().get(day).int_at("days.0.totals.effort") == effort
+    }
+
+    for client in [owner(), coach] {
+      expect client.get(day).json_at("days.0.minutes")
+        == `{"active":2,"rest":9,"unconfirmed":889,"untracked":540,"active_unconfirmed":0}`
+      expect spans_at(client.get(day), "days.0.breaks") == [(at("01-04T09:01"), at("01-04T09:10"))]
+    }
+
+    expect report(desk, "01-04T09:11", "01-05T00:00").status() == 200
+    totals: Str = `{"effort":158,"left_hand":150,"right_hand":8,"unplaced":0,"keys":11,"shortcuts":0,"clicks":0}`
+    zeros: Str =
+      `{"effort":0,"left_hand":0,"right_hand":0,"unplaced":0,"keys":0,"shortcuts":0,"clicks":0}`
+    expect coach.get(day).body == owner().get(day).body
+    around = coach.get("/days?from=2027-01-03&to=2027-01-05")
+    expect [0, 1, 2].map(it => around.json_at("days.{it}.confirmed")) == ["true", "true", "false"]
+    expect [0, 1, 2].map(it => around.json_at("days.{it}.totals")) == [zeros, totals, "null"]
+
+    // A computer that's added later can owe part of a day that was confirmed.
+    laptop = add_qwerty_device("laptop", "01-04T20:00")
+    expect coach.get(day).json_at("days.0.totals") == "null"
+    expect spans_at(coach.get(day), "days.0.breaks")
+      == [(at("01-04T09:01"), at("01-04T09:10")), (at("01-04T09:11"), at("01-04T20:00"))]
+    expect report(laptop, "01-04T20:00", "01-05T00:00").status() == 200
+    expect coach.get(day).json_at("days.0.totals") == totals
+
+    // Today and tomorrow aren't over, though nothing is owed.
+    for device in [desk, laptop] {
+      expect report(device, "01-05T00:00", "09:00").status() == 200
+    }
+
+    ahead: Str = "/days?from=2027-03-01&to=2027-03-02"
+    for index in 0..2 {
+      expect coach.get(ahead).json_at("days.{index}.totals") == "null"
+      expect owner().get(ahead).json_at("days.{index}.totals") == zeros
+    }
+  })
+}
