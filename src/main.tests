@@ -746,7 +746,7 @@ fn as_times(runs: [(Int, Int)]) -> List<(Text, Text)> {
   runs.map(((from, to)) => (at(time_of(from)), at(time_of(to))))
 }
 
-fn expect_agreement(diary: Model) {
+fn expect_agreement(diary: Model, coach: TestClient) {
   // The second day goes on, unreported, until 09:00.
   for (date, from, to) in [("2027-02-28", 0, midnight), ("2027-03-01", midnight, midnight + 540)] {
     day = owner().get("/days?from={date}&to={date}")
@@ -761,6 +761,15 @@ fn expect_agreement(diary: Model) {
       == minutes_in(from, min(to, world_size)).sum(it => diary.effort(it))
     expect spans_at(day, "days.0.breaks")
       == as_times(runs_where(from, min(to, world_size), it => diary.is_in_break(it)))
+
+    is_confirmed = diary.is_confirmed(from, to)
+    expect day.json_at("days.0.confirmed") == "{is_confirmed}"
+    expect coach.get("/days?from={date}&to={date}").body
+      == if is_confirmed {
+        day.body
+      } else {
+        day.body.replace(day.json_at("days.0.totals"), "null")
+      }
   }
 
   runs = runs_where(0, world_size, it => diary.is_in_stretch(it))
@@ -782,6 +791,7 @@ fn compare_with_model(since: [Minute; 2], min_break: ShortBreak, deeds: Deeds, a
     save_layouts()
     _ = owner().patch("/settings", json.object().put("min_break_minutes", min_break).finish())
     clients = Computer.all.map(it => add_device(it.name, time_of(since[Int(it)])))
+    coach = add_coach("kim")
     var diary = Model { since, min_break }
     for action in actions {
       match action {
@@ -808,7 +818,7 @@ fn compare_with_model(since: [Minute; 2], min_break: ShortBreak, deeds: Deeds, a
       }
     }
 
-    expect_agreement(diary)
+    expect_agreement(diary, coach)
 
     // Then each computer catches up, by sending everything again.
     for computer in Computer.all {
@@ -820,7 +830,7 @@ fn compare_with_model(since: [Minute; 2], min_break: ShortBreak, deeds: Deeds, a
         world_size,
         deeds,
       )
-      expect_agreement(diary)
+      expect_agreement(diary, coach)
     }
   })
 }
@@ -1087,5 +1097,38 @@ test "a coach sees a day's totals only while that day is confirmed" {
       expect coach.get(ahead).json_at("days.{index}.totals") == "null"
       expect owner().get(ahead).json_at("days.{index}.totals") == zeros
     }
+  })
+}
+
+// `counts` is in one minute of each of four days, which are unconfirmed in different ways. The
+// laptop owes the first minute of the 25th, the active minute of the 26th and the last of the 27th.
+// The 28th is confirmed, and today isn't over.
+fn record_unconfirmed_days(counts: Str) -> Reply {
+  desk = add_qwerty_device("desk", "02-25T00:00")
+  laptop = add_device("laptop", "02-25T00:00")
+  expect report(laptop, "02-25T00:01", "02-26T08:00").status() == 200
+  expect report(laptop, "02-26T08:01", "02-27T23:59").status() == 200
+  expect report(laptop, "02-28T00:00", "09:00").status() == 200
+  times: List<Text> = ["02-25T08:00", "02-26T08:00", "02-27T08:00", "08:00"]
+  minutes = times.map(time => (copy time, copy counts)) + [("02-28T08:00", one_key)]
+  sent = report(desk, "02-25T00:00", "09:00", minutes)
+  expect sent.status() == 200
+  sent
+}
+
+test "nothing that a coach is sent depends on what was pressed on a day that isn't confirmed" {
+  set_time_limit(5m)
+  two_worlds.run(with_server, worlds => {
+    save_layouts()
+    coach = add_coach("kim")
+    _ = worlds.secretly_either(
+      owner: owner(),
+      outsiders: [coach],
+      () => record_unconfirmed_days(`{"space":1}`),
+      () => record_unconfirmed_days(`{"e":40,"left_ctrl+c":2,"left_click":3,"f5":1}`),
+    )
+
+    expect coach.get("/days").int_at("days.5.totals.keys") == 1
+    worlds.also_get(["/days?from=2027-02-26&to=2027-03-02", "/days?from=2027-02-26&to=2027-02-26"])
   })
 }

@@ -31,6 +31,11 @@ pub fn Model.is_awaited(self, minute: Int) -> Bool {
   Computer.all.any(it => @owes(it, minute) and not @reported.has((it, minute)))
 }
 
+// Only the first of the two days is over.
+pub fn Model.is_confirmed(self, from: Int, to: Int) -> Bool {
+  to <= midnight and not minutes_in(from, to).any(it => @is_awaited(it))
+}
+
 pub fn Model.is_rest(self, minute: Int) -> Bool {
   Computer.all.any(it => @owes(it, minute)) and not @is_active(minute) and not @is_awaited(minute)
 }

@@ -1,4 +1,5 @@
-// Proves that a coach learns daily totals and rest patterns, and nothing else. Nothing calls this.
+// Proves that a coach learns rest patterns and the totals of confirmed days, and nothing else.
+// Nothing calls this.
 import error
 import ./calendar { Dates }
 import ./days { DaysReply }
@@ -10,15 +11,18 @@ import ./spans { Span }
 import ./state { State }
 
 // What a coach may know of the diaries `a` and `b` is the same: the time zone and a break's length,
-// whether each minute was tracked, active and unconfirmed, and the totals of each day asked about.
-// Their keys, shortcuts, devices, layouts and weights can differ in any other way.
+// whether each minute was tracked, active and unconfirmed, and the totals of each confirmed day
+// that's asked about. Their keys, shortcuts, devices, layouts and weights can differ in any other
+// way, as can the totals of the other days.
 spec fn are_alike(a: State, b: State, dates: Dates, now: Moment) -> Bool {
   a.settings.time_zone == b.settings.time_zone
     and a.settings.min_break_minutes == b.settings.min_break_minutes
     and every minute: Int { recorded.mark_at(a, minute) == recorded.mark_at(b, minute) }
     and if calendar.period_of(dates, a.settings.zone(), now) returns period {
       every day in period.days, totals: Totals {
-        recorded.are_totals_of(totals, a, day.span) == recorded.are_totals_of(totals, b, day.span)
+        if day.is_over and recorded.is_all_reported(a, day.span) {
+          recorded.are_totals_of(totals, a, day.span) == recorded.are_totals_of(totals, b, day.span)
+        }
       }
     }
 }

@@ -24,6 +24,11 @@ pub spec fn marks_in(state: State, window: Span) -> [Mark] {
   range_list(window.from, window.to).map(minute => mark_at(state, minute))
 }
 
+// Whether no device owes any of `span`.
+pub spec fn is_all_reported(state: State, span: Span) -> Bool {
+  every minute in span.from..span.to { not mark_at(state, minute).is_unconfirmed }
+}
+
 spec fn is_in_service(device: Device, minute: Int) -> Bool {
   device.since <= minute < (device.until else Int.max_value())
 }
