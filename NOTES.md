@@ -2,10 +2,10 @@
 
 ## Open questions about the spec
 
-- **May a coach see today?** Taken as yes.
-  So a coach who asks after every report learns each minute's counts and effort by hand, and may
-  guess a key that was pressed alone. Showing a coach only confirmed days would stop most of that,
-  but a laptop that stays shut would then hide every day.
+- **May a coach see a confirmed day's totals change?** Taken as yes, as the totals come back once the
+  day is confirmed again. So if I add a computer with an earlier `since`, move a retired one's end
+  later or change the time zone, a coach who kept the old totals learns the difference, which may be
+  one minute's. The totals of a day with a single active minute are that minute's too.
 
 ## Rules that must always hold
 
@@ -18,8 +18,9 @@
    reported minute only gets another layout if I ask for a correction.
 5. Each keystroke is charged to the finger that pressed it, by the layout that its computer had at
    the time, and no effort goes missing from a total.
-6. My coach sees daily totals and rest patterns, and nothing else. A computer's token only reports
-   for that computer, and shows nothing of the others.
+6. My coach sees daily totals and rest patterns, and nothing else. Until a day is confirmed, nothing
+   that my coach is sent depends on which keys I pressed that day or how often, beyond which minutes
+   were active. A computer's token only reports for that computer, and shows nothing of the others.
 7. What I typed is never stored: only how often each key was pressed in a minute.
 8. Each stroke counts as just one of a key, a shortcut and a click, and its effort doesn't depend on
    which.

@@ -44,7 +44,7 @@ Every route but `GET /healthz` takes a bearer token, which is the owner's unless
 |-|-|
 | `POST /reports` | **A device's token.** Accounts for the minutes from `from` up to `to`. It's safe to send again |
 | `GET /device` | **A device's token.** Shows that device, with the spans that it has reported |
-| `GET /days` | **The owner's or a coach's token.** Each day's totals, minutes, breaks and longest stretch |
+| `GET /days` | **The owner's or a coach's token.** Each day's totals, minutes, breaks and longest stretch. For a coach, `totals` is `null` whenever the day's `confirmed` is false |
 | `GET /load` | Effort by finger, device, shortcut and key, largest first |
 | `GET /stretches` | Unbroken stretches by effort, each with its costliest shortcuts |
 | `GET /timeline` | Which minutes were active, rest or unconfirmed, and what each device has yet to report |
@@ -130,18 +130,20 @@ request that panics.
 **Who sees and does what**
 - Proved: every route is the owner's alone, but for `/days`, `/device`, `/reports` and `/healthz`,
   and of those only `/reports` can save.
-- Proved: `/days` gives two diaries the same reply, or the same refusal, if they have the same time
-  zone, length of a break, daily totals and marks, whatever their keys, shortcuts, devices, layouts
-  and weights. A minute's mark says whether any device was in service, any was active, and any is
-  awaited. The proof is in src/privacy.stet. It stops short of the handler, which only passes on the
-  dates and the time, and it doesn't show that a day's span is a whole day. It's about one reply:
-  a coach who asks before and after a report learns what that report added to the day.
+- Proved: `/days` gives a coach the same reply, or the same refusal, for two diaries with the same
+  time zone, length of a break and marks, and the same totals on each confirmed day. Their keys,
+  shortcuts, devices, layouts and weights can differ, as can all that was pressed on the other days.
+  A minute's mark says whether any device was in service, any was active, and any is awaited. The
+  proof is in src/privacy.stet. It stops short of the handler, which only passes on who is asking,
+  the dates and the time, and it doesn't show that a day's span is a whole day. It's about one reply:
+  if a confirmed day's totals change later, a coach who saw both learns the difference.
 - Proved: only a device's own token can report minutes for it, and `/device` is made from that
   device's row alone.
 - Checked on every change: nobody but the owner does anything but report.
-- Only tested: which caller a token stands for, who may call `/days`, `/device` and `/reports`, and
-  that nothing else a coach or a device is sent gives anything away. For that, the tests run the
-  server on two diaries and compare its replies on every route.
+- Only tested: which caller a token stands for, who may call `/days`, `/device` and `/reports`, that
+  `/days` tells a coach from the owner, and that nothing else a coach or a device is sent gives
+  anything away. For that, the tests run the server on two diaries and compare its replies on every
+  route.
 
 The tests also compare the server with a plain model, race its writes, fail its disk, and run the
 built program at its limits and on a year of typing, of which each view takes about a second. Several

@@ -21,6 +21,12 @@ const coach_prefix: Str = "coach:"
 pub type Owner = http.Staff<Text>
 pub type OwnerOrCoach = verbs.HasRole<Text, coach_role>
 
+pub type Viewer = owner | coach
+
+pub fn viewer_of(reader: OwnerOrCoach) -> Viewer {
+  if reader.caller.role == owner_role { :owner } else { :coach }
+}
+
 // A device that's calling with its own token. Not even the owner may report in its place.
 pub check Reporter { pub readonly caller: http.SignedIn<Text> }
 

@@ -1,10 +1,11 @@
 // The route for daily totals and rest patterns. It's all that a coach can see, so keep the names
-// of keys, devices and layouts out of its reply, along with any effort for less than a day.
+// of keys, devices and layouts out of its reply, along with any effort for less than a day. The
+// totals of a day that isn't confirmed are such an effort, since each report adds to them.
 import json { Json }
 import time { Date }
 import server/http { Request }
 import server/verbs { Verbs }
-import ./access { OwnerOrCoach }
+import ./access { OwnerOrCoach, Viewer }
 import ./calendar { Dates, Day }
 import ./effort { Totals }
 import ./history { Survey }
@@ -20,7 +21,7 @@ data LongestStretch { from: Stamp, to: Stamp, minutes: Int, confirmed: Bool }
 data DayReply {
   date: Date,
   confirmed: Bool,
-  totals: Totals,
+  totals: Totals?,
   minutes: MinuteTotals,
   longest_stretch: LongestStretch?,
   breaks: List<Interval>,
@@ -30,28 +31,50 @@ DayReply is Json { writes_null = true }
 
 pub data DaysReply is Json { time_zone: Text, min_break_minutes: Int, days: List<DayReply> }
 
-fn show_days(_: OwnerOrCoach, request: Request, dates: Dates) -> DaysReply {
+fn show_days(reader: OwnerOrCoach, request: Request, dates: Dates) -> DaysReply {
   now = Clock.now()
-  database.read(request, state => days_reply(state, dates, now))
+  database.read(request, state => days_reply(state, access.viewer_of(reader), dates, now))
 }
 
 // Put any new logic here or below, where src/privacy.stet's proof covers it.
-pub fn days_reply(state: State, dates: Dates, now: Moment) -> DaysReply {
+pub fn days_reply(state: State, viewer: Viewer, dates: Dates, now: Moment) -> DaysReply {
   period = calendar.period_of(dates, state.settings.zone(), now)
   survey = history.survey(state, period.span, minute_of(now))
-  reply_from(state.settings, period.days, daily_totals(state, period.days), survey)
+  reply_from(state.settings, period.days, daily_totals(state, viewer, period.days, survey), survey)
 }
 
-fn daily_totals(state: State, days: [Day]) -> List<Totals> {
+// Hidden totals aren't even worked out, so the time and memory that they'd take tell nothing.
+fn daily_totals(state: State, viewer: Viewer, days: [Day], survey: Survey) -> List<Totals?> {
+  proved require survey.marks == recorded.marks_in(state, survey.window)
   claim result.size == days.size
-  claim every at, day in days { recorded.are_totals_of(result[at], state, day.span) }
+  claim every at, day in days {
+    if viewer is :owner or (day.is_over and recorded.is_all_reported(state, day.span)) {
+      result[at] is some(shown) and recorded.are_totals_of(shown, state, day.span)
+    } else {
+      result[at] is none
+    }
+  }
 
-  var totals = List<Totals>()
-  for day in days { totals.push(history.load_in(state, day.span).totals()) }
+  var totals = List<Totals?>()
+  for day in days {
+    is_shown = viewer is :owner or is_confirmed(day, survey)
+    totals.push(if is_shown { history.load_in(state, day.span).totals() } else { none })
+  }
+
   totals
 }
 
-fn reply_from(settings: Settings, days: [Day], totals: [Totals], survey: Survey) -> DaysReply {
+fn is_confirmed(day: Day, survey: Survey) -> Bool {
+  claim every state: State {
+    if survey.marks == recorded.marks_in(state, survey.window) {
+      result == (day.is_over and recorded.is_all_reported(state, day.span))
+    }
+  }
+
+  day.is_over and survey.minute_totals(day.span).is_confirmed()
+}
+
+fn reply_from(settings: Settings, days: [Day], totals: [Totals?], survey: Survey) -> DaysReply {
   DaysReply {
     time_zone: settings.time_zone,
     min_break_minutes: settings.min_break_minutes,
@@ -59,14 +82,13 @@ fn reply_from(settings: Settings, days: [Day], totals: [Totals], survey: Survey)
   }
 }
 
-fn reply_for(day: Day, totals: Totals, survey: Survey) -> DayReply {
-  tally = survey.minute_totals(day.span)
+fn reply_for(day: Day, totals: Totals?, survey: Survey) -> DayReply {
   stretches = survey.stretches.filter(stretch => stretch.overlaps(day.span))
   DayReply {
     date: day.date,
-    confirmed: day.is_over and tally.is_confirmed(),
+    confirmed: is_confirmed(day, survey),
     totals,
-    minutes: tally,
+    minutes: survey.minute_totals(day.span),
     longest_stretch: stretches.min_by(stretch => -stretch.size()).map(longest => LongestStretch {
       from: Stamp(longest.from),
       to: Stamp(longest.to),

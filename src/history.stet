@@ -108,6 +108,7 @@ pub data Survey {
 pub fn survey(state: State, span: Span, now: Int) -> Survey {
   spec wanted = surveyed(state, span, now, 2 * state.settings.min_break_minutes + 240)
   claim identical(some(result), wanted)
+  claim result.marks == recorded.marks_in(state, result.window)
 
   min_break = state.settings.min_break_minutes
   var margin: Int = 2 * min_break + 240
@@ -174,8 +175,16 @@ fn survey_within(
 
 pub fn Survey.minute_totals(self, span: Span) -> timeline.MinuteTotals {
   require @window.includes(span)
+  claim result.is_confirmed()
+    == every minute in span.from..span.to { not @marks[minute - @window.from].is_unconfirmed }
 
-  timeline.minute_totals(@marks[span.from - @window.from..span.to - @window.from])
+  marks = @marks[span.from - @window.from..span.to - @window.from]
+  prove every minute in span.from..span.to {
+    marks[minute - span.from] == @marks[minute - @window.from]
+  }
+
+  prove every at, mark in marks { mark == @marks[(span.from + at) - @window.from] }
+  timeline.minute_totals(marks)
 }
 
 pub fn Survey.is_confirmed(self, stretch: Span) -> Bool {

@@ -524,8 +524,7 @@ test "a coach sees daily totals and rest patterns until their token is revoked" 
     expect coach.get("/days?{today}").body
       == [
         `{"time_zone":"UTC","min_break_minutes":5,"days":[{"date":"2027-03-01","confirmed":false,`,
-        `"totals":{"effort":2220,"left_hand":2065,"right_hand":140,"unplaced":15,"keys":121,`,
-        `"shortcuts":7,"clicks":2},`,
+        `"totals":null,`,
         `"minutes":{"active":3,"rest":57,"unconfirmed":0,"untracked":480,"active_unconfirmed":0},`,
         `"longest_stretch":{"from":"2027-03-01T08:29:00Z","to":"2027-03-01T08:31:00Z","minutes":2,`,
         `"confirmed":true},"breaks":[`,
@@ -533,6 +532,11 @@ test "a coach sees daily totals and rest patterns until their token is revoked" 
         `{"from":"2027-03-01T08:31:00Z","to":"2027-03-01T08:50:00Z","minutes":19},`,
         `{"from":"2027-03-01T08:51:00Z","to":"2027-03-01T09:00:00Z","minutes":9}]}]}`,
       ].join("")
+
+    wait(15h)
+    for name in ["desk", "laptop"] { expect retire(name, "09:00").status() == 200 }
+    expect coach.get("/days?{today}").json_at("days.0.totals")
+      == `{"effort":2220,"left_hand":2065,"right_hand":140,"unplaced":15,"keys":121,"shortcuts":7,"clicks":2}`
 
     expect owner().post("/coaches", `{"name":"kim"}`).text_at("error") == "name_taken"
     expect owner().get("/coaches").body == `{"coaches":["kim"]}`
@@ -1104,8 +1108,8 @@ test "a coach sees a day's totals only while that day is confirmed" {
 // laptop owes the first minute of the 25th, the active minute of the 26th and the last of the 27th.
 // The 28th is confirmed, and today isn't over.
 fn record_unconfirmed_days(counts: Str) -> Reply {
-  desk = add_qwerty_device("desk", "02-25T00:00")
-  laptop = add_device("laptop", "02-25T00:00")
+  (desk, laptop) = (add_device("desk", "02-25T00:00"), add_device("laptop", "02-25T00:00"))
+  expect switch_layout("desk", "02-25T00:00", "mine").status() == 200
   expect report(laptop, "02-25T00:01", "02-26T08:00").status() == 200
   expect report(laptop, "02-26T08:01", "02-27T23:59").status() == 200
   expect report(laptop, "02-28T00:00", "09:00").status() == 200
@@ -1119,7 +1123,7 @@ fn record_unconfirmed_days(counts: Str) -> Reply {
 test "nothing that a coach is sent depends on what was pressed on a day that isn't confirmed" {
   set_time_limit(5m)
   two_worlds.run(with_server, worlds => {
-    save_layouts()
+    _ = owner().put("/layouts/mine", `{"keys":{"space":{"finger":"right_thumb","reach":"home"}}}`)
     coach = add_coach("kim")
     _ = worlds.secretly_either(
       owner: owner(),

@@ -30,7 +30,7 @@ spec fn are_alike(a: State, b: State, dates: Dates, now: Moment) -> Bool {
 type Outcome = replied(DaysReply) | refused(error.Error)
 
 fn outcome_of(state: State, dates: Dates, now: Moment) -> Outcome {
-  :replied(days.days_reply(state, dates, now) catch refusal { return :refused(refusal) })
+  :replied(days.days_reply(state, :coach, dates, now) catch refusal { return :refused(refusal) })
 }
 
 // `fails nothing` makes sure that refusals are caught and compared too.

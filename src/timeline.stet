@@ -96,6 +96,7 @@ pub fn minute_totals(marks: [Mark]) -> MinuteTotals {
     == marks.count(mark => mark.is_tracked and not mark.is_active and not mark.is_unconfirmed)
   claim result.unconfirmed == marks.count(mark => mark.is_unconfirmed and not mark.is_active)
   claim result.unconfirmed + result.active_unconfirmed == marks.count(mark => mark.is_unconfirmed)
+  claim result.is_confirmed() == every mark in marks { not mark.is_unconfirmed }
 
   MinuteTotals {
     active: marks.count(mark => mark.status() is :active),
