@@ -29,8 +29,6 @@
 ## Other rules
 
 - One server keeps one person's diary, so there's one owner.
-- A stroke that holds only shifts, and whose last key is named by one character, is a key. It's ranked
-  under its full name, such as `left_shift+a`. Any other stroke with a modifier is a shortcut.
 - When two devices are active in one minute, the minute counts once and both devices' presses count.
   So a remote desktop has to be counted at one end only.
 - A silence as long as a break ends a stretch, even if it's unconfirmed and so is neither rest nor a

@@ -68,9 +68,15 @@ A shortcut has its modifiers first, as in `left_ctrl+left_shift+t`, and a capita
 Name a shifted symbol that way too, as in `left_shift+9`: the sample layouts don't place `(`. Count
 each press under one name only.
 
+**Keys, shortcuts and clicks.** With no modifier, a stroke is a click if it's a mouse button, and
+otherwise a key. One character with nothing but shifts held is a key too, and is ranked under its full
+name, so `left_shift+a` is apart from `a`. Any other stroke with a modifier is a shortcut, such as
+`left_shift+tab` or `left_ctrl+left_click`.
+
 **Effort.** A press costs the weight of its finger (`fingers`) plus that of its `reach`, or
-`unplaced` if the layout lacks the key. A mouse button adds `click`. A shortcut is a press of each of
-its keys, where each modifier adds `held`, and also `same_hand` if that hand presses the last key too.
+`unplaced` if the layout lacks the key. A mouse button adds `click`. A shortcut or a capital is a
+press of each of its keys, where each modifier adds `held`, and also `same_hand` if that hand presses
+the last key too.
 
 **Minutes.** A minute is `active` if any device counted something, and `rest` if every device in
 service has reported it idle. Otherwise it's `unconfirmed`, or `untracked` if no device was in
@@ -115,12 +121,12 @@ request that panics.
   device in a span of time are what you get by pricing each stored stroke as "Effort" above says,
   under the layout of its device's latest switch by that minute. src/pricing.stet and
   src/recorded.stet spell that out. Strokes and devices each add up to the total, as do the fingers
-  or the hands along with the unplaced keys. A replay prices the same strokes, and changes only the
-  layout.
+  or the hands along with the unplaced keys. Each stroke is counted in just one of `keys`,
+  `shortcuts` and `clicks`. A replay prices the same strokes, and changes only the layout.
 - Only tested: which weight and hand belong to a finger, which weight to a reach, which strokes are
-  clicks or shortcuts, and that each view asks for the right span and layout. So are the rankings,
-  the percentages, the list of unplaced keys, and copying figures into a reply, apart from a
-  breakdown's totals and fingers.
+  keys, shortcuts or clicks, and that each view asks for the right span and layout. So are the
+  rankings, the percentages, the list of unplaced keys, and copying figures into a reply, apart from
+  a breakdown's totals and fingers.
 
 **History**
 - Proved of every route: a reported minute keeps its layout, unless the request says

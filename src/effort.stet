@@ -195,6 +195,7 @@ pub data Totals is Json {
 
 pub fn Load.totals(self) -> Totals {
   claim result.effort == result.left_hand + result.right_hand + result.unplaced
+  claim result.keys + result.shortcuts + result.clicks == @shows(:whole, :count)
   claim result.effort == @shows(:whole, :effort)
     and result.left_hand == @shows(:hand(:left), :effort)
     and result.right_hand == @shows(:hand(:right), :effort)

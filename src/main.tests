@@ -725,6 +725,7 @@ fn send_truth(
     doing = deeds.first_where(it => it.0 == computer and it.1 == minute)?.2 else :nothing
     done[(computer, minute)] = doing
     if doing is :typing { listed.push((time_of(minute), `{"s":3}`)) }
+    if doing is :capitalizing { listed.push((time_of(minute), `{"left_shift+a":2}`)) }
     if doing is :cutting { listed.push((time_of(minute), `{"left_ctrl+x":1}`)) }
   }
 
@@ -763,6 +764,8 @@ fn expect_agreement(diary: Model, coach: TestClient) {
       == minutes.count(it => diary.is_awaited(it) and diary.is_active(it))
     expect day.int_at("days.0.totals.effort")
       == minutes_in(from, min(to, world_size)).sum(it => diary.effort(it))
+    expect day.int_at("days.0.totals.keys") == minutes.sum(it => diary.keys(it))
+    expect day.int_at("days.0.totals.shortcuts") == minutes.sum(it => diary.shortcuts(it))
     expect spans_at(day, "days.0.breaks")
       == as_times(runs_where(from, min(to, world_size), it => diary.is_in_break(it)))
 
@@ -856,7 +859,11 @@ test "the server agrees with a plain diary when much is going on" {
   since: [Minute; 2] = [rng.below(3), rng.below(8)]
   min_break = 1 + rng.below(4)
   deeds = List.filled_by(12, _ => {
-    (Computer.all[rng.below(2)], Minute(rng.below(world_size)), Doing.all[rng.below(3)])
+    (
+      Computer.all[rng.below(2)],
+      Minute(rng.below(world_size)),
+      Doing.all[rng.below(Doing.all.size)],
+    )
   })
 
   actions = List.filled_by(10, _ => {
@@ -1134,5 +1141,64 @@ test "nothing that a coach is sent depends on what was pressed on a day that isn
 
     expect coach.get("/days").int_at("days.5.totals.keys") == 1
     worlds.also_get(["/days?from=2027-02-26&to=2027-03-02", "/days?from=2027-02-26&to=2027-02-26"])
+  })
+}
+
+// The desk is active at 09:00 on `date`, and both computers report that whole day.
+fn record_one_minute(date: Str, next_date: Str, counts: Str) {
+  save_layouts()
+  (from, to) = ("{date}T00:00", "{next_date}T00:00")
+  (desk, laptop) = (add_qwerty_device("desk", from), add_qwerty_device("laptop", from))
+  expect report(desk, from, to, [("{date}T09:00", copy counts)]).status() == 200
+  expect report(laptop, from, to).status() == 200
+}
+
+// Each line of a ranking, as its name and its effort.
+fn ranking_at(reply: Reply, path: Str) -> List<Text> {
+  List.filled_by(reply.int_at("{path}.size"), index => {
+    "{reply.text_at("{path}.{index}.name")} {reply.int_at("{path}.{index}.effort")}"
+  })
+}
+
+test "capitals and shifted symbols are ranked as keys, and cost as much as ever" {
+  with_server(() => {
+    record_one_minute(
+      "01-05",
+      "01-06",
+      `{"left_shift+a":10,"right_shift+9":5,"e":3,"left_ctrl+c":2,"left_shift+tab":1,"left_ctrl+left_shift+p":1}`,
+    )
+
+    day: Str = "from=2027-01-05&to=2027-01-05"
+    load = owner().get("/load?{day}")
+    expect ["effort", "keys", "shortcuts"].map(it => load.int_at("load.totals.{it}"))
+      == [1261, 18, 4]
+    expect ranking_at(load, "load.keys") == ["left_shift+a 590", "right_shift+9 355", "e 45"]
+
+    shortcuts: List<Text> = ["left_ctrl+c 120", "left_ctrl+left_shift+p 88", "left_shift+tab 63"]
+    expect ranking_at(load, "load.shortcuts") == shortcuts
+    stretches = owner().get("/stretches?{day}")
+    expect stretches.int_at("count") == 1
+    expect ranking_at(stretches, "stretches.0.shortcuts") == shortcuts
+  })
+}
+
+test "every view counts a shifted character as a key, and other shifted strokes as shortcuts" {
+  with_server(() => {
+    record_one_minute(
+      "01-06",
+      "01-07",
+      `{"left_shift+é":1,"left_shift+right_shift+a":1,"left_shift+space":1,"left_shift+f5":1,"left_shift+left_click":1,"right_alt+q":1}`,
+    )
+
+    for (view, totals) in [
+      ("/days", "days.0.totals"),
+      ("/load", "load.totals"),
+      ("/stretches", "stretches.0.totals"),
+      ("/replay", "recorded.totals"),
+      ("/replay", "proposed.totals"),
+    ] {
+      reply = owner().get("{view}?layout=colemak&from=2027-01-06&to=2027-01-06")
+      expect ["keys", "shortcuts", "clicks"].map(it => reply.int_at("{totals}.{it}")) == [2, 4, 0]
+    }
   })
 }

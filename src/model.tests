@@ -9,7 +9,7 @@ pub type Computer = desk | laptop
 pub type Keyboard = qwerty | colemak
 
 // What's really done in a minute, whether or not it's ever reported.
-pub type Doing = nothing | typing | cutting
+pub type Doing = nothing | typing | capitalizing | cutting
 
 pub data Model {
   since: [Minute; 2],
@@ -24,7 +24,7 @@ pub fn Model.owes(self, computer: Computer, minute: Int) -> Bool {
 }
 
 pub fn Model.is_active(self, minute: Int) -> Bool {
-  Computer.all.any(it => @reported.get((it, minute)) is some(:typing) | some(:cutting))
+  Computer.all.any(it => @reported.get((it, minute)) is some(doing) and doing is not :nothing)
 }
 
 pub fn Model.is_awaited(self, minute: Int) -> Bool {
@@ -64,11 +64,25 @@ pub fn Model.effort(self, minute: Int, proposed: Keyboard? = none) -> Int {
       (some(:typing), some(:qwerty)) => 3 * 16   // s is under the left ring finger
       (some(:typing), some(:colemak)) => 3 * 11  // and here the middle one
       (some(:typing), none) => 3 * 15
+      (some(:capitalizing), some(_)) => 2 * ((20 + 4 + 5 + 10) + 20)
+      (some(:capitalizing), none) => 2 * ((15 + 5) + 15)
       (some(:cutting), some(_)) => (20 + 10 + 5 + 10) + (16 + 4)
       (some(:cutting), none) => (15 + 5) + 15
       else => 0
     }
   })
+}
+
+pub fn Model.keys(self, minute: Int) -> Int {
+  Computer.all.sum(computer => match @reported.get((computer, minute)) {
+    some(:typing) => 3
+    some(:capitalizing) => 2
+    else => 0
+  })
+}
+
+pub fn Model.shortcuts(self, minute: Int) -> Int {
+  Computer.all.count(computer => @reported.get((computer, minute)) is some(:cutting))
 }
 
 pub fn minutes_in(from: Int, to: Int) -> List<Int> {

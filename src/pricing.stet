@@ -19,7 +19,7 @@ pub spec fn Part.includes(self, device: Str, stroke: Stroke, finger: Finger?) ->
   }
 }
 
-// Fingers and hands count each key that goes down. The other parts count a shortcut as one.
+// Fingers and hands count each key that goes down. The other parts count a stroke as one.
 pub spec fn Part.counts_presses(self) -> Bool { self is :finger(_) | :hand(_) }
 
 pub spec fn finger_for(key: Str, layout: Layout) -> Finger? { layout.keys.get(key)?.finger }

@@ -90,7 +90,15 @@ pub fn Stroke.name(self) -> Text { (@held_keys() + [@key]).join("+") }
 
 pub type Kind = key | shortcut | click
 
-// A click with a modifier held is a shortcut.
+const shift_bits: u16 = (modifier_bit("left_shift") else panic("it's a modifier"))
+  | (modifier_bit("right_shift") else panic("it's a modifier"))
+
+// A capital or a shifted symbol is a key. Anything else with a modifier held is a shortcut, even a
+// click.
 pub fn Stroke.kind(self) -> Kind {
-  if @held != 0 { :shortcut } else if is_button(@key) { :click } else { :key }
+  if @held == 0 {
+    return if is_button(@key) { :click } else { :key }
+  }
+
+  if (@held & ~shift_bits) == 0 and @key.char_count() == 1 { :key } else { :shortcut }
 }

@@ -36,6 +36,19 @@ test "a stroke is a key, a shortcut or a click" {
   expect Stroke.parse("left_ctrl+left_click")?.kind() == :shortcut
 }
 
+test "with modifiers, a stroke is a key just when it's one character and they're all shifts" {
+  characters: List<Text> = ["a", "9", "+", "é", "ß", "字", "𠀀"]
+  for mix in 1..1 << modifiers.size {
+    held =
+      modifiers.filter(name => (mix >> (modifiers.find(name) else panic("it's listed"))) % 2 == 1)
+    only_shifts = held.all(name => name == "left_shift" or name == "right_shift")
+    for key in characters + named_keys.keys().filter(name => not held.has(name)) {
+      expect Stroke.parse("{held.join("+")}+{key}")?.kind()
+        == if only_shifts and characters.has(key) { Kind.key } else { Kind.shortcut }
+    }
+  }
+}
+
 test "whatever is accepted has one character or a listed name" (name: Text) {
   stroke = Stroke.parse(name) else return
   expect stroke.key.char_count() == 1 or named_keys.has(stroke.key)
