@@ -1,61 +1,11 @@
 #!/usr/bin/env python3
 """Runs the built server on a full year of typing, and on the largest requests that it allows."""
-import datetime
 import itertools
-import json
-import os
-import subprocess
-import time
-import urllib.error
-import urllib.request
 
-OWNER = "the-owner-token-for-this-script"
+from client import DAY, add_device, call, get, report, start_server
+
 LETTERS = "abcdefghijklmnopqrstuvwxyz"
-START = datetime.datetime(2024, 1, 1)  # A leap year is the longest period that can be asked for.
-YEAR = "from=2024-01-01&to=2024-12-31"
-DAY = 1440
-
-
-def start_server():
-    server = subprocess.Popen(
-        [os.environ["PROGRAM"]], env={**os.environ, "OWNER_TOKEN": OWNER},
-        stdout=subprocess.PIPE, stderr=open("server.log", "a"))
-    assert server.stdout.readline(), "the server didn't start"
-    return server
-
-
-def call(method, path, body=None, token=OWNER):
-    request = urllib.request.Request(
-        os.environ["URL"] + path, method=method,
-        data=None if body is None else json.dumps(body, separators=(",", ":")).encode(),
-        headers={"authorization": f"Bearer {token}", "content-type": "application/json"})
-    try:
-        with urllib.request.urlopen(request) as reply:
-            return json.load(reply)
-    except urllib.error.HTTPError as refusal:
-        raise AssertionError(f"{method} {path}: {refusal.code} {refusal.read()}") from None
-
-
-def get(path):
-    began = time.monotonic()
-    reply = call("GET", path)
-    print(f"{time.monotonic() - began:5.2f} s  GET {path}")
-    return reply
-
-
-def stamp(minute):
-    return (START + datetime.timedelta(minutes=minute)).strftime("%Y-%m-%dT%H:%M:00Z")
-
-
-def add_device(name, since=0):
-    token = call("POST", "/devices", {"name": name, "since": stamp(since)})["token"]
-    call("PUT", f"/devices/{name}/layouts/{stamp(since)}", {"layout": "home"})
-    return token
-
-
-def report(token, start, end, minutes, counts):
-    listed = [{"at": stamp(minute), "counts": counts} for minute in minutes]
-    return call("POST", "/reports", {"from": stamp(start), "to": stamp(end), "minutes": listed}, token)
+YEAR = "from=2024-01-01&to=2024-12-31"  # A leap year is the longest period that can be asked for.
 
 
 def record_a_year():

@@ -1,0 +1,54 @@
+"""Starts the built server and calls it, for the scripts here. Minutes are counted from START."""
+import datetime
+import json
+import os
+import subprocess
+import time
+import urllib.error
+import urllib.request
+
+OWNER = "the-owner-token-for-this-script"
+START = datetime.datetime(2024, 1, 1)
+DAY = 1440
+
+
+def start_server():
+    server = subprocess.Popen(
+        [os.environ["PROGRAM"]], env={**os.environ, "OWNER_TOKEN": OWNER},
+        stdout=subprocess.PIPE, stderr=open("server.log", "a"))
+    assert server.stdout.readline(), "the server didn't start"
+    return server
+
+
+def call(method, path, body=None, token=OWNER):
+    request = urllib.request.Request(
+        os.environ["URL"] + path, method=method,
+        data=None if body is None else json.dumps(body, separators=(",", ":")).encode(),
+        headers={"authorization": f"Bearer {token}", "content-type": "application/json"})
+    try:
+        with urllib.request.urlopen(request) as reply:
+            return json.load(reply)
+    except urllib.error.HTTPError as refusal:
+        raise AssertionError(f"{method} {path}: {refusal.code} {refusal.read()}") from None
+
+
+def get(path):
+    began = time.monotonic()
+    reply = call("GET", path)
+    print(f"{time.monotonic() - began:5.2f} s  GET {path}")
+    return reply
+
+
+def stamp(minute):
+    return (START + datetime.timedelta(minutes=minute)).strftime("%Y-%m-%dT%H:%M:00Z")
+
+
+def add_device(name, since=0):
+    token = call("POST", "/devices", {"name": name, "since": stamp(since)})["token"]
+    call("PUT", f"/devices/{name}/layouts/{stamp(since)}", {"layout": "home"})
+    return token
+
+
+def report(token, start, end, minutes, counts):
+    listed = [{"at": stamp(minute), "counts": counts} for minute in minutes]
+    return call("POST", "/reports", {"from": stamp(start), "to": stamp(end), "minutes": listed}, token)
