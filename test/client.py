@@ -12,9 +12,9 @@ START = datetime.datetime(2024, 1, 1)
 DAY = 1440
 
 
-def start_server():
+def start_server(data="data"):
     server = subprocess.Popen(
-        [os.environ["PROGRAM"]], env={**os.environ, "OWNER_TOKEN": OWNER},
+        [os.environ["PROGRAM"]], env={**os.environ, "OWNER_TOKEN": OWNER, "DATA": data},
         stdout=subprocess.PIPE, stderr=open("server.log", "a"))
     assert server.stdout.readline(), "the server didn't start"
     return server

@@ -4,7 +4,7 @@ import json
 import pathlib
 import time
 
-from client import DAY, add_device, call, get, report, start_server
+from client import DAY, add_device, call, get, report, stamp, start_server
 
 FIRST = (366 + 365) * DAY
 END = FIRST + 365 * DAY
@@ -36,9 +36,41 @@ def check_idle_all_year():
     assert get_in_time(f"/stretches?{YEAR}") == alone
 
 
-server = start_server()
-try:
-    record_every_second_minute()
-    check_idle_all_year()
-finally:
-    server.kill()
+def check_nearly_idle():
+    """Each of the others is used in one stretch a day, and has its own way of being away otherwise."""
+    efforts = dict.fromkeys(range(FIRST, END, 2), 15)
+    for number in range(99):
+        name, is_retired, has_gaps = f"seldom-{number}", number % 3 == 1, number % 3 == 2
+        since = FIRST + number * DAY if number % 2 else FIRST
+        end = END - number * DAY if is_retired or has_gaps else END
+        token = add_device(name, since)
+        minutes = range(since + 2 * number, end, DAY)
+        for start in range(since, end, 30 * DAY):
+            stop = min(start + (29 if has_gaps else 30) * DAY, end)
+            used = [minute for minute in minutes if start <= minute < stop]
+            report(token, start, stop, used, {"e": 1 + number % 7})
+            for minute in used:
+                efforts[minute] += 15 * (1 + number % 7)
+
+        if is_retired:
+            call("POST", f"/devices/{name}/retire", {"until": stamp(end)})
+
+    hardest = sorted(efforts, key=lambda minute: -efforts[minute])[:1000]
+    ranking = get_in_time(f"/stretches?{YEAR}&limit=1000")["stretches"]
+    assert [(it["from"], it["totals"]["effort"]) for it in ranking] == [(stamp(it), efforts[it]) for it in hardest]
+
+    total = sum(efforts.values())
+    assert sum(day["totals"]["effort"] for day in get_in_time(f"/days?{YEAR}")["days"]) == total
+    assert get_in_time(f"/load?{YEAR}")["load"]["totals"]["effort"] == total
+    assert get_in_time(f"/replay?{YEAR}&layout=home")["proposed"]["totals"]["effort"] == total
+    assert get_in_time("/timeline?from=2026-07-01&to=2026-07-31")["minutes"]["active"] == 31 * DAY // 2
+
+
+for check in [check_nearly_idle, check_idle_all_year]:
+    server = start_server(data=check.__name__)
+    try:
+        record_every_second_minute()
+        check()
+    finally:
+        server.kill()
+        server.wait()
