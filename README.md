@@ -152,6 +152,7 @@ request that panics.
   route.
 
 The tests also compare the server with a plain model, race its writes, fail its disk, and run the
-built program at its limits and on a year of typing, of which each view takes about a second. Several
-limits at once can be too much: `/stretches` times out on 260,000 stretches with 100 devices, and
-then needs a shorter period.
+built program at its limits and on a year of typing, of which each view takes about a second.
+`/stretches` ranks a year of 262,800 stretches in a few seconds, with up to 99 more devices idle. Its
+time grows with the devices that were active in each stretch, so it times out if 20 were active in
+every one of those, and then needs a shorter period.

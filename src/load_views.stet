@@ -62,8 +62,10 @@ fn show_stretches(_: Owner, request: Request, dates: Dates, top: Top) -> Stretch
     survey = history.survey(state, period.span, minute_of(now))
 
     // A Load is large, so only the total is kept for the ranking.
-    efforts = survey.stretches.map(stretch => (history.load_in(state, stretch).total, stretch))
-    hardest = efforts.sorted_by(((total, _)) => -total)
+    efforts = history.efforts_of(state, survey.stretches, survey.window)
+    hardest = List
+      .filled_by(efforts.size, at => (efforts[at], survey.stretches[at]))
+      .sorted_by(((total, _)) => -total)
     StretchesReply {
       from: period.from,
       to: period.to,

@@ -63,6 +63,15 @@ pub fn flags_of(spans: [Span], window: Span) -> List<Bool> {
   flags
 }
 
+// Says for each minute of `window` whether it's one of `minutes`.
+pub fn flags_at(minutes: [Int], window: Span) -> List<Bool> {
+  require window.from <= window.to
+  claim result.size == window.to - window.from
+  claim every at in 0..result.size { result[at] == minutes.has(window.from + at) }
+
+  flags_of(minutes.map(minute => Span { from: minute, to: minute + 1 }), window)
+}
+
 // Whether all of `run` is flagged, and the minute on either side of it isn't.
 pub spec fn is_whole_run(run: Span, flags: [Bool], first: Int) -> Bool {
   first <= run.from < run.to <= first + flags.size

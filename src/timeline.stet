@@ -56,8 +56,7 @@ pub fn marks_of(sources: [Source], window: Span) -> List<Mark> {
     invariant every at in 0..marks.size { is_true_of(marks[at], sources[..done], window.from + at) }
 
     reported = spans.flags_of(source.reported, window)
-    active =
-      spans.flags_of(source.active.map(minute => Span { from: minute, to: minute + 1 }), window)
+    active = spans.flags_at(source.active, window)
     for at, edit mark in marks {
       in_service = source.in_service.has(window.from + at)
       if in_service { mark.is_tracked = true }

@@ -25,18 +25,28 @@ pub fn usages_in(state: State, span: Span) -> List<Usage> {
         == devices[..done].sum(it => recorded.device_charge(state, it.0, it.1, span, part, figure))
     }
 
-    spec earlier = usages
-    by_layout = counts_by_layout(state, name, device, span)
-    for layout, counts in by_layout {
-      invariant every part: Part, figure: Figure {
-        usages.sum(usage => usage.charge(part, figure, state.weights))
-            + charge_of(_rest.entry_list(), state, name, part, figure)
-          == earlier.sum(usage => usage.charge(part, figure, state.weights))
-            + charge_of(by_layout.entry_list(), state, name, part, figure)
-      }
+    usages.append(device_usages(state, name, device, span))
+  }
 
-      usages.push(Usage { device: name, layout: layout_named(state, layout), counts })
+  usages
+}
+
+pub fn device_usages(state: State, name: Str, device: Device, span: Span) -> List<Usage> {
+  claim every part: Part, figure: Figure {
+    result.sum(usage => usage.charge(part, figure, state.weights))
+      == recorded.device_charge(state, name, device, span, part, figure)
+  }
+
+  var usages = List<Usage>()
+  by_layout = counts_by_layout(state, name, device, span)
+  for layout, counts in by_layout {
+    invariant every part: Part, figure: Figure {
+      usages.sum(usage => usage.charge(part, figure, state.weights))
+          + charge_of(_rest.entry_list(), state, name, part, figure)
+        == charge_of(by_layout.entry_list(), state, name, part, figure)
     }
+
+    usages.push(Usage { device: name, layout: layout_named(state, layout), counts })
   }
 
   usages
