@@ -104,17 +104,18 @@ request that panics.
 **Minutes, breaks and stretches**
 - Proved, from the stored rows: a minute is marked rest exactly when some device was in service, each
   one in service has reported it, and none was active. It's marked as awaiting a device exactly when
-  one in service hasn't reported it. `/load`, `/stretches` and `/replay` never call a period
-  confirmed that has such a minute.
+  one in service hasn't reported it. A day or a period is confirmed exactly when it's over and has no
+  such minute. That a period with none is confirmed relies on each device's reported spans being
+  joined where they touch, and recording a report is proved to keep them so.
 - Proved, given those marks: each minute goes into just one of active, rest, unconfirmed and
   untracked, however many devices were used in it. Every break is all rest and long enough, none is
   missed, and one rest is never cut short, split or listed twice. Every active minute is in a
   stretch, no stretch has a pause as long as a break, and two stretches are at least a break apart.
   A stretch is confirmed exactly when it and a break's length on either side are known and reported.
-- Only tested: which minutes are in a day (time zones, and changes of the clocks), that a view looks
-  far enough past midnight, each day's share of the breaks and stretches, when a day is confirmed,
-  that a fully reported period is, the timeline's segments, and what adding or retiring a device
-  does to its time in service.
+- Only tested: which minutes are in a day (time zones, and changes of the clocks) and when it's over,
+  that a view looks far enough past midnight, each day's share of the breaks and stretches, copying
+  `confirmed` into a reply, the timeline's segments, and what adding or retiring a device does to its
+  time in service.
 
 **Effort**
 - Proved, from the stored rows: the effort and the count for each finger, hand, key, shortcut and

@@ -74,15 +74,40 @@ fn active_minutes(state: State, name: Str, window: Span) -> List<Int> {
 // Whether the period is over, and every device has reported all that it owes of it.
 pub fn is_confirmed(state: State, period: Period) -> Bool {
   claim if result {
-    period.is_over and every minute in period.span.from..period.span.to {
-      not recorded.mark_at(state, minute).is_unconfirmed
-    }
+    period.is_over and recorded.is_all_reported(state, period.span)
   }
 
+  // Nothing else holds a period up. Recording a report keeps each device's spans joined.
+  claim if period.is_over and recorded.is_all_reported(state, period.span) {
+    result or any (_, device) in state.devices.entries() { not spans.are_joined(device.reported) }
+  }
+
+  proof one_span_is_enough(state, period.span)
   period.is_over and state.devices.all().values().all(device => {
     owed = device.in_service().overlap(period.span) else return true
     device.reported.any(span => span.includes(owed))
   })
+}
+
+// A device that has reported all that it owes of `period` has it in a single span.
+proof fn one_span_is_enough(state: State, period: Span) {
+  claim every (_, device) in state.devices.entries() {
+    if recorded.is_all_reported(state, period)
+        and spans.are_joined(device.reported)
+        and device.in_service().overlap(period) is some(owed) {
+      device.reported.any(span => span.includes(owed))
+    }
+  } by {
+    if recorded.is_all_reported(state, period)
+        and spans.are_joined(device.reported)
+        and device.in_service().overlap(period) is some(owed) {
+      prove every minute in owed.from..owed.to { spans.covers(device.reported, minute) } by {
+        prove not recorded.mark_at(state, minute).is_unconfirmed
+      }
+
+      spans.one_covers_all(device.reported, owed)
+    }
+  }
 }
 
 pub fn load_in(state: State, span: Span) -> Load {

@@ -410,6 +410,28 @@ test "a period's load is confirmed once it's over and all reported" {
   })
 }
 
+// What /load, /stretches and /replay each say of whether the period is confirmed.
+fn confirmations(dates: Str) -> List<Text> {
+  ["/load", "/stretches", "/replay"].map(view => {
+    owner().get("{view}?layout=qwerty&{dates}").json_at("confirmed")
+  })
+}
+
+test "a retired computer holds up neither its last day nor a later one" {
+  with_server(() => {
+    save_layouts()
+    (desk, old_one) = (add_device("desk", "01-04T00:00"), add_device("old", "01-04T00:00"))
+    expect report(desk, "01-04T00:00", "01-06T00:00").status() == 200
+    expect report(old_one, "01-04T00:00", "01-04T12:00").status() == 200
+    expect confirmations(the_fourth) == ["false", "false", "false"]
+
+    expect retire("old", "01-04T12:00").status() == 200
+    for date in ["2027-01-04", "2027-01-05"] {
+      expect confirmations("from={date}&to={date}") == ["true", "true", "true"]
+    }
+  })
+}
+
 // The routes that take dates, including any that's added later.
 fn dated_views() -> List<Text> {
   served_routes().filter_map(((method, pattern)) => {
@@ -771,6 +793,7 @@ fn expect_agreement(diary: Model, coach: TestClient) {
 
     is_confirmed = diary.is_confirmed(from, to)
     expect day.json_at("days.0.confirmed") == "{is_confirmed}"
+    expect confirmations("from={date}&to={date}").all(it => it == "{is_confirmed}")
     expect coach.get("/days?from={date}&to={date}").body
       == if is_confirmed {
         day.body

@@ -202,6 +202,13 @@ fn record(edit state: State, name: Str, report: Report, now: Int) -> Int {
     }
   }
 
+  // Spans that touch are joined, which `history.is_confirmed` relies on.
+  claim if succeeds and report.span.from < report.span.to {
+    (old state).devices.row(name) is some(was)
+      and state.devices.row(name) is some(device)
+      and if spans.are_joined(was.reported) { spans.are_joined(device.reported) }
+  }
+
   claim succeeds == is_acceptable(report, old state, name, now)
 
   var device = error.found(state.devices.get(name))

@@ -24,17 +24,34 @@ pub spec fn are_apart(spans: [Span]) -> Bool {
   every later in 0..spans.size, earlier in 0..later { spans[earlier].to < spans[later].from }
 }
 
-// Returns `spans` with the minutes of `added` too. If they were in order with a gap between each
-// two, they still are.
+// Whether each span is a whole run of the minutes that they cover, in order.
+pub spec fn are_joined(spans: [Span]) -> Bool {
+  are_apart(spans) and every span in spans { span.from < span.to }
+}
+
+// Returns `spans` with the minutes of `added` too.
 pub fn with_span(spans: [Span], added: Span) -> List<Span> {
   claim every minute: Int {
     covers(result, minute) == (covers(spans, minute) or added.has(minute))
   }
 
   claim every span in spans { result.any(wider => wider.includes(span)) }
+  claim if are_joined(spans) and added.from < added.to { are_joined(result) }
 
   var earlier = List<Span>(), later = List<Span>(), joined = added
-  for span in spans {
+  for done, span in spans {
+    invariant if are_joined(spans) and added.from < added.to {
+      are_joined(earlier)
+        and are_joined(later)
+        and joined.from < joined.to
+        and every kept in earlier { kept.to < joined.from }
+        and every kept in later { joined.to < kept.from }
+        and every next in done..spans.size {
+          every kept in earlier { kept.to < spans[next].from }
+            and every kept in later { kept.to < spans[next].from }
+        }
+    }
+
     if span.to < joined.from {
       earlier.push(span)
     } else if span.from > joined.to {
@@ -45,6 +62,20 @@ pub fn with_span(spans: [Span], added: Span) -> List<Span> {
   }
 
   earlier + [joined] + later
+}
+
+// Joined spans can't cover `wanted` between them, unless one does so alone.
+pub proof fn one_covers_all(spans: [Span], wanted: Span) {
+  require are_joined(spans) and wanted.from < wanted.to
+  require every minute in wanted.from..wanted.to { covers(spans, minute) }
+  claim spans.any(span => span.includes(wanted))
+
+  prove covers(spans, wanted.from)
+  prove every span in spans {
+    if span.has(wanted.from) { span.includes(wanted) }
+  } by {
+    prove not covers(spans, span.to)
+  }
 }
 
 // Says for each minute of `window` whether one of `spans` has it.
