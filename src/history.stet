@@ -101,10 +101,6 @@ proof fn one_span_is_enough(state: State, period: Span) {
     if recorded.is_all_reported(state, period)
         and spans.are_joined(device.reported)
         and device.in_service().overlap(period) is some(owed) {
-      prove every minute in owed.from..owed.to { spans.covers(device.reported, minute) } by {
-        prove not recorded.mark_at(state, minute).is_unconfirmed
-      }
-
       spans.one_covers_all(device.reported, owed)
     }
   }
@@ -240,13 +236,7 @@ pub fn Survey.minute_totals(self, span: Span) -> timeline.MinuteTotals {
   claim result.is_confirmed()
     == every minute in span.from..span.to { not @marks[minute - @window.from].is_unconfirmed }
 
-  marks = @marks[span.from - @window.from..span.to - @window.from]
-  prove every minute in span.from..span.to {
-    marks[minute - span.from] == @marks[minute - @window.from]
-  }
-
-  prove every at, mark in marks { mark == @marks[(span.from + at) - @window.from] }
-  timeline.minute_totals(marks)
+  timeline.minute_totals(@marks[span.from - @window.from..span.to - @window.from])
 }
 
 pub fn Survey.is_confirmed(self, stretch: Span) -> Bool {

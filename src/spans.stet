@@ -70,7 +70,6 @@ pub proof fn one_covers_all(spans: [Span], wanted: Span) {
   require every minute in wanted.from..wanted.to { covers(spans, minute) }
   claim spans.any(span => span.includes(wanted))
 
-  prove covers(spans, wanted.from)
   prove every span in spans {
     if span.has(wanted.from) { span.includes(wanted) }
   } by {
