@@ -2,7 +2,7 @@
 """Runs the built server on a full year of typing, and on the largest requests that it allows."""
 import itertools
 
-from client import DAY, add_device, call, get, report, start_server
+from client import DAY, add_device, call, get, report, stamp, start_server
 
 LETTERS = "abcdefghijklmnopqrstuvwxyz"
 YEAR = "from=2024-01-01&to=2024-12-31"  # A leap year is the longest period that can be asked for.
