@@ -2,10 +2,7 @@
 
 ## Open questions about the spec
 
-- **May a coach see a confirmed day's totals change?** Taken as yes, as the totals come back once the
-  day is confirmed again. So if I add a computer with an earlier `since`, move a retired one's end
-  later or change the time zone, a coach who kept the old totals learns the difference, which may be
-  one minute's. The totals of a day with a single active minute are that minute's too.
+None.
 
 ## Rules that must always hold
 
@@ -25,6 +22,10 @@
 8. Each stroke counts as just one of a key, a shortcut and a click, and its effort doesn't depend on
    which.
 9. A period is confirmed exactly when it's over and no computer owes any of it.
+10. Each of a hand's ratings in a period is in exactly one of `sore`, `easy` and `left_out`, and only
+    confirmed, fully tracked days are compared.
+11. Nothing that a coach or a computer is sent depends on my ratings.
+12. Rating a day changes no recorded minute, total or break.
 
 ## Other rules
 
@@ -34,11 +35,14 @@
 - A silence as long as a break ends a stretch, even if it's unconfirmed and so is neither rest nor a
   break. That stretch is marked unconfirmed, and later reports can only make it longer.
 - A layout can be backdated over reported minutes only with `correct_history=true`.
-- A report can't be withdrawn, and history can't be deleted.
+- A report can't be withdrawn, and recorded minutes can't be deleted.
 - A device's `since` can't be changed. Before its first report, the device can be retired at its
   `since`, and added again under another name.
 - A coach's rest patterns include `active_unconfirmed`, which tells that there's more than one
   computer, and the times of breaks and of the longest stretch.
+- A coach may see a confirmed day's totals change, as when I add a computer with an earlier `since`,
+  move a retired one's end later or change the time zone. The difference may be one minute's, as are
+  the totals of a day with a single active minute.
 - A device that was off has to report that time as idle when it's back, or it stays unconfirmed.
 - Only minutes that have ended by the server's clock can be reported or shown.
 - A report may overlap earlier ones if it agrees with them. If it doesn't, all of it is refused.
@@ -50,6 +54,11 @@
 - A stretch is shown whole, with all of its effort, in each day or period that it touches. A break is
   judged whole too, but each day lists only its own part, which may be shorter than a break.
 - A stretch is confirmed once a break's length on either side of it has passed and been reported too.
+- Rating something that isn't a date from 2000 on gets 400, and deleting its rating gets 404.
+- A rating that a change of time zone puts after today is still shown, paired and can be deleted.
+- A rating may be paired with a day before 2000, and `lag` doesn't count toward a view's 366 days.
+- A compared day's longest stretch counts whole, even if it runs on into a day that's left out.
+- A name whose presses weigh 0 isn't in `/strain`. One whose means only round to 0 is.
 - Equal efforts are ranked by name, and equal stretches by time.
 - Names have 1 to 40 of a-z, 0-9, - and _. Times and dates are from 2000 to 2999. A weight is 0 to
   1,000, and a break's length is 1 to 240 minutes.
