@@ -1,6 +1,7 @@
 // The route for daily totals and rest patterns. It's all that a coach can see, so keep the names
 // of keys, devices and layouts out of its reply, along with any effort for less than a day. The
-// totals of a day that isn't confirmed are such an effort, since each report adds to them.
+// totals of a day that isn't confirmed are such an effort, since each report adds to them. The
+// owner's ratings are never a coach's to see.
 import json { Json }
 import time { Date }
 import server/http { Request }
@@ -10,6 +11,7 @@ import ./calendar { Dates, Day }
 import ./effort { Totals }
 import ./history { Survey }
 import ./minutes { Interval, Stamp, minute_of }
+import ./ratings { Rating }
 import ./recorded
 import ./state { database, Settings, State }
 import ./timeline { MinuteTotals }
@@ -25,6 +27,7 @@ data DayReply {
   minutes: MinuteTotals,
   longest_stretch: LongestStretch?,
   breaks: List<Interval>,
+  soreness: Rating?,
 }
 
 DayReply is Json { writes_null = true }
@@ -40,7 +43,12 @@ fn show_days(reader: OwnerOrCoach, request: Request, dates: Dates) -> DaysReply 
 pub fn days_reply(state: State, viewer: Viewer, dates: Dates, now: Moment) -> DaysReply {
   period = calendar.period_of(dates, state.settings.zone(), now)
   survey = history.survey(state, period.span, minute_of(now))
-  reply_from(state.settings, period.days, daily_totals(state, viewer, period.days, survey), survey)
+  totals = daily_totals(state, viewer, period.days, survey)
+  reply_from(state.settings, period.days, totals, daily_ratings(state, viewer, period.days), survey)
+}
+
+fn daily_ratings(state: State, viewer: Viewer, days: [Day]) -> List<Rating?> {
+  days.map(day => if viewer is :owner { state.ratings.get(day.date) } else { none })
 }
 
 // Hidden totals aren't even worked out, so the time and memory that they'd take tell nothing.
@@ -74,15 +82,21 @@ fn is_confirmed(day: Day, survey: Survey) -> Bool {
   day.is_over and survey.minute_totals(day.span).is_confirmed()
 }
 
-fn reply_from(settings: Settings, days: [Day], totals: [Totals?], survey: Survey) -> DaysReply {
+fn reply_from(
+  settings: Settings,
+  days: [Day],
+  totals: [Totals?],
+  soreness: [Rating?],
+  survey: Survey,
+) -> DaysReply {
   DaysReply {
     time_zone: settings.time_zone,
     min_break_minutes: settings.min_break_minutes,
-    days: List.filled_by(days.size, at => reply_for(days[at], totals[at], survey)),
+    days: List.filled_by(days.size, at => reply_for(days[at], totals[at], soreness[at], survey)),
   }
 }
 
-fn reply_for(day: Day, totals: Totals?, survey: Survey) -> DayReply {
+fn reply_for(day: Day, totals: Totals?, soreness: Rating?, survey: Survey) -> DayReply {
   stretches = survey.stretches.filter(stretch => stretch.overlaps(day.span))
   DayReply {
     date: day.date,
@@ -96,5 +110,6 @@ fn reply_for(day: Day, totals: Totals?, survey: Survey) -> DayReply {
       confirmed: survey.is_confirmed(longest),
     }),
     breaks: survey.breaks.filter_map(rest => rest.overlap(day.span)).map(part => Interval(part)),
+    soreness,
   }
 }

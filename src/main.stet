@@ -20,6 +20,7 @@ import ./preferences
 import ./privacy
 import ./replay
 import ./reports
+import ./soreness
 import ./timeline_view
 import ./state { database }
 
@@ -43,6 +44,7 @@ fn add_routes(edit router: http.Router<Text>) {
   layout_routes.add_routes(edit router)
   preferences.add_routes(edit router)
   coaches.add_routes(edit router)
+  soreness.add_routes(edit router)
 
   // These may read a year of minutes, which takes about a second. The memory is for a replay when
   // every device has reported all the different strokes that it may.

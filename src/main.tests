@@ -30,8 +30,9 @@ fn with_token(name: Str, token: Str) -> TestClient {
 fn owner() -> TestClient { with_token("owner", owner_token) }
 
 // A time in UTC on the day that the tests begin, such as "08:30", or with its date, such as
-// "02-28T23:59".
+// "02-28T23:59" or "2026-12-31T23:59".
 fn at(time: Str) -> Text {
+  if time.count("-") == 2 { return "{time}:00Z" }
   if time.has('T') { "2027-{time}:00Z" } else { "2027-03-01T{time}:00Z" }
 }
 
@@ -73,6 +74,8 @@ fn add_coach(name: Str) -> TestClient {
 fn retire(name: Str, until: Str) -> Reply {
   owner().post("/devices/{name}/retire", json.object().put("until", at(until)).finish())
 }
+
+fn rate(date: Str, rating: Str) -> Reply { owner().put("/soreness/{date}", rating) }
 
 test "a device survives a crash, and its name can't be used again" {
   with_server(() => {
@@ -552,7 +555,7 @@ test "a coach sees daily totals and rest patterns until their token is revoked" 
         `"confirmed":true},"breaks":[`,
         `{"from":"2027-03-01T08:00:00Z","to":"2027-03-01T08:29:00Z","minutes":29},`,
         `{"from":"2027-03-01T08:31:00Z","to":"2027-03-01T08:50:00Z","minutes":19},`,
-        `{"from":"2027-03-01T08:51:00Z","to":"2027-03-01T09:00:00Z","minutes":9}]}]}`,
+        `{"from":"2027-03-01T08:51:00Z","to":"2027-03-01T09:00:00Z","minutes":9}],"soreness":null}]}`,
       ].join("")
 
     wait(15h)
@@ -582,7 +585,10 @@ test "each kind of token is refused by every route but its own" {
     expect routes.size >= 20
     for (client, refusal, allowed) in callers {
       for (method, pattern) in routes {
-        path = pattern.replace(":name", "desk").replace(":from", at("08:00"))
+        path = pattern
+          .replace(":name", "desk")
+          .replace(":from", at("08:00"))
+          .replace(":date", "2027-03-01")
         status = client.call(method, path, if method == "GET" { "" } else { "\{}" }).status()
         expect (status == refusal) == not allowed.has("{method} {pattern}")
       }
@@ -612,6 +618,8 @@ const plain_writes: List<(Text, Text, Text)> = [
   ("PATCH /weights", "/weights", `{"held":1}`),
   ("POST /coaches", "/coaches", `{"name":"lee"}`),
   ("DELETE /coaches/:name", "/coaches/kim", ""),
+  ("PUT /soreness/:date", "/soreness/2027-03-01", `{"left":3}`),
+  ("DELETE /soreness/:date", "/soreness/2027-02-28", ""),
 ]
 
 // All that the owner can read.
@@ -628,6 +636,7 @@ test "no request changes the diary when it's sent again later" {
     _ = add_coach("kim")
     _ = owner().put("/layouts/idea", qwerty)
     _ = switch_layout("desk", "09:05", "colemak")
+    _ = rate("2027-02-28", `{"right":1}`)
     wait(10m)
     for (method, pattern) in served_routes().filter(((method, _)) => method != "GET") {
       (_, path, body) = plain_writes.first_where(it => it.0 == "{method} {pattern}")
@@ -706,6 +715,7 @@ fn set_up_callers(name: Str) -> Customer {
   _ = switch_layout(name, "08:00", name)
   _ = report(device, "08:00", "08:30", [("08:10", `{"a":2,"left_ctrl+a":1}`)])
   _ = owner().get("/replay?layout={name}&device={name}&{today}")
+  _ = rate("2027-03-01", `{"left":5}`)
   Customer { people: [owner(), device, add_coach(name)] }
 }
 
@@ -1223,5 +1233,158 @@ test "every view counts a shifted character as a key, and other shifted strokes 
       reply = owner().get("{view}?layout=colemak&from=2027-01-06&to=2027-01-06")
       expect ["keys", "shortcuts", "clicks"].map(it => reply.int_at("{totals}.{it}")) == [2, 4, 0]
     }
+  })
+}
+
+const december: Str = "from=2026-12-01&to=2026-12-06"
+
+// The 1st is partly untracked, and the 6th is only half reported.
+fn record_december() -> TestClient {
+  save_layouts()
+  desk = add_qwerty_device("desk", "2026-12-01T08:00")
+  sent = report(desk, "2026-12-01T08:00", "2026-12-06T12:00", [
+    ("2026-12-01T09:00", `{"e":100}`),
+    ("2026-12-02T09:00", `{"e":10,"j":10}`),
+    ("2026-12-03T09:00", `{"e":10,"left_ctrl+c":5}`),
+    ("2026-12-03T09:03", `{"left_ctrl+k":4,"left_shift+a":1}`),
+    ("2026-12-04T09:00", `{"e":21,"é":2}`),
+    ("2026-12-04T14:00", `{"left_ctrl+c":1}`),
+    ("2026-12-06T09:00", `{"e":50}`),
+  ])
+
+  expect sent.status() == 200
+  desk
+}
+
+fn rate_december() {
+  for (day, rating) in [
+    (1, `{"left":9}`),
+    (2, `{"left":1,"right":5}`),
+    (3, `{"left":7,"right":0}`),
+    (4, `{"left":4,"right":0}`),
+    (5, `{"left":6,"right":6}`),
+    (5, `{"left":3}`),
+    (6, `{"left":8}`),
+  ] {
+    expect rate("2026-12-0{day}", rating).status() == 200
+  }
+}
+
+fn soreness_on(date: Str) -> Text {
+  owner().get("/days?from={date}&to={date}").json_at("days.0.soreness")
+}
+
+test "a rating is replaced whole, outlasts a crash, and is kept from a coach" {
+  with_server(() => {
+    _ = record_december()
+    coach = add_coach("kim")
+    week: Str = "/days?from=2026-12-01&to=2026-12-07"
+    unrated = coach.get(week).body
+    expect unrated.count(`"soreness":null`) == 7
+
+    rate_december()
+    expect rate("2026-12-07", `{"right":2}`).body == `{"left":null,"right":2}`
+    expect rate("2026-12-07", `{"left":0,"right":null}`).body == `{"left":0,"right":null}`
+    expect owner().delete("/soreness/2026-12-07").status() == 204
+    expect owner().delete("/soreness/2026-12-07").status() == 404
+
+    kill()
+    start([])
+    expect soreness_on("2026-12-05") == `{"left":3,"right":null}`
+    expect soreness_on("2026-12-07") == "null"
+    expect coach.get(week).body == unrated
+  })
+}
+
+test "a rating that doesn't make sense is refused, and the old one stays" {
+  with_server(() => {
+    rate_december()
+    for rating in [
+      `{}`,
+      `{"left":null,"right":null}`,
+      `{"left":11}`,
+      `{"right":-1}`,
+      `{"left":2.5}`,
+      `{"left":"2"}`,
+      `{"left":1,"note":"x"}`,
+      "null",
+      "",
+    ] {
+      expect rate("2026-12-03", rating).status() == 400
+    }
+
+    expect soreness_on("2026-12-03") == `{"left":7,"right":0}`
+    for date in ["2026-02-30", "1999-12-31", "today", "2026-12-3"] {
+      expect rate(date, `{"left":1}`).status() == 400
+      expect owner().delete("/soreness/{date}").status() == 404
+    }
+  })
+}
+
+test "a date can be rated once it's today in the owner's time zone, and keeps its rating" {
+  with_server(() => {
+    rating: Str = `{"left":10,"right":0}`
+    for date in ["2027-03-02", "3000-01-01"] {
+      expect rate(date, rating).status() == 400
+      expect rate(date, rating).text_at("error") == "in_the_future"
+    }
+
+    expect rate("2027-03-01", rating).status() == 200
+
+    set_zone("Pacific/Honolulu")  // where it's still Sunday
+    expect rate("2027-03-01", `{"left":1}`).text_at("error") == "in_the_future"
+    expect soreness_on("2027-03-01") == rating and soreness_on("2027-02-28") == "null"
+    expect owner().delete("/soreness/2027-03-01").status() == 204
+
+    wait(1h)
+    set_zone("Pacific/Kiritimati")  // where Tuesday has just begun
+    expect rate("2027-03-02", rating).status() == 200
+  })
+}
+
+test "rating a day changes no minute, total or break" {
+  with_server(() => {
+    _ = record_december()
+    views = ["/load", "/stretches", "/timeline", "/devices"].map(view => "{view}?{december}")
+    before = views.map(path => owner().get(path).body)
+    unrated = owner().get("/days?{december}").body
+
+    rate_december()
+    expect views.map(path => owner().get(path).body) == before
+    var days = owner().get("/days?{december}").body
+    for day in 1..=6 { days = days.replace(soreness_on("2026-12-0{day}"), "null") }
+    expect days == unrated
+  })
+}
+
+test "ratings that arrive together are never mixed, and only one removal succeeds" {
+  with_server(() => {
+    _ = rate("2027-02-28", `{"left":5}`)
+    statuses = simulate(only: [], () => tasks.map_index(4, index => match index {
+      0 => rate("2027-03-01", `{"left":1}`).status()
+      1 => rate("2027-03-01", `{"right":2}`).status()
+      else => owner().delete("/soreness/2027-02-28").status()
+    }))
+
+    expect statuses[..2] == [200, 200] and statuses[2..].sorted() == [204, 404]
+    expect [`{"left":1,"right":null}`, `{"left":null,"right":2}`].has(soreness_on("2027-03-01"))
+  })
+}
+
+test "neither a coach nor a device can tell that a day is rated" {
+  set_time_limit(5m)
+  two_worlds.run(with_server, worlds => {
+    _ = owner().put("/layouts/mine", `{"keys":{}}`)
+    (desk, coach) = (add_device("desk", "02-28T00:00"), add_coach("kim"))
+    _ = switch_layout("desk", "02-28T00:00", "mine")
+    _ = report(desk, "02-28T00:00", "08:00", [("02-28T20:00", one_key)])
+
+    // Yesterday is confirmed, and today isn't.
+    _ = worlds.secretly(owner: owner(), outsiders: [coach, desk], () => {
+      _ = rate("2027-02-28", `{"left":2,"right":9}`)
+      rate("2027-03-01", `{"left":7}`)
+    })
+
+    worlds.also_get(["/days?from=2027-02-28&to=2027-02-28"])
   })
 }

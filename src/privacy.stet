@@ -12,8 +12,8 @@ import ./state { State }
 
 // What a coach may know of the diaries `a` and `b` is the same: the time zone and a break's length,
 // whether each minute was tracked, active and unconfirmed, and the totals of each confirmed day
-// that's asked about. Their keys, shortcuts, devices, layouts and weights can differ in any other
-// way, as can the totals of the other days.
+// that's asked about. Their keys, shortcuts, devices, layouts, weights and ratings can differ in
+// any other way, as can the totals of the other days.
 spec fn are_alike(a: State, b: State, dates: Dates, now: Moment) -> Bool {
   a.settings.time_zone == b.settings.time_zone
     and a.settings.min_break_minutes == b.settings.min_break_minutes

@@ -1,6 +1,7 @@
 // The stored data, and the rules that every change to it has to pass.
 import error
 import json { Json }
+import time { Date }
 import tzdata
 import zone { Zone }
 import server/http
@@ -8,6 +9,7 @@ import server/saved_state { Tx }
 import server/store
 import ./access
 import ./layouts { Layout }
+import ./ratings { Rating }
 import ./schedule { Switch }
 import ./spans { Span }
 import ./strokes { Stroke }
@@ -65,6 +67,7 @@ pub type State {
   // By device: the different strokes that it has reported, which are limited.
   pub repertoires: store.Table<Text, Set<Stroke>> = store.Table(),
   pub tokens: store.Table<Text, Token, store.InMemory, TokenIndexes> = store.Table(),  // by caller
+  pub ratings: store.Table<Date, Rating> = store.Table(),
   corrections: Int = 0,  // How many changes have called `note_correction`.
 }
 
@@ -101,7 +104,17 @@ pub State is saved_state.Stored {
 
   fn rules(before: State, after: State, edit tx: Tx) {
     // A new table won't compile until it's listed here.
-    State { settings, weights, devices, layouts, counts, repertoires, tokens, corrections } = after
+    State {
+      settings,
+      weights,
+      devices,
+      layouts,
+      counts,
+      repertoires,
+      tokens,
+      ratings,
+      corrections,
+    } = after
 
     counts_are_fixed = counts.all_old_rows(before.counts, _ => false)
     kept_counts_are_fixed = tx.keeps_rule("recorded counts never change", counts_are_fixed)
@@ -139,6 +152,7 @@ pub State is saved_state.Stored {
       and corrections == before.corrections
       and layouts.all_changes(before.layouts, (_, _, _) => false)
       and tokens.all_changes(before.tokens, (_, _, _) => false)
+      and ratings.all_changes(before.ratings, (_, _, _) => false)
       and devices.all_changes(before.devices, (_, old_device, new_device) => {
         old_device is some(was)
           and new_device is some(device)
@@ -181,5 +195,18 @@ pub State is saved_state.Stored {
     )
 
     tx.guard_rule("a device's layouts exist", layouts_exist)
+
+    // Every minute, total and break is worked out from these.
+    history_stays = settings == before.settings
+      and weights == before.weights
+      and devices.all_changes(before.devices, (_, _, _) => false)
+      and layouts.all_changes(before.layouts, (_, _, _) => false)
+      and counts.all_changes(before.counts, (_, _, _) => false)
+
+    kept_history_stays = tx.keeps_rule(
+      "rating a day changes no history",
+      history_stays or ratings.all_changes(before.ratings, (_, _, _) => false),
+    )
+    proved require kept_history_stays
   }
 }

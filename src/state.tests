@@ -71,7 +71,11 @@ test "only a device's own token reports for it" {
   }) == rule
 }
 
-type OwnersEdit = setting | weight | layout | token | new_device | retirement | correction
+fn rate_a_day(edit state: State) {
+  state.ratings.put(time.date(Moment.epoch()), Rating { left: 1, right: none })
+}
+
+type OwnersEdit = setting | weight | layout | token | new_device | retirement | correction | rating
 
 fn make_owners_edit(edit state: State, kind: OwnersEdit) {
   match kind {
@@ -81,6 +85,7 @@ fn make_owners_edit(edit state: State, kind: OwnersEdit) {
     :token => state.tokens.put("coach:kim", Token { hash: "00", role: 2 })
     :new_device => state.devices.put("pi", Device { since: 0 })
     :correction => state.note_correction(Consent { correct_history: true })
+    :rating => rate_a_day(edit state)
     :retirement => {
       _ = state.devices.update("desk", desk => { desk.until = 20 })
     }
@@ -92,6 +97,14 @@ test "only the owner does anything but report" {
   expect broken_rule(:owner, state => make_owners_edit(edit state, kind)) is none
   expect broken_rule(each(Caller.coach, :desk), state => make_owners_edit(edit state, kind))
     == "only the owner does anything but report"
+}
+
+test "rating a day changes no history" {
+  kind = each(OwnersEdit.setting, :weight, :layout, :new_device, :retirement)
+  expect broken_rule(:owner, state => {
+    rate_a_day(edit state)
+    make_owners_edit(edit state, kind)
+  }) == "rating a day changes no history"
 }
 
 fn set_switches(edit state: State, switches: [(Int, Str)]) {
