@@ -10,7 +10,16 @@ data Press { key: Text, finger: Finger?, effort: Int }
 
 spec fn Press.charge(self, part: Part, figure: Figure, device: Str, stroke: Stroke) -> Int {
   if not part.includes(device, stroke, @finger) { return 0 }
-  if figure is :effort { @effort } else { 1 }
+  figure.of_press(@finger, @effort)
+}
+
+fn Press.share(self, count: Int) -> Share {
+  effort = count * @effort
+  match @finger?.hand {
+    some(:left) => Share { count, effort, left: effort }
+    some(:right) => Share { count, effort, right: effort }
+    none => Share { count, effort }
+  }
 }
 
 spec fn are_presses_of(presses: [Press], stroke: Stroke, layout: Layout, weights: Weights) -> Bool {
@@ -53,7 +62,24 @@ fn press(key: Str, place: Place?, weights: Weights, extra: Int) -> Press {
 // What one device counted while it had one layout.
 pub data Usage { device: Text, layout: Layout, counts: Map<Stroke, Int> }
 
-pub data Share { count: Int = 0, effort: Int = 0 }
+// `left` and `right` are each hand's part of `effort`. The rest of it is for unplaced keys.
+pub data Share { count: Int = 0, effort: Int = 0, left: Int = 0, right: Int = 0 }
+
+pub fn Share.effort_on(self, hand: Hand) -> Int {
+  match hand {
+    :left => @left
+    :right => @right
+  }
+}
+
+fn Share.plus(self, other: Share) -> Share {
+  Share {
+    count: @count + other.count,
+    effort: @effort + other.effort,
+    left: @left + other.left,
+    right: @right + other.right,
+  }
+}
 
 // Some effort, divided up in three ways.
 pub type Load {
@@ -74,7 +100,7 @@ pub spec fn Load.shows(self, part: Part, figure: Figure) -> Int {
     :whole => if figure is :effort {
       @total
     } else {
-      @by_stroke.entry_list().sum(it => it.value.count)
+      @by_stroke.entry_list().sum(it => it.value.shows(figure))
     }
     :finger(finger) => @by_finger.get(finger)?.shows(figure) else 0
     :hand(hand) => @by_finger.entry_list()
@@ -87,7 +113,11 @@ pub spec fn Load.shows(self, part: Part, figure: Figure) -> Int {
 }
 
 spec fn Share.shows(self, figure: Figure) -> Int {
-  if figure is :effort { @effort } else { @count }
+  match figure {
+    :effort => @effort
+    :effort_on(hand) => if hand is :left { @left } else { @right }
+    :count => @count
+  }
 }
 
 // What all of its strokes add to that figure of `part`.
@@ -147,9 +177,12 @@ fn Load.add(edit self, device: Str, stroke: Stroke, count: Int, layout: Layout, 
   }
 
   presses = presses_of(stroke, layout, weights)
-  var effort = 0
+  var sum = Share {}
   for done, each_press in presses {
-    invariant effort == count * presses[..done].sum(it => it.effort)
+    invariant every figure: Figure {
+      sum.shows(figure) == count * presses[..done].sum(it => figure.of_press(it.finger, it.effort))
+    }
+
     invariant every part: Part, figure: Figure {
       if part.counts_presses() {
         @shows(part, figure)
@@ -158,28 +191,25 @@ fn Load.add(edit self, device: Str, stroke: Stroke, count: Int, layout: Layout, 
       }
     }
 
-    effort += count * each_press.effort
-    add_share(edit @by_finger, each_press.finger, count, count * each_press.effort)
+    share = each_press.share(count)
+    sum = sum.plus(share)
+    add_share(edit @by_finger, each_press.finger, share)
     if each_press.finger is none { @unplaced_keys.add(each_press.key) }
   }
 
   proof presses_add_up(presses, device, stroke, layout, weights)
-  add_share(edit @by_stroke, stroke, count, effort)
-  add_share(edit @by_device, copy device, count, effort)
-  @total += effort
+  whole = Share { ..sum, count }  // A stroke counts once, however many presses it takes.
+  add_share(edit @by_stroke, stroke, whole)
+  add_share(edit @by_device, copy device, whole)
+  @total += whole.effort
 }
 
-inline fn add_share<K: Key + Copy + Owned>(
-  edit shares: Map<K, Share>,
-  take key: K,
-  count: Int,
-  effort: Int,
-) {
-  claim shares.values().sum(it => it.effort) == (old shares).values().sum(it => it.effort) + effort
+inline fn add_share<K: Key + Copy + Owned>(edit shares: Map<K, Share>, take key: K, added: Share) {
+  claim shares.values().sum(it => it.effort)
+    == (old shares).values().sum(it => it.effort) + added.effort
 
   edit share = shares.get_or_insert(key, Share {})
-  share.count += count
-  share.effort += effort
+  share = share.plus(added)
 }
 
 // `effort` is the sum of the next three.
@@ -238,8 +268,8 @@ proof fn presses_add_up(
         presses.sum(it => it.charge(part, figure, device, stroke))
       } else if not part.includes(device, stroke, none) {
         0
-      } else if figure is :effort {
-        presses.sum(it => it.effort)
+      } else if figure is not :count {
+        presses.sum(it => figure.of_press(it.finger, it.effort))
       } else {
         1
       }
@@ -249,8 +279,8 @@ proof fn presses_add_up(
       held[..n].sum(it => pricing.held_charge(part, figure, device, it, stroke, layout, weights))
         == if part.counts_presses() {
           presses[..n].sum(it => it.charge(part, figure, device, stroke))
-        } else if part.includes(device, stroke, none) and figure is :effort {
-          presses[..n].sum(it => it.effort)
+        } else if part.includes(device, stroke, none) and figure is not :count {
+          presses[..n].sum(it => figure.of_press(it.finger, it.effort))
         } else {
           0
         }

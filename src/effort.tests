@@ -26,8 +26,18 @@ test "a press costs its finger and its reach" {
 test "a shortcut costs more if one hand does all of it" {
   expect load([("left_ctrl+j", 1)]).total == (20 + 10 + 5) + 10
   one_handed = load([("left_ctrl+c", 2)])
-  expect one_handed.by_finger.get(:left_pinky) == Share { count: 2, effort: 2 * (20 + 10 + 5 + 10) }
-  expect one_handed.by_finger.get(:left_middle) == Share { count: 2, effort: 2 * (11 + 4) }
+  (holding, pressing) = (2 * (20 + 10 + 5 + 10), 2 * (11 + 4))
+  expect one_handed.by_finger.get(:left_pinky) == Share { count: 2, effort: holding, left: holding }
+  expect one_handed.by_finger.get(:left_middle)
+    == Share { count: 2, effort: pressing, left: pressing }
+}
+
+test "a stroke is split between the hands, and its unplaced keys go to neither" {
+  split = load([("left_ctrl+j", 2), ("fn+j", 1)])
+  expect split.by_stroke.get(stroke("left_ctrl+j"))
+    == Share { count: 2, effort: 90, left: 70, right: 20 }
+  expect split.by_stroke.get(stroke("fn+j")) == Share { count: 1, effort: 30, right: 10 }
+  expect split.by_device.get("desk") == Share { count: 3, effort: 120, left: 70, right: 30 }
 }
 
 test "a key that the layout lacks still counts, and is named" {

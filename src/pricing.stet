@@ -43,8 +43,17 @@ pub spec fn last_cost(stroke: Stroke, layout: Layout, weights: Weights) -> Int {
     + if strokes.is_button(stroke.key) { weights.click } else { 0 }
 }
 
-// Each part has these two figures.
-pub type Figure = effort | count
+// Each part has these figures. `effort_on` is as much of its effort as one hand's fingers bear.
+pub type Figure = effort | effort_on(Hand) | count
+
+// What a press by `finger` that costs `cost` adds to this figure.
+pub spec fn Figure.of_press(self, finger: Finger?, cost: Int) -> Int {
+  match self {
+    :effort => cost
+    :effort_on(hand) => if finger?.hand == hand { cost } else { 0 }
+    :count => 1
+  }
+}
 
 // What one `stroke` on `device` adds to that figure of `part`.
 pub spec fn charge(
@@ -58,8 +67,9 @@ pub spec fn charge(
   opaque
   held =
     stroke.held_list().sum(it => held_charge(part, figure, device, it, stroke, layout, weights))
-  if not part.includes(device, stroke, finger_for(stroke.key, layout)) { return held }
-  held + if figure is :effort { last_cost(stroke, layout, weights) } else { 1 }
+  finger = finger_for(stroke.key, layout)
+  if not part.includes(device, stroke, finger) { return held }
+  held + figure.of_press(finger, last_cost(stroke, layout, weights))
 }
 
 pub spec fn held_charge(
@@ -71,7 +81,8 @@ pub spec fn held_charge(
   layout: Layout,
   weights: Weights,
 ) -> Int {
-  if not part.includes(device, stroke, finger_for(modifier, layout)) { return 0 }
-  if figure is :effort { return held_cost(modifier, stroke, layout, weights) }
-  if part.counts_presses() { 1 } else { 0 }
+  finger = finger_for(modifier, layout)
+  if not part.includes(device, stroke, finger) { return 0 }
+  if figure is :count and not part.counts_presses() { return 0 }
+  figure.of_press(finger, held_cost(modifier, stroke, layout, weights))
 }
