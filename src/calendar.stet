@@ -30,6 +30,15 @@ pub fn period_of(dates: Dates, zone: Zone, now: Moment, max_days: Int = max_peri
     fail error.bad_request("ask for at most {max_days} days", code: "period_too_long")
   }
 
+  period_between(from, to, zone, now)
+}
+
+// A period with as many days, each of which is `count` days earlier.
+pub fn Period.earlier_by(self, count: Int, zone: Zone, now: Moment) -> Period {
+  period_between(days_after(@from, -count), days_after(@to, -count), zone, now)
+}
+
+fn period_between(from: Date, to: Date, zone: Zone, now: Moment) -> Period {
   days = from.through(to).map(date => day_of(date, zone, minute_of(now)))
   last = days[days.size - 1]
   span = Span { from: days[0].span.from, to: last.span.to }

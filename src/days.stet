@@ -65,21 +65,11 @@ fn daily_totals(state: State, viewer: Viewer, days: [Day], survey: Survey) -> Li
 
   var totals = List<Totals?>()
   for day in days {
-    is_shown = viewer is :owner or is_confirmed(day, survey)
+    is_shown = viewer is :owner or survey.is_day_confirmed(day)
     totals.push(if is_shown { history.load_in(state, day.span).totals() } else { none })
   }
 
   totals
-}
-
-fn is_confirmed(day: Day, survey: Survey) -> Bool {
-  claim every state: State {
-    if survey.marks == recorded.marks_in(state, survey.window) {
-      result == (day.is_over and recorded.is_all_reported(state, day.span))
-    }
-  }
-
-  day.is_over and survey.minute_totals(day.span).is_confirmed()
 }
 
 fn reply_from(
@@ -100,7 +90,7 @@ fn reply_for(day: Day, totals: Totals?, soreness: Rating?, survey: Survey) -> Da
   stretches = survey.stretches.filter(stretch => stretch.overlaps(day.span))
   DayReply {
     date: day.date,
-    confirmed: is_confirmed(day, survey),
+    confirmed: survey.is_day_confirmed(day),
     totals,
     minutes: survey.minute_totals(day.span),
     longest_stretch: stretches.min_by(stretch => -stretch.size()).map(longest => LongestStretch {

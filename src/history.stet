@@ -1,6 +1,6 @@
 // Reads what was recorded out of the store.
 import ./breaks
-import ./calendar { Period }
+import ./calendar { Day, Period }
 import ./effort { Load }
 import ./pricing { Figure, Part }
 import ./recorded
@@ -241,4 +241,14 @@ pub fn Survey.minute_totals(self, span: Span) -> timeline.MinuteTotals {
 
 pub fn Survey.is_confirmed(self, stretch: Span) -> Bool {
   breaks.is_confirmed(stretch, @marks, @window.from, @min_break)
+}
+
+pub fn Survey.is_day_confirmed(self, day: Day) -> Bool {
+  claim every state: State {
+    if @marks == recorded.marks_in(state, @window) {
+      result == (day.is_over and recorded.is_all_reported(state, day.span))
+    }
+  }
+
+  day.is_over and @minute_totals(day.span).is_confirmed()
 }

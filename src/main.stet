@@ -21,6 +21,7 @@ import ./privacy
 import ./replay
 import ./reports
 import ./soreness
+import ./strain
 import ./timeline_view
 import ./state { database }
 
@@ -53,6 +54,7 @@ fn add_routes(edit router: http.Router<Text>) {
     days.add_routes(edit group)
     load_views.add_routes(edit group)
     replay.add_routes(edit group)
+    strain.add_routes(edit group)
   })
 
   router.health("/healthz", () => true)

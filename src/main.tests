@@ -461,9 +461,10 @@ test "no view shows a minute that's still owed as it would show an idle one" {
     _ = report(desk, "02-27T00:00", "09:00", [("02-28T10:00", one_key)])
     _ = report(laptop, "02-27T00:00", from)
     _ = report(laptop, to, "09:00")
+    _ = rate("2027-02-28", `{"left":5}`)
 
-    paths = dated_views().map(view => "{view}?layout=mine&from=2027-02-28&to=2027-02-28")
-    expect paths.size >= 5
+    paths = dated_views().map(view => "{view}?layout=mine&hand=left&from=2027-02-28&to=2027-02-28")
+    expect paths.size >= 6
     while_owed = paths.map(path => owner().get(path).body)
     expect report(laptop, from, to).status() == 200
     for index, path in paths { expect owner().get(path).body != while_owed[index] }
@@ -626,7 +627,10 @@ const plain_writes: List<(Text, Text, Text)> = [
 fn whole_diary() -> List<Text> {
   served_routes()
     .filter(((method, _)) => method == "GET")
-    .map(((_, pattern)) => owner().get("{pattern.replace(":name", "qwerty")}?layout=qwerty").body)
+    .map(
+      ((_, pattern)) => owner()
+        .get("{pattern.replace(":name", "qwerty")}?layout=qwerty&hand=left").body
+    )
 }
 
 // A route that's added later fails this until it's listed above.
@@ -716,6 +720,7 @@ fn set_up_callers(name: Str) -> Customer {
   _ = report(device, "08:00", "08:30", [("08:10", `{"a":2,"left_ctrl+a":1}`)])
   _ = owner().get("/replay?layout={name}&device={name}&{today}")
   _ = rate("2027-03-01", `{"left":5}`)
+  _ = owner().get("/strain?hand=left&lag=1&{today}")
   Customer { people: [owner(), device, add_coach(name)] }
 }
 
@@ -971,7 +976,7 @@ test "a view with no dates ends on the owner's today" {
   with_server(() => {
     save_layouts()
     set_zone("Pacific/Honolulu")  // where it's still Sunday
-    for path in ["/load", "/stretches", "/timeline", "/replay?layout=qwerty"] {
+    for path in ["/load", "/stretches", "/timeline", "/replay?layout=qwerty", "/strain?hand=left"] {
       view = owner().get(path)
       expect view.text_at("from") == "2027-02-22" and view.text_at("to") == "2027-02-28"
     }
@@ -1386,5 +1391,126 @@ test "neither a coach nor a device can tell that a day is rated" {
     })
 
     worlds.also_get(["/days?from=2027-02-28&to=2027-02-28"])
+  })
+}
+
+fn strain(query: Str) -> Reply { owner().get("/strain?{december}&{query}") }
+
+// Where a comparison put each rating, by its day of the month, as in "3 sore". Those that were
+// left out come first.
+fn groups_in(reply: Reply) -> Text {
+  var found = List.filled_by(reply.int_at("left_out.size"), index => {
+    "{reply.text_at("left_out.{index}.date")[8..]} {reply.text_at("left_out.{index}.reason")}"
+  })
+
+  for group in ["sore", "easy"] {
+    for index in 0..reply.int_at("{group}.dates.size") {
+      found.push("{reply.text_at("{group}.dates.{index}")[8..]} {group}")
+    }
+  }
+
+  found.join(", ")
+}
+
+fn with_rated_december(scene: fn(TestClient)) {
+  with_server(() => {
+    desk = record_december()
+    rate_december()
+    scene(desk)
+  })
+}
+
+test "the left hand's sore days are compared with its easy ones" {
+  with_rated_december(_ => {
+    left = strain("hand=left")
+    expect left.text_at("from") == "2026-12-01" and left.text_at("to") == "2026-12-06"
+    expect left.json_at("left_out.0") == `{"date":"2026-12-01","reason":"untracked"}`
+    expect groups_in(left) == "01 untracked, 06 unconfirmed, 03 sore, 04 sore, 02 easy, 05 easy"
+  })
+}
+
+test "the right hand has its own ratings, and its own part of a shortcut" {
+  with_rated_december(_ => {
+    right = strain("hand=right")
+    expect groups_in(right) == "02 sore, 03 easy, 04 easy"
+  })
+}
+
+test "with a lag, each rating is paired with an earlier day" {
+  with_rated_december(_ => {
+    lagged = strain("hand=left&lag=1&limit=1")
+    expect groups_in(lagged) == "01 untracked, 02 untracked, 03 sore, 04 sore, 06 sore, 05 easy"
+  })
+}
+
+test "nothing is ranked if a group is empty" {
+  with_rated_december(_ => {
+    all_easy = strain("hand=left&sore_from=10")
+    expect groups_in(all_easy) == "01 untracked, 06 unconfirmed, 02 easy, 03 easy, 04 easy, 05 easy"
+  })
+}
+
+test "a computer that's added later holds days out of the comparison until it has reported" {
+  with_rated_december(_ => {
+    laptop = add_device("laptop", "2026-12-04T00:00")
+    expect switch_layout("laptop", "2026-12-04T00:00", "colemak").status() == 200
+    owed = strain("hand=left")
+    expect groups_in(owed)
+      == "01 untracked, 04 unconfirmed, 05 unconfirmed, 06 unconfirmed, 03 sore, 02 easy"
+
+    minutes: List<(Text, Text)> = [("2026-12-04T09:00", `{"e":10,"s":10}`)]
+    expect report(laptop, "2026-12-04T00:00", "2026-12-06T00:00", minutes).status() == 200
+    whole = strain("hand=left")
+    expect groups_in(whole) == "01 untracked, 06 unconfirmed, 03 sore, 04 sore, 02 easy, 05 easy"
+  })
+}
+
+test "a comparison needs a hand, and numbers that are in range" {
+  with_server(() => {
+    for query in ["", "hand=", "hand=both"] { expect strain(query).status() == 400 }
+    for query in ["lag=8", "lag=-1", "lag=", "lag=1.5", "sore_from=0", "sore_from=11"] {
+      expect strain("hand=left&{query}").status() == 400
+    }
+
+    expect strain("hand=left&lag=7&sore_from=1").status() == 200
+  })
+}
+
+test "only the owner rates and compares days" {
+  with_rated_december(desk => {
+    for client in [add_coach("kim"), copy desk] {
+      expect client.get("/strain?{december}&hand=left").status() == 403
+      expect client.put("/soreness/2026-12-03", `{"left":1}`).status() == 403
+      expect client.delete("/soreness/2026-12-03").status() == 403
+    }
+  })
+}
+
+test "a lag reaches past the ends of the longest period, and of the diary's years" {
+  with_server(() => {
+    _ = rate("2000-01-01", `{"left":5}`)
+    first_year = owner().get("/strain?hand=left&lag=7&from=2000-01-01&to=2000-12-31")
+    expect groups_in(first_year) == "01 untracked"
+    expect owner().get("/strain?hand=left&from=2000-01-01&to=2001-01-01").text_at("error")
+      == "period_too_long"
+    expect groups_in(owner().get("/strain?hand=left&lag=7&to=2999-12-31")) == ""
+  })
+}
+
+test "today is left out though nothing is owed, and so is a day with one untracked minute" {
+  with_server(() => {
+    (old_one, desk) = (add_device("old", "02-26T00:00"), add_device("desk", "02-28T00:00"))
+    expect report(old_one, "02-26T00:00", "02-27T23:59").status() == 200
+    expect retire("old", "02-27T23:59").status() == 200
+    expect report(desk, "02-28T00:00", "09:00").status() == 200
+    for date in ["02-26", "02-27", "02-28", "03-01"] { _ = rate("2027-{date}", `{"left":4}`) }
+    expect groups_in(owner().get("/strain?hand=left"))
+      == "27 untracked, 01 unconfirmed, 26 sore, 28 sore"
+
+    // A day that's both is unconfirmed.
+    _ = add_device("laptop", "02-27T10:00")
+    _ = retire("laptop", "02-27T10:01")
+    expect groups_in(owner().get("/strain?hand=left&lag=1&from=2027-02-28&to=2027-02-28"))
+      == "28 unconfirmed"
   })
 }
