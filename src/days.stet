@@ -87,19 +87,18 @@ fn reply_from(
 }
 
 fn reply_for(day: Day, totals: Totals?, soreness: Rating?, survey: Survey) -> DayReply {
-  stretches = survey.stretches.filter(stretch => stretch.overlaps(day.span))
   DayReply {
     date: day.date,
     confirmed: survey.is_day_confirmed(day),
     totals,
     minutes: survey.minute_totals(day.span),
-    longest_stretch: stretches.min_by(stretch => -stretch.size()).map(longest => LongestStretch {
+    longest_stretch: survey.longest_stretch(day.span).map(longest => LongestStretch {
       from: Stamp(longest.from),
       to: Stamp(longest.to),
       minutes: longest.size(),
       confirmed: survey.is_confirmed(longest),
     }),
-    breaks: survey.breaks.filter_map(rest => rest.overlap(day.span)).map(part => Interval(part)),
+    breaks: survey.breaks_in(day.span).map(part => Interval(part)),
     soreness,
   }
 }

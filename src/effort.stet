@@ -245,7 +245,7 @@ pub fn Load.totals(self) -> Totals {
   }
 }
 
-fn Load.effort_of(self, hand: Hand?) -> Int {
+pub fn Load.effort_of(self, hand: Hand?) -> Int {
   @by_finger.entry_list().sum(it => if it.key?.hand == hand { it.value.effort } else { 0 })
 }
 

@@ -239,6 +239,16 @@ pub fn Survey.minute_totals(self, span: Span) -> timeline.MinuteTotals {
   timeline.minute_totals(@marks[span.from - @window.from..span.to - @window.from])
 }
 
+// The part of each break that lies in `span`.
+pub fn Survey.breaks_in(self, span: Span) -> List<Span> {
+  @breaks.filter_map(rest => rest.overlap(span))
+}
+
+// The longest stretch that touches `span`, whole.
+pub fn Survey.longest_stretch(self, span: Span) -> Span? {
+  @stretches.filter(stretch => stretch.overlaps(span)).min_by(stretch => -stretch.size())
+}
+
 pub fn Survey.is_confirmed(self, stretch: Span) -> Bool {
   breaks.is_confirmed(stretch, @marks, @window.from, @min_break)
 }

@@ -1412,6 +1412,12 @@ fn groups_in(reply: Reply) -> Text {
   found.join(", ")
 }
 
+fn means_in(reply: Reply, group: Str) -> Text {
+  ["effort", "active_minutes", "breaks", "longest_stretch"]
+    .map(it => reply.json_at("{group}.{it}"))
+    .join(" ")
+}
+
 fn with_rated_december(scene: fn(TestClient)) {
   with_server(() => {
     desk = record_december()
@@ -1426,6 +1432,8 @@ test "the left hand's sore days are compared with its easy ones" {
     expect left.text_at("from") == "2026-12-01" and left.text_at("to") == "2026-12-06"
     expect left.json_at("left_out.0") == `{"date":"2026-12-01","reason":"untracked"}`
     expect groups_in(left) == "01 untracked, 06 unconfirmed, 03 sore, 04 sore, 02 easy, 05 easy"
+    expect means_in(left, "sore") == "512.0 2.0 2.5 2.5"
+    expect means_in(left, "easy") == "75.0 0.5 1.5 0.5"
   })
 }
 
@@ -1433,6 +1441,8 @@ test "the right hand has its own ratings, and its own part of a shortcut" {
   with_rated_december(_ => {
     right = strain("hand=right")
     expect groups_in(right) == "02 sore, 03 easy, 04 easy"
+    expect means_in(right, "sore") == "100.0 1.0 2.0 1.0"
+    expect means_in(right, "easy") == "22.0 2.0 2.5 2.5"
   })
 }
 
@@ -1440,6 +1450,8 @@ test "with a lag, each rating is paired with an earlier day" {
   with_rated_december(_ => {
     lagged = strain("hand=left&lag=1&limit=1")
     expect groups_in(lagged) == "01 untracked, 02 untracked, 03 sore, 04 sore, 06 sore, 05 easy"
+    expect means_in(lagged, "sore") == "266.3 1.0 1.7 1.7"
+    expect means_in(lagged, "easy") == "375.0 2.0 3.0 1.0"
   })
 }
 
@@ -1447,6 +1459,8 @@ test "nothing is ranked if a group is empty" {
   with_rated_december(_ => {
     all_easy = strain("hand=left&sore_from=10")
     expect groups_in(all_easy) == "01 untracked, 06 unconfirmed, 02 easy, 03 easy, 04 easy, 05 easy"
+    expect means_in(all_easy, "sore") == "null null null null"
+    expect means_in(all_easy, "easy") == "293.5 1.3 2.0 1.5"
   })
 }
 
@@ -1457,11 +1471,14 @@ test "a computer that's added later holds days out of the comparison until it ha
     owed = strain("hand=left")
     expect groups_in(owed)
       == "01 untracked, 04 unconfirmed, 05 unconfirmed, 06 unconfirmed, 03 sore, 02 easy"
+    expect means_in(owed, "sore") == "649.0 2.0 2.0 4.0"
+    expect means_in(owed, "easy") == "150.0 1.0 2.0 1.0"
 
     minutes: List<(Text, Text)> = [("2026-12-04T09:00", `{"e":10,"s":10}`)]
     expect report(laptop, "2026-12-04T00:00", "2026-12-06T00:00", minutes).status() == 200
     whole = strain("hand=left")
     expect groups_in(whole) == "01 untracked, 06 unconfirmed, 03 sore, 04 sore, 02 easy, 05 easy"
+    expect means_in(whole, "sore") == "567.0 2.0 2.5 2.5"
   })
 }
 
@@ -1512,5 +1529,16 @@ test "today is left out though nothing is owed, and so is a day with one untrack
     _ = retire("laptop", "02-27T10:01")
     expect groups_in(owner().get("/strain?hand=left&lag=1&from=2027-02-28&to=2027-02-28"))
       == "28 unconfirmed"
+  })
+}
+
+test "a comparison's days are those of the owner's time zone, with their stretches whole" {
+  with_server(() => {
+    record_around_midnights()
+    _ = rate("2027-03-01", `{"left":6}`)
+    expect groups_in(owner().get("/strain?hand=left&lag=1")) == "01 unconfirmed"
+
+    set_zone("Asia/Kathmandu")
+    expect means_in(owner().get("/strain?hand=left&lag=1"), "sore") == "1650.0 2.0 2.0 2.0"
   })
 }

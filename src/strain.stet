@@ -5,14 +5,26 @@ import server/http { Request }
 import server/verbs { Verbs }
 import ./access { Owner }
 import ./calendar { Dates }
-import ./history
+import ./effort { Load }
+import ./history { Survey }
+import ./layouts { Hand }
+import ./means { Mean, mean_of }
 import ./minutes { minute_of }
 import ./pairing { LeftOut, Pair, Question }
 import ./state { database, State }
+import ./usage { usages_in }
 
 pub fn add_routes(edit router: http.Router<Text>) { router.read("GET /strain", show_strain) }
 
-data GroupReply { dates: List<Date> }
+data GroupReply {
+  dates: List<Date>,
+  effort: Mean?,
+  active_minutes: Mean?,
+  breaks: Mean?,
+  longest_stretch: Mean?,
+}
+
+GroupReply is Json { writes_null = true }
 
 data StrainReply is Json {
   from: Date,
@@ -33,13 +45,36 @@ fn strain_reply(state: State, question: Question, dates: Dates, now: Moment) -> 
   earlier = period.earlier_by(question.lag, zone, now)
   survey = history.survey(state, earlier.span, minute_of(now))
   groups = pairing.groups_of(state, question, period.days, earlier.days, survey)
+  (sore, easy) = (load_on(state, groups.sore), load_on(state, groups.easy))
   StrainReply {
     from: period.from,
     to: period.to,
     left_out: groups.left_out,
-    sore: group_reply(groups.sore),
-    easy: group_reply(groups.easy),
+    sore: group_reply(groups.sore, sore, question.hand, survey),
+    easy: group_reply(groups.easy, easy, question.hand, survey),
   }
 }
 
-fn group_reply(pairs: [Pair]) -> GroupReply { GroupReply { dates: pairs.map(pair => pair.date) } }
+// All that was pressed on the paired days.
+fn load_on(state: State, pairs: [Pair]) -> Load {
+  var load = Load()
+  for pair in pairs {
+    _ = load.add_usages(usages_in(state, pair.day.span), state.weights)
+  }
+
+  load
+}
+
+fn group_reply(pairs: [Pair], load: Load, hand: Hand, survey: Survey) -> GroupReply {
+  days = pairs.map(pair => pair.day.span)
+  GroupReply {
+    dates: pairs.map(pair => pair.date),
+    effort: mean_of(load.effort_of(hand), days.size),
+    active_minutes: mean_of(days.sum(day => survey.minute_totals(day).active), days.size),
+    breaks: mean_of(days.sum(day => survey.breaks_in(day).size), days.size),
+    longest_stretch: mean_of(
+      days.sum(day => survey.longest_stretch(day)?.size() else 0),
+      days.size,
+    ),
+  }
+}

@@ -1,0 +1,8 @@
+// Means per day, as a comparison shows them.
+pub type Mean = Decimal(1)
+
+// Halves are rounded up. There's no mean of no days.
+pub fn mean_of(total: Int, days: Int) -> Mean? {
+  if days == 0 { return none }
+  Mean.units(total.mul_div(10, days, :half_up) else panic("a mean is far from the largest Int"))
+}
