@@ -1418,6 +1418,14 @@ fn means_in(reply: Reply, group: Str) -> Text {
     .join(" ")
 }
 
+fn lines_in(reply: Reply, ranking: Str) -> List<Text> {
+  List.filled_by(reply.int_at("{ranking}.size"), index => {
+    line = "{ranking}.{index}"
+    means = ["sore", "easy", "difference"].map(it => reply.json_at("{line}.{it}"))
+    "{reply.text_at("{line}.name")} {means.join(" ")}"
+  })
+}
+
 fn with_rated_december(scene: fn(TestClient)) {
   with_server(() => {
     desk = record_december()
@@ -1434,6 +1442,12 @@ test "the left hand's sore days are compared with its easy ones" {
     expect groups_in(left) == "01 untracked, 06 unconfirmed, 03 sore, 04 sore, 02 easy, 05 easy"
     expect means_in(left, "sore") == "512.0 2.0 2.5 2.5"
     expect means_in(left, "easy") == "75.0 0.5 1.5 0.5"
+    expect lines_in(left, "fingers")
+      == ["left_pinky 234.5 0.0 234.5", "left_middle 277.5 75.0 202.5"]
+    expect lines_in(left, "devices") == ["desk 512.0 75.0 437.0"]
+    expect lines_in(left, "shortcuts")
+      == ["left_ctrl+c 180.0 0.0 180.0", "left_ctrl+k 70.0 0.0 70.0"]
+    expect lines_in(left, "keys") == ["e 232.5 75.0 157.5", "left_shift+a 29.5 0.0 29.5"]
   })
 }
 
@@ -1443,6 +1457,11 @@ test "the right hand has its own ratings, and its own part of a shortcut" {
     expect groups_in(right) == "02 sore, 03 easy, 04 easy"
     expect means_in(right, "sore") == "100.0 1.0 2.0 1.0"
     expect means_in(right, "easy") == "22.0 2.0 2.5 2.5"
+    expect lines_in(right, "fingers")
+      == ["right_index 100.0 0.0 100.0", "right_middle 0.0 22.0 -22.0"]
+    expect lines_in(right, "devices") == ["desk 100.0 22.0 78.0"]
+    expect lines_in(right, "shortcuts") == ["left_ctrl+k 0.0 22.0 -22.0"]
+    expect lines_in(right, "keys") == ["j 100.0 0.0 100.0"]
   })
 }
 
@@ -1452,6 +1471,11 @@ test "with a lag, each rating is paired with an earlier day" {
     expect groups_in(lagged) == "01 untracked, 02 untracked, 03 sore, 04 sore, 06 sore, 05 easy"
     expect means_in(lagged, "sore") == "266.3 1.0 1.7 1.7"
     expect means_in(lagged, "easy") == "375.0 2.0 3.0 1.0"
+    expect lines_in(lagged, "fingers")
+      == ["left_pinky 141.3 45.0 96.3", "left_middle 125.0 330.0 -205.0"]
+    expect lines_in(lagged, "devices") == ["desk 266.3 375.0 -108.7"]
+    expect lines_in(lagged, "shortcuts") == ["left_ctrl+k 46.7 0.0 46.7"]
+    expect lines_in(lagged, "keys") == ["left_shift+a 19.7 0.0 19.7"]
   })
 }
 
@@ -1461,6 +1485,12 @@ test "nothing is ranked if a group is empty" {
     expect groups_in(all_easy) == "01 untracked, 06 unconfirmed, 02 easy, 03 easy, 04 easy, 05 easy"
     expect means_in(all_easy, "sore") == "null null null null"
     expect means_in(all_easy, "easy") == "293.5 1.3 2.0 1.5"
+
+    all_sore = strain("hand=left&sore_from=1")
+    expect means_in(all_sore, "easy") == "null null null null"
+    for ranking in ["fingers", "devices", "shortcuts", "keys"] {
+      expect all_easy.json_at(ranking) == "[]" and all_sore.json_at(ranking) == "[]"
+    }
   })
 }
 
@@ -1473,19 +1503,25 @@ test "a computer that's added later holds days out of the comparison until it ha
       == "01 untracked, 04 unconfirmed, 05 unconfirmed, 06 unconfirmed, 03 sore, 02 easy"
     expect means_in(owed, "sore") == "649.0 2.0 2.0 4.0"
     expect means_in(owed, "easy") == "150.0 1.0 2.0 1.0"
+    expect lines_in(owed, "keys") == ["left_shift+a 59.0 0.0 59.0", "e 150.0 150.0 0.0"]
 
     minutes: List<(Text, Text)> = [("2026-12-04T09:00", `{"e":10,"s":10}`)]
     expect report(laptop, "2026-12-04T00:00", "2026-12-06T00:00", minutes).status() == 200
     whole = strain("hand=left")
     expect groups_in(whole) == "01 untracked, 06 unconfirmed, 03 sore, 04 sore, 02 easy, 05 easy"
     expect means_in(whole, "sore") == "567.0 2.0 2.5 2.5"
+    expect lines_in(whole, "fingers")
+      == ["left_middle 332.5 75.0 257.5", "left_pinky 234.5 0.0 234.5"]
+    expect lines_in(whole, "devices") == ["desk 512.0 75.0 437.0", "laptop 55.0 0.0 55.0"]
+    expect lines_in(whole, "keys")
+      == ["e 232.5 75.0 157.5", "s 55.0 0.0 55.0", "left_shift+a 29.5 0.0 29.5"]
   })
 }
 
 test "a comparison needs a hand, and numbers that are in range" {
   with_server(() => {
     for query in ["", "hand=", "hand=both"] { expect strain(query).status() == 400 }
-    for query in ["lag=8", "lag=-1", "lag=", "lag=1.5", "sore_from=0", "sore_from=11"] {
+    for query in ["lag=8", "lag=-1", "lag=", "lag=1.5", "sore_from=0", "sore_from=11", "limit=0"] {
       expect strain("hand=left&{query}").status() == 400
     }
 
@@ -1540,5 +1576,20 @@ test "a comparison's days are those of the owner's time zone, with their stretch
 
     set_zone("Asia/Kathmandu")
     expect means_in(owner().get("/strain?hand=left&lag=1"), "sore") == "1650.0 2.0 2.0 2.0"
+  })
+}
+
+test "a comparison follows later corrections and weights" {
+  with_rated_december(_ => {
+    // On Colemak, the right hand types e.
+    corrected = switch_layout("desk", "2026-12-04T00:00", "colemak", "?correct_history=true")
+    expect corrected.status() == 200
+    expect lines_in(strain("hand=left"), "keys")
+      == ["left_shift+a 29.5 0.0 29.5", "e 75.0 75.0 0.0"]
+    expect lines_in(strain("hand=right"), "keys") == ["j 100.0 0.0 100.0", "e 0.0 115.5 -115.5"]
+
+    expect owner().patch("/weights", `{"fingers":{"right_index":0}}`).status() == 200
+    expect lines_in(strain("hand=right"), "keys") == ["e 0.0 115.5 -115.5"]
+    expect lines_in(strain("hand=right"), "fingers") == ["right_middle 0.0 137.5 -137.5"]
   })
 }

@@ -4,7 +4,9 @@ import time { Date }
 import server/http { Request }
 import server/verbs { Verbs }
 import ./access { Owner }
+import ./breakdown { Top }
 import ./calendar { Dates }
+import ./comparison { Comparison, Line }
 import ./effort { Load }
 import ./history { Survey }
 import ./layouts { Hand }
@@ -32,26 +34,60 @@ data StrainReply is Json {
   left_out: List<LeftOut>,
   sore: GroupReply,
   easy: GroupReply,
+  fingers: List<Line>,
+  devices: List<Line>,
+  shortcuts: List<Line>,
+  keys: List<Line>,  // with the mouse buttons
 }
 
-fn show_strain(_: Owner, request: Request, question: Question, dates: Dates) -> StrainReply {
+fn show_strain(
+  _: Owner,
+  request: Request,
+  question: Question,
+  dates: Dates,
+  top: Top,
+) -> StrainReply {
   now = Clock.now()
-  database.read(request, state => strain_reply(state, question, dates, now))
+  database.read(request, state => strain_reply(state, question, dates, top.limit, now))
 }
 
-fn strain_reply(state: State, question: Question, dates: Dates, now: Moment) -> StrainReply {
+fn strain_reply(
+  state: State,
+  question: Question,
+  dates: Dates,
+  limit: Size,
+  now: Moment,
+) -> StrainReply {
   zone = state.settings.zone()
   period = calendar.period_of(dates, zone, now)
   earlier = period.earlier_by(question.lag, zone, now)
   survey = history.survey(state, earlier.span, minute_of(now))
   groups = pairing.groups_of(state, question, period.days, earlier.days, survey)
   (sore, easy) = (load_on(state, groups.sore), load_on(state, groups.easy))
+  compared = Comparison {
+    hand: question.hand,
+    sore_days: groups.sore.size,
+    easy_days: groups.easy.size,
+  }
+
+  shortcuts = compared.ranking(sore.by_stroke, easy.by_stroke, stroke => {
+    if stroke.kind() is :shortcut { stroke.name() } else { none }
+  })
+
+  keys = compared.ranking(sore.by_stroke, easy.by_stroke, stroke => {
+    if stroke.kind() is :shortcut { none } else { stroke.name() }
+  })
+
   StrainReply {
     from: period.from,
     to: period.to,
     left_out: groups.left_out,
     sore: group_reply(groups.sore, sore, question.hand, survey),
     easy: group_reply(groups.easy, easy, question.hand, survey),
+    fingers: compared.ranking(sore.by_finger, easy.by_finger, finger => finger?.name),
+    devices: compared.ranking(sore.by_device, easy.by_device, device => copy device),
+    shortcuts: shortcuts.first_items(limit),
+    keys: keys.first_items(limit),
   }
 }
 
