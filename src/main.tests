@@ -11,6 +11,7 @@ import server/two_worlds
 import ./model {
   Computer, Doing, Keyboard, Minute, Model, midnight, minutes_in, runs_where, world_size,
 }
+import ./strain_model { Typed, Typing }
 import server/scenarios {
   Reply, TestClient, anonymous, as_user, checkpoint, count_files_containing,
   count_writes_containing, kill, served_routes, start, wait,
@@ -1591,5 +1592,106 @@ test "a comparison follows later corrections and weights" {
     expect owner().patch("/weights", `{"fingers":{"right_index":0}}`).status() == 200
     expect lines_in(strain("hand=right"), "keys") == ["e 0.0 115.5 -115.5"]
     expect lines_in(strain("hand=right"), "fingers") == ["right_middle 0.0 137.5 -137.5"]
+  })
+}
+
+// Each computer starts on the 10th or 11th of February, switches to a layout at noon on some days,
+// and reports most of the days up to the 21st.
+fn record_at_random(edit rng: random.Rng) -> List<Typing> {
+  var typings = List<Typing>()
+  for computer in Computer.all {
+    first = 10 + rng.below(2)
+    client = add_device(computer.name, "02-{first}T00:00")
+    var keyboard: Keyboard? = none
+    for day in first..=21 {
+      var minutes = List<(Text, Text)>()
+      for time in ["00:01", "11:59", "12:00", "23:58"] {
+        if time == "12:00" and rng.below(2) == 0 {
+          chosen = Keyboard.all[rng.below(2)]
+          expect switch_layout(computer.name, "02-{day}T12:00", chosen.name).status() == 200
+          keyboard = chosen
+        }
+
+        if rng.below(3) == 0 { continue }
+        (typed, count) = (Typed.all[rng.below(Typed.all.size)], 1 + rng.below(3))
+        typings.push(Typing { day, computer, keyboard, typed, count })
+        minutes.push(("02-{day}T{time}", json.object().put(typed.text, count).finish()))
+      }
+
+      if rng.below(10) == 0 { continue }
+      expect report(client, "02-{day}T00:00", "02-{day + 1}T00:00", minutes).status() == 200
+    }
+  }
+
+  typings
+}
+
+// One figure of a day in February, as /days shows it.
+fn day_figure(february: Reply, day: Int, figure: Str) -> Int {
+  if february.json_at("days.{day - 1}.{figure.cut('.').0}") == "null" { return 0 }
+  february.int_at("days.{day - 1}.{figure}")
+}
+
+// `scores` has the hand's ratings, by their day in February.
+fn expect_comparison(typings: [Typing], hand: Str, scores: Map<Int, Int>, edit rng: random.Rng) {
+  (lag, sore_from, limit) = (rng.below(8), 3 + rng.below(6), 1 + rng.below(3))
+  (from, to) = (10 + rng.below(4), 21 + rng.below(8))
+  dates = "from=2027-02-{from}&to=2027-02-{to}"
+  reply = owner().get("/strain?{dates}&hand={hand}&lag={lag}&sore_from={sore_from}&limit={limit}")
+  february = owner().get("/days?from=2027-02-01&to=2027-02-28")
+
+  var left_out = List<Text>(), sore = List<Int>(), easy = List<Int>()
+  for date in from..=to {
+    score = scores.get(date) else continue
+    if february.json_at("days.{date - lag - 1}.confirmed") == "false" {
+      left_out.push("{date} unconfirmed")
+    } else if day_figure(february, date - lag, "minutes.untracked") > 0 {
+      left_out.push("{date} untracked")
+    } else if score >= sore_from {
+      sore.push(date - lag)
+    } else {
+      easy.push(date - lag)
+    }
+  }
+
+  expect groups_in(reply)
+    == (left_out + sore.map(it => "{it + lag} sore") + easy.map(it => "{it + lag} easy")).join(", ")
+  figures: List<Text> = [
+    "totals.{hand}_hand",
+    "minutes.active",
+    "breaks.size",
+    "longest_stretch.minutes",
+  ]
+  for (group, days) in [("sore", sore), ("easy", easy)] {
+    means =
+      figures.map(figure => strain_model.mean(days.map(day => day_figure(february, day, figure))))
+    expect means_in(reply, group) == means.join(" ")
+  }
+
+  for (ranking, most) in [("fingers", 10), ("devices", 2), ("shortcuts", limit), ("keys", limit)] {
+    expect lines_in(reply, ranking)
+      == strain_model.lines(typings, hand, ranking, sore, easy).first_items(most)
+  }
+}
+
+test "a comparison agrees with a plain one, and with /days" {
+  set_time_limit(5m)
+  var rng = random.new(each(0..8))
+  with_server(() => {
+    save_layouts()
+    typings = record_at_random(edit rng)
+    var left = Map<Int, Int>(), right = Map<Int, Int>()
+    for day in 10..=28 {
+      if rng.below(5) > 0 { left[day] = rng.below(11) }
+      if rng.below(5) > 0 { right[day] = rng.below(11) }
+      rating = json.object().put("left", left.get(day)).put("right", right.get(day)).finish()
+      expect rate("2027-02-{day}", rating).status()
+        == if left.has(day) or right.has(day) { 200 } else { 400 }
+    }
+
+    for _ in 0..2 {
+      expect_comparison(typings, "left", left, edit rng)
+      expect_comparison(typings, "right", right, edit rng)
+    }
   })
 }
