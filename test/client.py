@@ -39,6 +39,13 @@ def get(path):
     return reply
 
 
+def get_in_time(path):
+    began = time.monotonic()
+    reply = get(path)
+    assert time.monotonic() - began < 10, f"{path} took over 10 seconds"
+    return reply
+
+
 def stamp(minute):
     return (START + datetime.timedelta(minutes=minute)).strftime("%Y-%m-%dT%H:%M:00Z")
 
@@ -52,3 +59,8 @@ def add_device(name, since=0):
 def report(token, start, end, minutes, counts):
     listed = [{"at": stamp(minute), "counts": counts} for minute in minutes]
     return call("POST", "/reports", {"from": stamp(start), "to": stamp(end), "minutes": listed}, token)
+
+
+def rate(minute, left):
+    """Rates the left hand on the day that `minute` is in."""
+    call("PUT", f"/soreness/{stamp(minute)[:10]}", {"left": left})

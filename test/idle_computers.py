@@ -2,21 +2,13 @@
 """Runs the built server on a year with the most stretches and the most computers that there can be."""
 import json
 import pathlib
-import time
 
-from client import DAY, add_device, call, get, report, stamp, start_server
+from client import DAY, add_device, call, get_in_time, rate, report, stamp, start_server
 
 FIRST = (366 + 365) * DAY
 END = FIRST + 365 * DAY
 YEAR = "from=2026-01-01&to=2026-12-31"
 QWERTY = json.loads((pathlib.Path(__file__).parent / "../layouts/qwerty.json").read_text())
-
-
-def get_in_time(path):
-    began = time.monotonic()
-    reply = get(path)
-    assert time.monotonic() - began < 10, f"{path} took over 10 seconds"
-    return reply
 
 
 def record_every_second_minute():
@@ -34,6 +26,12 @@ def check_idle_all_year():
         report(add_device(f"idle-{number}", FIRST), FIRST, END, [], {})
 
     assert get_in_time(f"/stretches?{YEAR}") == alone
+
+    for number, start in enumerate(range(FIRST, END, DAY)):
+        rate(start, number % 11)
+
+    strain = get_in_time(f"/strain?{YEAR}&hand=left")
+    assert strain["sore"]["breaks"] == strain["easy"]["breaks"] == DAY // 2 and not strain["left_out"]
 
 
 def check_nearly_idle():

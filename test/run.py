@@ -2,7 +2,7 @@
 """Runs the built server on a full year of typing, and on the largest requests that it allows."""
 import itertools
 
-from client import DAY, add_device, call, get, report, stamp, start_server
+from client import DAY, add_device, call, get, get_in_time, rate, report, stamp, start_server
 
 LETTERS = "abcdefghijklmnopqrstuvwxyz"
 YEAR = "from=2024-01-01&to=2024-12-31"  # A leap year is the longest period that can be asked for.
@@ -35,6 +35,20 @@ def check_the_year():
     assert get(f"/load?{YEAR}&limit=1000")["load"]["totals"]["effort"] == 366 * 9 * per_stretch
     assert get(f"/stretches?{YEAR}&limit=1000")["count"] == 366 * 9
     assert get(f"/replay?{YEAR}&layout=far")["change"] == 366 * 9 * 55 * (26 * 4 + 14 * 2) * 10
+
+
+def check_the_rated_year():
+    for day in range(366):
+        rate(day * DAY, day % 11)
+
+    strain = get_in_time(f"/strain?{YEAR}&hand=left&lag=7&limit=1000")
+    assert [len(strain["left_out"]), len(strain["sore"]["dates"]), len(strain["easy"]["dates"])] == [7, 228, 131]
+    effort = 9 * 55 * (26 * 4 * 10 + 14 * 35)
+    for group in [strain["sore"], strain["easy"]]:
+        assert [group[it] for it in ["effort", "active_minutes", "breaks", "longest_stretch"]] == [effort, 450, 10, 50]
+
+    assert strain["fingers"] == [{"name": "left_index", "sore": effort, "easy": effort, "difference": 0}]
+    assert [line["name"] for line in strain["keys"]] == list(LETTERS) and len(strain["shortcuts"]) == 14
 
 
 def check_the_limits():
@@ -136,6 +150,7 @@ try:
     server.wait()
     server = start_server()
     check_the_year()
+    check_the_rated_year()
     spares = check_the_limits()
     check_every_view_after_floods(spares[2:])
     check_one_flood(spares[0])
