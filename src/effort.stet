@@ -199,9 +199,55 @@ fn Load.add(edit self, device: Str, stroke: Stroke, count: Int, layout: Layout, 
 
   proof presses_add_up(presses, device, stroke, layout, weights)
   whole = Share { ..sum, count }  // A stroke counts once, however many presses it takes.
+  prove every part: Part, figure: Figure {
+    if not part.counts_presses() {
+      count * pricing.charge(part, figure, device, stroke, layout, weights)
+        == if part.includes(device, stroke, none) { whole.shows(figure) } else { 0 }
+    }
+  }
+
   add_share(edit @by_stroke, stroke, whole)
   add_share(edit @by_device, copy device, whole)
   @total += whole.effort
+  prove every part: Part, figure: Figure {
+    if part.counts_presses() {
+      @shows(part, figure)
+        == (old self).shows(part, figure)
+          + count * presses.sum(it => it.charge(part, figure, device, stroke))
+    }
+  }
+
+  prove every figure: Figure {
+    @shows(:whole, figure) == (old self).shows(:whole, figure) + whole.shows(figure)
+  }
+
+  prove every kind: Kind, figure: Figure {
+    @shows(:kind(kind), figure)
+      == (old self).shows(:kind(kind), figure)
+        + if stroke.kind() == kind { whole.shows(figure) } else { 0 }
+  }
+
+  prove every other: Stroke, figure: Figure {
+    @shows(:stroke(other), figure)
+      == (old self).shows(:stroke(other), figure)
+        + if stroke == other { whole.shows(figure) } else { 0 }
+  }
+
+  prove every other: Text, figure: Figure {
+    @shows(:device(other), figure)
+      == (old self).shows(:device(other), figure)
+        + if device == other { whole.shows(figure) } else { 0 }
+  }
+
+  prove every part: Part, figure: Figure {
+    if not part.counts_presses() {
+      @shows(part, figure)
+        == (old self).shows(part, figure)
+          + if part.includes(device, stroke, none) { whole.shows(figure) } else { 0 }
+    }
+  } by {
+    cases part
+  }
 }
 
 inline fn add_share<K: Key + Copy + Owned>(edit shares: Map<K, Share>, take key: K, added: Share) {
