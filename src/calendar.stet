@@ -19,7 +19,16 @@ pub data Day { date: Date, span: Span, is_over: Bool }
 // One or more days in a row. `span` is all of theirs together.
 pub data Period { from: Date, to: Date, days: List<Day>, span: Span, is_over: Bool }
 
+// Whether `days` has each date from `from` to `to`, in order.
+pub spec fn Period.has_each_day(self, zone: Zone, now: Moment) -> Bool {
+  @days.size == time.days_between(@from, @to) + 1 and every at, day in @days {
+    time.days_between(@from, day.date) == at and day == day_of(day.date, zone, minute_of(now))
+  }
+}
+
 pub fn period_of(dates: Dates, zone: Zone, now: Moment, max_days: Int = max_period_days) -> Period {
+  claim if succeeds { result.has_each_day(zone, now) }
+
   to = dates.to else zone.to_local(now).date
   from = dates.from else days_after(to, -6)
   if from > to {
@@ -35,17 +44,23 @@ pub fn period_of(dates: Dates, zone: Zone, now: Moment, max_days: Int = max_peri
 
 // A period with as many days, each of which is `count` days earlier.
 pub fn Period.earlier_by(self, count: Int, zone: Zone, now: Moment) -> Period {
+  claim result.has_each_day(zone, now)
+  claim time.days_between(result.from, @from) == count
+    and time.days_between(result.to, @to) == count
+
   period_between(days_after(@from, -count), days_after(@to, -count), zone, now)
 }
 
 fn period_between(from: Date, to: Date, zone: Zone, now: Moment) -> Period {
+  claim result.from == from and result.to == to and result.has_each_day(zone, now)
+
   days = from.through(to).map(date => day_of(date, zone, minute_of(now)))
   last = days[days.size - 1]
   span = Span { from: days[0].span.from, to: last.span.to }
   Period { from, to, days, span, is_over: last.is_over }
 }
 
-fn day_of(date: Date, zone: Zone, now: Int) -> Day {
+pub fn day_of(date: Date, zone: Zone, now: Int) -> Day {
   start = minute_of(zone.start_of_day(date))
   end = minute_of(zone.start_of_day(days_after(date, 1)))
   Day { date, span: Span { from: min(start, now), to: min(end, now) }, is_over: end <= now }

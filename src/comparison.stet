@@ -16,6 +16,9 @@ pub fn Comparison.ranking<K: Key + Copy + Owned>(
   easy: Map<K, Share>,
   name_of: fn(K) -> Text?,
 ) -> List<Line> {
+  claim every at in 1..result.size { result[at - 1].difference >= result[at].difference }
+  claim every line in result { line.difference == line.sore - line.easy }
+
   var lines = List<Line>()
   for key in sore.keys() + easy.keys().filter(key => not sore.has(key)) {
     name = name_of(key) else continue

@@ -66,6 +66,8 @@ pub data Usage { device: Text, layout: Layout, counts: Map<Stroke, Int> }
 pub data Share { count: Int = 0, effort: Int = 0, left: Int = 0, right: Int = 0 }
 
 pub fn Share.effort_on(self, hand: Hand) -> Int {
+  claim result == @shows(:effort_on(hand))
+
   match hand {
     :left => @left
     :right => @right

@@ -1,9 +1,10 @@
 // Pairs each of a hand's ratings with the day that may have caused it, and sorts them into groups.
 import time { Date }
 import server/http
-import ./calendar { Day }
+import ./calendar { Day, Period }
 import ./history { Survey }
 import ./layouts { Hand }
+import ./recorded
 import ./state { State }
 
 type SoreFrom = Int where 1 <= it <= 10
@@ -20,18 +21,73 @@ pub data LeftOut { date: Date, reason: Reason }
 
 pub data Groups { sore: List<Pair> = [], easy: List<Pair> = [], left_out: List<LeftOut> = [] }
 
-// `days` are those whose ratings are wanted, and `earlier` has the day that each is paired with.
+// What becomes of a rating.
+pub type Fate = sore | easy | left_out(Reason)
+
+// What should become of `date`'s rating if it's paired with `day`, or none if the hand is unrated.
+pub spec fn fate_of(state: State, question: Question, date: Date, day: Day) -> Fate? {
+  rating = try state.ratings.row(date)
+  score = try if question.hand is :left { rating.left } else { rating.right }
+  if not (day.is_over and recorded.is_all_reported(state, day.span)) {
+    return :left_out(:unconfirmed)
+  }
+
+  if not recorded.is_all_tracked(state, day.span) { return :left_out(:untracked) }
+  if score >= question.sore_from { :sore } else { :easy }
+}
+
+// How often `date` is listed as having met `fate`.
+pub spec fn Groups.times(self, date: Date, fate: Fate) -> Int {
+  match fate {
+    :sore => @sore.count(it => it.date == date)
+    :easy => @easy.count(it => it.date == date)
+    :left_out(reason) => @left_out.count(it => it.date == date and it.reason == reason)
+  }
+}
+
+// Each rating in `period` is paired with the day that has the same place in `earlier`.
 pub fn groups_of(
   state: State,
   question: Question,
-  days: [Day],
-  earlier: [Day],
+  period: Period,
+  earlier: Period,
   survey: Survey,
 ) -> Groups {
+  proved require survey.marks == recorded.marks_in(state, survey.window)
+  proved require earlier.days.size == period.days.size
+  proved require every at, day in period.days { time.days_between(period.from, day.date) == at }
+  claim every date: Date, fate: Fate {
+    at = time.days_between(period.from, date)
+    result.times(date, fate)
+      == if 0 <= at < period.days.size
+          and fate_of(state, question, date, earlier.days[at]) == fate {
+            1
+          } else {
+            0
+          }
+  }
+
+  // Only confirmed, fully tracked days are compared.
+  claim every pair in result.sore + result.easy {
+    pair.day.is_over
+      and recorded.is_all_reported(state, pair.day.span)
+      and recorded.is_all_tracked(state, pair.day.span)
+  }
+
   var groups = Groups {}
-  for at, rated in days {
+  for done, rated in period.days {
+    invariant every date: Date, fate: Fate {
+      at = time.days_between(period.from, date)
+      groups.times(date, fate)
+        == if 0 <= at < done and fate_of(state, question, date, earlier.days[at]) == fate {
+          1
+        } else {
+          0
+        }
+    }
+
     score = state.ratings.get(rated.date)?.score_of(question.hand) else continue
-    pair = Pair { date: rated.date, day: earlier[at] }
+    pair = Pair { date: rated.date, day: earlier.days[done] }
     if reason_to_leave_out(pair.day, survey) is some(reason) {
       groups.left_out.push(LeftOut { date: pair.date, reason })
     } else if score >= question.sore_from {
@@ -45,6 +101,14 @@ pub fn groups_of(
 }
 
 fn reason_to_leave_out(day: Day, survey: Survey) -> Reason? {
+  claim every state: State {
+    if survey.marks == recorded.marks_in(state, survey.window) {
+      is_confirmed = day.is_over and recorded.is_all_reported(state, day.span)
+      (result is some(:unconfirmed)) == not is_confirmed
+        and (result is none) == (is_confirmed and recorded.is_all_tracked(state, day.span))
+    }
+  }
+
   if not survey.is_day_confirmed(day) { return :unconfirmed }
   if survey.minute_totals(day.span).untracked > 0 { :untracked } else { none }
 }

@@ -29,6 +29,13 @@ pub spec fn is_all_reported(state: State, span: Span) -> Bool {
   every minute in span.from..span.to { not mark_at(state, minute).is_unconfirmed }
 }
 
+// Whether no minute of `span` is untracked. A minute with counts never is.
+pub spec fn is_all_tracked(state: State, span: Span) -> Bool {
+  every minute in span.from..span.to {
+    mark_at(state, minute).is_tracked or mark_at(state, minute).is_active
+  }
+}
+
 spec fn is_in_service(device: Device, minute: Int) -> Bool {
   device.since <= minute < (device.until else Int.max_value())
 }

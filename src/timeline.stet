@@ -96,6 +96,7 @@ pub fn minute_totals(marks: [Mark]) -> MinuteTotals {
   claim result.unconfirmed == marks.count(mark => mark.is_unconfirmed and not mark.is_active)
   claim result.unconfirmed + result.active_unconfirmed == marks.count(mark => mark.is_unconfirmed)
   claim result.is_confirmed() == every mark in marks { not mark.is_unconfirmed }
+  claim (result.untracked == 0) == every mark in marks { mark.status() is not :untracked }
 
   MinuteTotals {
     active: marks.count(mark => mark.status() is :active),
