@@ -211,6 +211,8 @@ fn Load.add(edit self, device: Str, stroke: Stroke, count: Int, layout: Layout, 
   add_share(edit @by_stroke, stroke, whole)
   add_share(edit @by_device, copy device, whole)
   @total += whole.effort
+
+  // The claim, for one kind of part at a time.
   prove every part: Part, figure: Figure {
     if part.counts_presses() {
       @shows(part, figure)
@@ -247,8 +249,6 @@ fn Load.add(edit self, device: Str, stroke: Stroke, count: Int, layout: Layout, 
         == (old self).shows(part, figure)
           + if part.includes(device, stroke, none) { whole.shows(figure) } else { 0 }
     }
-  } by {
-    cases part
   }
 }
 

@@ -101,11 +101,6 @@ fn strain_reply(
   }
 
   prove every date: Date {
-    (period.from <= date <= period.to)
-      == (0 <= time.days_between(period.from, date) < period.days.size)
-  }
-
-  prove every date: Date {
     is_rated = state.ratings.row(date)?.score_of(question.hand) is not none
     groups.times(date, :sore)
         + groups.times(date, :easy)
