@@ -5,6 +5,7 @@ computers posts per-minute counts of keys, shortcuts and clicks, and never the t
 charges them to fingers by dated layouts and your own weights, finds the real breaks across all of
 the computers, and ranks the shortcuts and unbroken stretches that cost the most. You can replay the
 past under another layout, and give a coach a token that shows only daily totals and rest patterns.
+Rate each hand daily, and it also shows what the sore days have in common.
 
 The program that counts the keys on each computer isn't part of this project.
 
@@ -44,11 +45,13 @@ Every route but `GET /healthz` takes a bearer token, which is the owner's unless
 |-|-|
 | `POST /reports` | **A device's token.** Accounts for the minutes from `from` up to `to`. It's safe to send again |
 | `GET /device` | **A device's token.** Shows that device, with the spans that it has reported |
-| `GET /days` | **The owner's or a coach's token.** Each day's totals, minutes, breaks and longest stretch. For a coach, `totals` is `null` whenever the day's `confirmed` is false |
+| `GET /days` | **The owner's or a coach's token.** Each day's totals, minutes, breaks and longest stretch, and its `soreness` if it's rated. For a coach, `soreness` is always `null`, and so is `totals` whenever the day's `confirmed` is false |
 | `GET /load` | Effort by finger, device, shortcut and key, largest first |
 | `GET /stretches` | Unbroken stretches by effort, each with its costliest shortcuts |
 | `GET /timeline` | Which minutes were active, rest or unconfirmed, and what each device has yet to report |
 | `GET /replay?layout=NAME` | The load as recorded and as it would have been. Add `device=NAME` to change only one |
+| `PUT`, `DELETE /soreness/:date` | Rates a day up to today with `{"left"?, "right"?}`, from 0 to 10 and for at least one hand. It replaces that date's whole rating |
+| `GET /strain?hand=left` | Compares that hand's sore days with its easy ones, as below |
 | `GET`, `POST /devices` | Lists devices, or adds `{"name", "since"?}` and shows its token once |
 | `POST /devices/:name/token` | Replaces a device's token |
 | `POST /devices/:name/retire` | Takes `{"until"?}`. Stops waiting for its reports from then on, and revokes its token. Without `until`, it's retired now, or keeps the end that it has |
@@ -58,7 +61,7 @@ Every route but `GET /healthz` takes a bearer token, which is the owner's unless
 | `GET`, `PATCH /settings` | `time_zone` (UTC) and `min_break_minutes` (5) |
 | `GET`, `POST /coaches`; `DELETE /coaches/:name` | Lists coaches, adds `{"name"}` and shows the token once, or revokes it |
 
-The five views take the dates `from` and `to`, which are both included, and default to the last seven
+The six views take the dates `from` and `to`, which are both included, and default to the last seven
 days. Rankings take a `limit` (20). Times are whole minutes in RFC 3339, and a span doesn't include
 its `to`. A refusal looks like `{"error": "already_reported", "message": "…"}`.
 
@@ -84,6 +87,44 @@ service. An active minute that still awaits another device is also counted in `a
 A break is at least `min_break_minutes` of rest in a row, and a stretch is activity with no pause
 that long. A day, a period or a stretch is `confirmed` once it's over and fully reported. A
 confirmed day may still gain a break at midnight, once the other side of that rest is reported.
+
+## Comparing sore days with easy ones
+
+    owner /soreness/2026-12-02 -X PUT --json '{"left": 1, "right": 5}'
+    owner /soreness/2026-12-03 -X PUT --json '{"left": 7, "right": 0}'
+    owner /soreness/2026-12-06 -X PUT --json '{"left": 8}'
+    owner '/strain?hand=left&from=2026-12-01&to=2026-12-06&limit=1'
+
+With those days' typing reported, apart from the end of the 6th, the reply might be:
+
+    {"from": "2026-12-01", "to": "2026-12-06",
+     "left_out": [{"date": "2026-12-06", "reason": "unconfirmed"}],
+     "sore": {"dates": ["2026-12-03"], "effort": 649.0, "active_minutes": 2.0, "breaks": 2.0, "longest_stretch": 4.0},
+     "easy": {"dates": ["2026-12-02"], "effort": 150.0, "active_minutes": 1.0, "breaks": 2.0, "longest_stretch": 1.0},
+     "fingers": [{"name": "left_pinky", "sore": 424.0, "easy": 0.0, "difference": 424.0},
+                 {"name": "left_middle", "sore": 225.0, "easy": 150.0, "difference": 75.0}],
+     "devices": [{"name": "desk", "sore": 649.0, "easy": 150.0, "difference": 499.0}],
+     "shortcuts": [{"name": "left_ctrl+c", "sore": 300.0, "easy": 0.0, "difference": 300.0}],
+     "keys": [{"name": "left_shift+a", "sore": 59.0, "easy": 0.0, "difference": 59.0}]}
+
+**A difference suggests a cause, and doesn't prove it.** The sore days may have something else in
+common, and a few days can differ by chance.
+
+**Groups.** `hand` is `left` or `right`. Each of its ratings in the period is paired with the day
+that's `lag` days earlier (0 to 7, default 0), as pain often comes later. The rating is left out if
+that day is `unconfirmed`, or else if any of its minutes is `untracked`. The rest are sore if they're
+at least `sore_from` (1 to 10, default 4), and otherwise easy. The reply has the ratings' own dates.
+
+**Means.** A group's figures are means over its paired days of what `/days` shows: that hand's
+effort, the active minutes, the number of breaks, and the longest stretch's minutes (0 if there's
+none). Every mean is rounded to one decimal place, halves up. An empty group's are `null`, and then
+nothing is ranked.
+
+**Rankings.** A line has the mean effort that its name put on that hand in each group, and is listed
+if it put any. So a two-handed shortcut or capital is split, each modifier taking its extras with it,
+and unplaced keys count for neither hand. Lines are ranked by `difference`, which is the rounded
+`sore` less the rounded `easy`, and then by name. `limit` cuts only `shortcuts` and `keys`, which has
+the clicks too.
 
 ## What's proved, and what's tested
 
@@ -129,9 +170,23 @@ request that panics.
   rankings, the percentages, the list of unplaced keys, and copying figures into a reply, apart from
   a breakdown's totals and fingers.
 
+**Comparisons**
+- Proved of `/strain`'s reply, from the stored rows: each of the hand's ratings from its `from` to
+  its `to` is in exactly one of `sore`, `easy` and `left_out`, and no other date is. Which one, and
+  the reason, follow from the rating and the day that's `lag` days earlier, as "Groups" above says. So
+  only confirmed, fully tracked days are compared.
+- Proved, each by itself: a group's effort on a hand, for each finger, device, shortcut and key, is
+  what you get by pricing the stored strokes of its paired days. A mean is rounded halves up. A line's
+  `difference` is its `sore` less its `easy`, and the largest is first.
+- Only tested: that a rating is read, saved and removed as asked, which minutes are in a day, the
+  order of dates, which total and how many days go into each mean, which names are listed and in
+  which ranking, ties, and `limit`.
+
 **History**
 - Proved of every route: a reported minute keeps its layout, unless the request says
   `correct_history=true`. The replay route is one that can't save.
+- Proved of every route: a change to the ratings changes no counts, device, layout, weight or setting,
+  which are all that minutes, totals and breaks are worked out from.
 - Checked on every change: a layout that's in use stays as it is, and a device's layouts exist.
 
 **Who sees and does what**
@@ -139,11 +194,12 @@ request that panics.
   and of those only `/reports` can save.
 - Proved: `/days` gives a coach the same reply, or the same refusal, for two diaries with the same
   time zone, length of a break and marks, and the same totals on each confirmed day. Their keys,
-  shortcuts, devices, layouts and weights can differ, as can all that was pressed on the other days.
-  A minute's mark says whether any device was in service, any was active, and any is awaited. The
-  proof is in src/privacy.stet. It stops short of the handler, which only passes on who is asking,
-  the dates and the time, and it doesn't show that a day's span is a whole day. It's about one reply:
-  if a confirmed day's totals change later, a coach who saw both learns the difference.
+  shortcuts, devices, layouts, weights and ratings can differ, as can all that was pressed on the
+  other days. A minute's mark says whether any device was in service, any was active, and any is
+  awaited. The proof is in src/privacy.stet. It stops short of the handler, which only passes on who
+  is asking, the dates and the time, and it doesn't show that a day's span is a whole day. It's
+  about one reply: if a confirmed day's totals change later, a coach who saw both learns the
+  difference.
 - Proved: only a device's own token can report minutes for it, and `/device` is made from that
   device's row alone.
 - Checked on every change: nobody but the owner does anything but report.
@@ -152,7 +208,7 @@ request that panics.
   anything away. For that, the tests run the server on two diaries and compare its replies on every
   route.
 
-The tests also compare the server with a plain model, race its writes, fail its disk, and run the
+The tests also compare the server with plain models, race its writes, fail its disk, and run the
 built program at its limits and on a year of typing, of which each view takes about a second.
 `/stretches` ranks a year of 262,800 stretches in a few seconds, with up to 99 more devices idle. Its
 time grows with the devices that were active in each stretch, so it times out if 20 were active in
