@@ -2,7 +2,10 @@
 
 ## Open questions about the spec
 
-None.
+- Should a coach get a stand-in while a day's `usual_effort` is hidden? The ticket asks for both
+  figures "for both of us", today included, but they'd give away the effort of a day that isn't
+  confirmed, against rule 6. So a coach gets `null` for just the figures that depend on such an
+  effort. A mean of the confirmed days alone would be safe too, but would differ from mine.
 
 ## Rules that must always hold
 
@@ -26,6 +29,9 @@ None.
     confirmed, fully tracked days are compared.
 11. Nothing that a coach or a computer is sent depends on my ratings.
 12. Rating a day changes no recorded minute, total or break.
+13. A day's `usual_effort` and `percent_of_usual` are the same whichever period I ask for.
+14. My `usual_effort` and `percent_of_usual` are just what I'd get by hand from the totals in my own
+    `/days`.
 
 ## Other rules
 
@@ -43,6 +49,10 @@ None.
 - A coach may see a confirmed day's totals change, as when I add a computer with an earlier `since`,
   move a retired one's end later or change the time zone. The difference may be one minute's, as are
   the totals of a day with a single active minute.
+- A day with no active minute hides neither figure from a coach, even if it isn't confirmed, since its
+  effort so far can only be 0.
+- A day whose presses all weigh 0 still has an active minute, so it counts toward the usual effort.
+- A date that the time zone skipped is one of the seven before a day, and has no active minute.
 - A device that was off has to report that time as idle when it's back, or it stays unconfirmed.
 - Only minutes that have ended by the server's clock can be reported or shown.
 - A report may overlap earlier ones if it agrees with them. If it doesn't, all of it is refused.
