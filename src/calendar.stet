@@ -51,6 +51,14 @@ pub fn Period.earlier_by(self, count: Int, zone: Zone, now: Moment) -> Period {
   period_between(days_after(@from, -count), days_after(@to, -count), zone, now)
 }
 
+// This period along with the `count` days before it.
+pub fn Period.with_days_before(self, count: Int, zone: Zone, now: Moment) -> Period {
+  claim result.has_each_day(zone, now)
+  claim time.days_between(result.from, @from) == count and result.to == @to
+
+  period_between(days_after(@from, -count), @to, zone, now)
+}
+
 fn period_between(from: Date, to: Date, zone: Zone, now: Moment) -> Period {
   claim result.from == from and result.to == to and result.has_each_day(zone, now)
 

@@ -1,7 +1,8 @@
 // The route for daily totals and rest patterns. It's all that a coach can see, so keep the names
 // of keys, devices and layouts out of its reply, along with any effort for less than a day. The
-// totals of a day that isn't confirmed are such an effort, since each report adds to them. The
-// owner's ratings are never a coach's to see.
+// totals of a day that isn't confirmed are such an effort, since each report adds to them, so
+// work any other figure out from the totals that the viewer may see. The owner's ratings are never
+// a coach's to see.
 import json { Json }
 import time { Date }
 import server/http { Request }
@@ -10,11 +11,13 @@ import ./access { OwnerOrCoach, Viewer }
 import ./calendar { Dates, Day }
 import ./effort { Totals }
 import ./history { Survey }
+import ./means { Mean }
 import ./minutes { Interval, Stamp, minute_of }
 import ./ratings { Rating }
 import ./recorded
 import ./state { database, Settings, State }
 import ./timeline { MinuteTotals }
+import ./usual { Effort, Usual, days_back, usual_of }
 
 pub fn add_routes(edit router: http.Router<Text>) { router.read("GET /days", show_days) }
 
@@ -24,6 +27,7 @@ data DayReply {
   date: Date,
   confirmed: Bool,
   totals: Totals?,
+  usual_effort: Mean?,
   minutes: MinuteTotals,
   longest_stretch: LongestStretch?,
   breaks: List<Interval>,
@@ -41,7 +45,8 @@ fn show_days(reader: OwnerOrCoach, request: Request, dates: Dates) -> DaysReply 
 
 // Put any new logic here or below, where src/privacy.stet's proof covers it.
 pub fn days_reply(state: State, viewer: Viewer, dates: Dates, now: Moment) -> DaysReply {
-  period = calendar.period_of(dates, state.settings.zone(), now)
+  zone = state.settings.zone()
+  period = calendar.period_of(dates, zone, now).with_days_before(days_back, zone, now)
   survey = history.survey(state, period.span, minute_of(now))
   totals = daily_totals(state, viewer, period.days, survey)
   reply_from(state.settings, period.days, totals, daily_ratings(state, viewer, period.days), survey)
@@ -72,6 +77,7 @@ fn daily_totals(state: State, viewer: Viewer, days: [Day], survey: Survey) -> Li
   totals
 }
 
+// The first `days_back` of `days` aren't listed, and only count toward the usual effort.
 fn reply_from(
   settings: Settings,
   days: [Day],
@@ -79,18 +85,34 @@ fn reply_from(
   soreness: [Rating?],
   survey: Survey,
 ) -> DaysReply {
+  efforts = List.filled_by(days.size, at => effort_of(days[at], totals[at], survey))
   DaysReply {
     time_zone: settings.time_zone,
     min_break_minutes: settings.min_break_minutes,
-    days: List.filled_by(days.size, at => reply_for(days[at], totals[at], soreness[at], survey)),
+    days: List.filled_by(days.size - days_back, first => {
+      at = first + days_back
+      reply_for(days[at], totals[at], usual_of(efforts[first..at]), soreness[at], survey)
+    }),
   }
 }
 
-fn reply_for(day: Day, totals: Totals?, soreness: Rating?, survey: Survey) -> DayReply {
+fn effort_of(day: Day, totals: Totals?, survey: Survey) -> Effort {
+  if survey.minute_totals(day.span).active == 0 { return :idle }
+  if totals is some(shown) { :known(shown.effort) } else { :hidden }
+}
+
+fn reply_for(
+  day: Day,
+  totals: Totals?,
+  usual: Usual?,
+  soreness: Rating?,
+  survey: Survey,
+) -> DayReply {
   DayReply {
     date: day.date,
     confirmed: survey.is_day_confirmed(day),
     totals,
+    usual_effort: usual?.mean(),
     minutes: survey.minute_totals(day.span),
     longest_stretch: survey.longest_stretch(day.span).map(longest => LongestStretch {
       from: Stamp(longest.from),

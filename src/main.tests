@@ -551,7 +551,7 @@ test "a coach sees daily totals and rest patterns until their token is revoked" 
     expect coach.get("/days?{today}").body
       == [
         `{"time_zone":"UTC","min_break_minutes":5,"days":[{"date":"2027-03-01","confirmed":false,`,
-        `"totals":null,`,
+        `"totals":null,"usual_effort":null,`,
         `"minutes":{"active":3,"rest":57,"unconfirmed":0,"untracked":480,"active_unconfirmed":0},`,
         `"longest_stretch":{"from":"2027-03-01T08:29:00Z","to":"2027-03-01T08:31:00Z","minutes":2,`,
         `"confirmed":true},"breaks":[`,
@@ -789,6 +789,16 @@ fn as_times(runs: [(Int, Int)]) -> List<(Text, Text)> {
   runs.map(((from, to)) => (at(time_of(from)), at(time_of(to))))
 }
 
+// The body of a reply for one day, with `fields` set to null.
+fn with_nulls(day: Reply, fields: [Str]) -> Text {
+  var body = copy day.body
+  for field in fields {
+    body = body.replace("\"{field}\":{day.json_at("days.0.{field}")}", "\"{field}\":null")
+  }
+
+  body
+}
+
 fn expect_agreement(diary: Model, coach: TestClient) {
   // The second day goes on, unreported, until 09:00.
   for (date, from, to) in [("2027-02-28", 0, midnight), ("2027-03-01", midnight, midnight + 540)] {
@@ -810,12 +820,14 @@ fn expect_agreement(diary: Model, coach: TestClient) {
     is_confirmed = diary.is_confirmed(from, to)
     expect day.json_at("days.0.confirmed") == "{is_confirmed}"
     expect confirmations("from={date}&to={date}").all(it => it == "{is_confirmed}")
-    expect coach.get("/days?from={date}&to={date}").body
-      == if is_confirmed {
-        day.body
-      } else {
-        day.body.replace(day.json_at("days.0.totals"), "null")
-      }
+
+    var hidden = List<Str>()
+    if not is_confirmed { hidden.push("totals") }
+    if not diary.is_confirmed(0, from) and minutes_in(0, from).any(it => diary.is_active(it)) {
+      hidden.push("usual_effort")
+    }
+
+    expect coach.get("/days?from={date}&to={date}").body == with_nulls(day, hidden)
   }
 
   runs = runs_where(0, world_size, it => diary.is_in_stretch(it))
@@ -1693,5 +1705,86 @@ test "a comparison agrees with a plain one, and with /days" {
       expect_comparison(typings, "left", left, edit rng)
       expect_comparison(typings, "right", right, edit rng)
     }
+  })
+}
+
+// The desk reports the 1st to the 16th of December, and is used on six of those days.
+fn record_sixteen_days() -> TestClient {
+  save_layouts()
+  desk = add_qwerty_device("desk", "2026-12-01T00:00")
+  sent = report(desk, "2026-12-01T00:00", "2026-12-17T00:00", [
+    ("2026-12-01T09:00", `{"j":20}`),
+    ("2026-12-02T09:00", `{"e":15}`),
+    ("2026-12-04T09:00", `{"left_ctrl+c":5}`),
+    ("2026-12-07T09:00", `{"j":10}`),
+    ("2026-12-08T09:00", `{"j":50}`),
+    ("2026-12-16T09:00", `{"j":1}`),
+  ])
+
+  expect sent.status() == 200
+  desk
+}
+
+// How each day compares with the usual.
+fn figures(client: TestClient, dates: Str = "from=2026-12-01&to=2026-12-16") -> List<Text> {
+  reply = client.get("/days?{dates}")
+  List.filled_by(reply.int_at("days.size"), index => reply.json_at("days.{index}.usual_effort"))
+}
+
+// The same, for some days of December.
+fn figures_on(client: TestClient, days: [Int]) -> List<Text> {
+  all = figures(client)
+  days.map(day => copy all[day - 1])
+}
+
+const the_eighth: Str = "from=2026-12-08&to=2026-12-08"
+
+test "each day is shown beside the usual effort of the seven before it" {
+  with_server(() => {
+    _ = record_sixteen_days()
+    expect figures_on(owner(), [1, 2, 3, 4, 7, 8])
+      == ["null", "200.0", "212.5", "212.5", "241.7", "206.3"]
+    expect figures_on(owner(), [9, 15, 16]) == ["281.3", "500.0", "null"]
+
+    expect figures(owner(), the_eighth) == ["206.3"]
+    expect figures(owner(), "from=2000-01-01&to=2000-12-31") == List.filled(366, "null")
+
+    coach = add_coach("kim")
+    expect figures(coach) == figures(owner()) and figures(coach, the_eighth) == ["206.3"]
+
+    expect owner().patch("/weights", `{"fingers":{"right_index":0}}`).status() == 200
+    expect figures_on(owner(), [2, 4]) == ["0.0", "112.5"]
+    expect owner().patch("/weights", `{"fingers":{"right_index":10}}`).status() == 200
+
+    add_half_a_day_on_a_laptop()
+    expect figures_on(owner(), [7, 8]) == ["241.7", "231.3"]
+
+    set_zone("Pacific/Honolulu")
+    expect figures_on(owner(), [1, 6, 7]) == ["200.0", "241.7", "206.3"]
+  })
+}
+
+// The laptop is used on the 7th, and owes everything from noon that day.
+fn add_half_a_day_on_a_laptop() {
+  laptop = add_qwerty_device("laptop", "2026-12-07T00:00")
+  minutes: List<(Text, Text)> = [("2026-12-07T10:00", `{"j":10}`)]
+  expect report(laptop, "2026-12-07T00:00", "2026-12-07T12:00", minutes).status() == 200
+}
+
+test "a coach misses just the figures that depend on the effort of an unconfirmed day" {
+  with_server(() => {
+    _ = record_sixteen_days()
+    add_half_a_day_on_a_laptop()
+    coach = add_coach("kim")
+    expect figures(coach)[..6] == figures(owner())[..6]
+    expect figures_on(coach, [7, 8, 9, 15]) == ["241.7", "null", "null", "null"]
+    expect figures(coach, the_eighth) == ["null"]
+
+    expect retire("laptop", "2026-12-07T12:00").status() == 200
+    expect figures(coach) == figures(owner())
+
+    // The days from the 17th on are unconfirmed too, but have no active minute.
+    later: Str = "from=2026-12-23&to=2026-12-24"
+    expect figures(coach, later) == ["10.0", "null"]
   })
 }

@@ -1,4 +1,4 @@
-// Means per day, as a comparison shows them.
+// Means per day, as the views show them.
 pub type Mean = Decimal(1)
 
 // Halves are rounded up. There's no mean of no days.
