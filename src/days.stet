@@ -28,6 +28,7 @@ data DayReply {
   confirmed: Bool,
   totals: Totals?,
   usual_effort: Mean?,
+  percent_of_usual: json.Number?,
   minutes: MinuteTotals,
   longest_stretch: LongestStretch?,
   breaks: List<Interval>,
@@ -113,6 +114,7 @@ fn reply_for(
     confirmed: survey.is_day_confirmed(day),
     totals,
     usual_effort: usual?.mean(),
+    percent_of_usual: usual?.percent(effort_of(day, totals, survey)).map(it => as_number(it)),
     minutes: survey.minute_totals(day.span),
     longest_stretch: survey.longest_stretch(day.span).map(longest => LongestStretch {
       from: Stamp(longest.from),
@@ -123,4 +125,9 @@ fn reply_for(
     breaks: survey.breaks_in(day.span).map(part => Interval(part)),
     soreness,
   }
+}
+
+// By itself, an i128 would be sent in quotes.
+fn as_number(whole: i128) -> json.Number {
+  json.Number.of("{whole}") else panic("an integer's digits are a JSON number")
 }

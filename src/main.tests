@@ -551,7 +551,7 @@ test "a coach sees daily totals and rest patterns until their token is revoked" 
     expect coach.get("/days?{today}").body
       == [
         `{"time_zone":"UTC","min_break_minutes":5,"days":[{"date":"2027-03-01","confirmed":false,`,
-        `"totals":null,"usual_effort":null,`,
+        `"totals":null,"usual_effort":null,"percent_of_usual":null,`,
         `"minutes":{"active":3,"rest":57,"unconfirmed":0,"untracked":480,"active_unconfirmed":0},`,
         `"longest_stretch":{"from":"2027-03-01T08:29:00Z","to":"2027-03-01T08:31:00Z","minutes":2,`,
         `"confirmed":true},"breaks":[`,
@@ -824,7 +824,11 @@ fn expect_agreement(diary: Model, coach: TestClient) {
     var hidden = List<Str>()
     if not is_confirmed { hidden.push("totals") }
     if not diary.is_confirmed(0, from) and minutes_in(0, from).any(it => diary.is_active(it)) {
-      hidden.push("usual_effort")
+      hidden.extend(["usual_effort", "percent_of_usual"])
+    }
+
+    if not is_confirmed and minutes.any(it => diary.is_active(it)) {
+      hidden.push("percent_of_usual")
     }
 
     expect coach.get("/days?from={date}&to={date}").body == with_nulls(day, hidden)
@@ -1164,16 +1168,17 @@ test "a coach sees a day's totals only while that day is confirmed" {
 
 // `counts` is in one minute of each of four days, which are unconfirmed in different ways. The
 // laptop owes the first minute of the 25th, the active minute of the 26th and the last of the 27th.
-// The 28th is confirmed, and today isn't over.
+// The 24th and the 28th are confirmed, and today isn't over.
 fn record_unconfirmed_days(counts: Str) -> Reply {
-  (desk, laptop) = (add_device("desk", "02-25T00:00"), add_device("laptop", "02-25T00:00"))
-  expect switch_layout("desk", "02-25T00:00", "mine").status() == 200
+  (desk, laptop) = (add_device("desk", "02-24T00:00"), add_device("laptop", "02-25T00:00"))
+  expect switch_layout("desk", "02-24T00:00", "mine").status() == 200
   expect report(laptop, "02-25T00:01", "02-26T08:00").status() == 200
   expect report(laptop, "02-26T08:01", "02-27T23:59").status() == 200
   expect report(laptop, "02-28T00:00", "09:00").status() == 200
   times: List<Text> = ["02-25T08:00", "02-26T08:00", "02-27T08:00", "08:00"]
-  minutes = times.map(time => (copy time, copy counts)) + [("02-28T08:00", one_key)]
-  sent = report(desk, "02-25T00:00", "09:00", minutes)
+  minutes = times.map(time => (copy time, copy counts))
+    + [("02-24T08:00", one_key), ("02-28T08:00", one_key)]
+  sent = report(desk, "02-24T00:00", "09:00", minutes)
   expect sent.status() == 200
   sent
 }
@@ -1191,7 +1196,11 @@ test "nothing that a coach is sent depends on what was pressed on a day that isn
     )
 
     expect coach.get("/days").int_at("days.5.totals.keys") == 1
-    worlds.also_get(["/days?from=2027-02-26&to=2027-03-02", "/days?from=2027-02-26&to=2027-02-26"])
+    worlds.also_get([
+      "/days?from=2027-02-26&to=2027-03-02",
+      "/days?from=2027-02-26&to=2027-02-26",
+      "/days?from=2027-03-02&to=2027-03-09",
+    ])
   })
 }
 
@@ -1725,10 +1734,12 @@ fn record_sixteen_days() -> TestClient {
   desk
 }
 
-// How each day compares with the usual.
+// Each day's usual effort, and its own percentage of that.
 fn figures(client: TestClient, dates: Str = "from=2026-12-01&to=2026-12-16") -> List<Text> {
   reply = client.get("/days?{dates}")
-  List.filled_by(reply.int_at("days.size"), index => reply.json_at("days.{index}.usual_effort"))
+  List.filled_by(reply.int_at("days.size"), index => {
+    "{reply.json_at("days.{index}.usual_effort")} {reply.json_at("days.{index}.percent_of_usual")}"
+  })
 }
 
 // The same, for some days of December.
@@ -1743,24 +1754,24 @@ test "each day is shown beside the usual effort of the seven before it" {
   with_server(() => {
     _ = record_sixteen_days()
     expect figures_on(owner(), [1, 2, 3, 4, 7, 8])
-      == ["null", "200.0", "212.5", "212.5", "241.7", "206.3"]
-    expect figures_on(owner(), [9, 15, 16]) == ["281.3", "500.0", "null"]
+      == ["null null", "200.0 113", "212.5 0", "212.5 141", "241.7 41", "206.3 242"]
+    expect figures_on(owner(), [9, 15, 16]) == ["281.3 0", "500.0 0", "null null"]
 
-    expect figures(owner(), the_eighth) == ["206.3"]
-    expect figures(owner(), "from=2000-01-01&to=2000-12-31") == List.filled(366, "null")
+    expect figures(owner(), the_eighth) == ["206.3 242"]
+    expect figures(owner(), "from=2000-01-01&to=2000-12-31") == List.filled(366, "null null")
 
     coach = add_coach("kim")
-    expect figures(coach) == figures(owner()) and figures(coach, the_eighth) == ["206.3"]
+    expect figures(coach) == figures(owner()) and figures(coach, the_eighth) == ["206.3 242"]
 
     expect owner().patch("/weights", `{"fingers":{"right_index":0}}`).status() == 200
-    expect figures_on(owner(), [2, 4]) == ["0.0", "112.5"]
+    expect figures_on(owner(), [2, 4]) == ["0.0 null", "112.5 267"]
     expect owner().patch("/weights", `{"fingers":{"right_index":10}}`).status() == 200
 
     add_half_a_day_on_a_laptop()
-    expect figures_on(owner(), [7, 8]) == ["241.7", "231.3"]
+    expect figures_on(owner(), [7, 8]) == ["241.7 83", "231.3 216"]
 
     set_zone("Pacific/Honolulu")
-    expect figures_on(owner(), [1, 6, 7]) == ["200.0", "241.7", "206.3"]
+    expect figures_on(owner(), [1, 6, 7]) == ["200.0 113", "241.7 41", "206.3 291"]
   })
 }
 
@@ -1777,14 +1788,14 @@ test "a coach misses just the figures that depend on the effort of an unconfirme
     add_half_a_day_on_a_laptop()
     coach = add_coach("kim")
     expect figures(coach)[..6] == figures(owner())[..6]
-    expect figures_on(coach, [7, 8, 9, 15]) == ["241.7", "null", "null", "null"]
-    expect figures(coach, the_eighth) == ["null"]
+    expect figures_on(coach, [7, 8, 9, 15]) == ["241.7 null", "null null", "null null", "null null"]
+    expect figures(coach, the_eighth) == ["null null"]
 
     expect retire("laptop", "2026-12-07T12:00").status() == 200
     expect figures(coach) == figures(owner())
 
     // The days from the 17th on are unconfirmed too, but have no active minute.
     later: Str = "from=2026-12-23&to=2026-12-24"
-    expect figures(coach, later) == ["10.0", "null"]
+    expect figures(coach, later) == ["10.0 0", "null null"]
   })
 }

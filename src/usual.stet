@@ -29,3 +29,16 @@ pub fn usual_of(earlier: [Effort]) -> Usual? {
 }
 
 pub fn Usual.mean(self) -> Mean? { mean_of(@total, @days) }
+
+// `effort` as a percentage of the mean before that's rounded. Halves are rounded up. The heaviest
+// day that can be reported, after the lightest, is too much for an Int.
+pub fn Usual.percent(self, effort: Effort) -> i128? {
+  amount = match effort {
+    :idle => 0
+    :known(shown) => shown
+    :hidden => return none
+  }
+
+  if @total == 0 { return none }
+  (i128(amount) * 100 * @days).div_round(@total, :half_up)
+}
