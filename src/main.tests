@@ -1799,3 +1799,77 @@ test "a coach misses just the figures that depend on the effort of an unconfirme
     expect figures(coach, later) == ["10.0 0", "null null"]
   })
 }
+
+test "the usual effort reaches back before 2000, and follows a correction" {
+  with_server(() => {
+    save_layouts()
+    desk = add_qwerty_device("desk", "2000-01-01T00:00")
+    minutes: List<(Text, Text)> = [("2000-01-01T09:59", `{"e":2}`), ("2000-01-01T10:00", `{"e":1}`)]
+    expect report(desk, "2000-01-01T00:00", "2000-01-03T00:00", minutes).status() == 200
+    set_zone("Pacific/Honolulu")  // where the first of those minutes is in 1999
+    first: Str = "from=2000-01-01&to=2000-01-01"
+    expect figures(owner(), first) == ["30.0 50"]
+      and figures(add_coach("kim"), first) == ["30.0 50"]
+
+    expect switch_layout("desk", "2000-01-01T10:00", "colemak", "?correct_history=true").status()
+      == 200
+    expect figures(owner(), first) == ["30.0 37"]
+  })
+}
+
+test "today and later dates go by what has been reported so far" {
+  with_server(() => {
+    save_layouts()
+    (desk, coach) = (add_qwerty_device("desk", "02-28T00:00"), add_coach("kim"))
+    expect report(desk, "02-28T00:00", "08:00", [("02-28T09:00", `{"j":4}`)]).status() == 200
+    ahead: Str = "from=2027-03-01&to=2027-03-09"
+    expect figures(owner(), ahead)
+      == List<Text>.filled(7, "40.0 0") + List<Text>.filled(2, "null null")
+    expect figures(coach, ahead) == figures(owner(), ahead)
+
+    expect report(desk, "08:00", "09:00", [("08:30", `{"j":1}`)]).status() == 200
+    expect figures(owner(), ahead)
+      == ["40.0 25"] + List<Text>.filled(6, "25.0 0") + ["10.0 0", "null null"]
+    expect figures(coach, ahead) == ["40.0 null"] + List<Text>.filled(8, "null null")
+    expect figures(owner(), "from=2999-12-31&to=2999-12-31") == ["null null"]
+  })
+}
+
+fn is_effort_hidden(february: Reply, day: Int) -> Bool {
+  february.json_at("days.{day - 1}.totals") == "null"
+    and day_figure(february, day, "minutes.active") > 0
+}
+
+// A day's figures, as its reader would work them out from the rest of the reply for February.
+fn figures_by_hand(february: Reply, day: Int) -> Text {
+  typed = List
+    .filled_by(7, it => day - 1 - it)
+    .filter(it => day_figure(february, it, "minutes.active") > 0)
+  if typed.any(it => is_effort_hidden(february, it)) { return "null null" }
+  efforts = typed.map(it => day_figure(february, it, "totals.effort"))
+  if efforts.sum() == 0 or is_effort_hidden(february, day) {
+    return "{strain_model.mean(efforts)} null"
+  }
+
+  halves = 200 * day_figure(february, day, "totals.effort") * efforts.size / efforts.sum()
+  "{strain_model.mean(efforts)} {(halves + 1) / 2}"
+}
+
+test "the figures are those that /days gives by hand, whichever period is asked for" {
+  set_time_limit(5m)
+  var rng = random.new(each(0..8))
+  with_server(() => {
+    save_layouts()
+    _ = record_at_random(edit rng)
+    set_zone(["UTC", "Pacific/Honolulu", "Asia/Kathmandu"][rng.below(3)])
+    for client in [owner(), add_coach("kim")] {
+      february = client.get("/days?from=2027-02-01&to=2027-02-28")
+      by_hand = List.filled_by(21, it => figures_by_hand(february, 8 + it))
+      for from in 8..=28 {
+        to = from + rng.below(29 - from)
+        expect figures(client, "from=2027-02-{from.zero_pad(2)}&to=2027-02-{to.zero_pad(2)}")
+          == by_hand[from - 8..to - 7]
+      }
+    }
+  })
+}

@@ -25,12 +25,16 @@ def record_a_year():
 
 def check_the_year():
     per_stretch = 55 * (26 * 4 * 10 + 14 * 35)
-    days = get(f"/days?{YEAR}")["days"]
+    days = get_in_time(f"/days?{YEAR}")["days"]
     assert len(days) == 366
     for day in days:
         assert day["confirmed"] and day["totals"]["effort"] == 9 * per_stretch, day
         assert day["minutes"]["active"] == 450 and day["minutes"]["rest"] == DAY - 450, day
         assert len(day["breaks"]) == 10 and day["longest_stretch"]["minutes"] == 50, day
+
+    figures = [(day["usual_effort"], day["percent_of_usual"]) for day in days]
+    assert figures == [(None, None)] + [(9 * per_stretch, 100)] * 365
+    assert get("/days?from=2024-12-31&to=2024-12-31")["days"] == days[-1:]
 
     assert get(f"/load?{YEAR}&limit=1000")["load"]["totals"]["effort"] == 366 * 9 * per_stretch
     assert get(f"/stretches?{YEAR}&limit=1000")["count"] == 366 * 9
@@ -132,6 +136,10 @@ def check_every_view_after_floods(tokens):
         get(f"/stretches?{june}")["stretches"][0]["totals"],
     ]:
         assert totals["keys"] + totals["shortcuts"] == kept > 0
+
+    # The next day has no typing of its own, but its usual effort is that of all those names.
+    after = get("/days?from=2025-06-02&to=2025-06-02")["days"][0]
+    assert (after["usual_effort"], after["percent_of_usual"]) == (replay["recorded"]["totals"]["effort"], 0)
 
     assert get(f"/timeline?{june}")["minutes"]["active"] * 1000 * len(tokens) == kept
 
