@@ -9,19 +9,23 @@ import ./minutes { minute_of }
 import ./recorded
 import ./spans { Span }
 import ./state { State }
+import ./usual { days_back }
 
 // What a coach may know of the diaries `a` and `b` is the same: the time zone and a break's length,
 // whether each minute was tracked, active and unconfirmed, and the totals of each confirmed day
-// that's asked about. Their keys, shortcuts, devices, layouts, weights and ratings can differ in
-// any other way, as can the totals of the other days.
+// that's asked about or is one of the seven before those. Their keys, shortcuts, devices, layouts,
+// weights and ratings can differ in any other way, as can the totals of the other days.
 spec fn are_alike(a: State, b: State, dates: Dates, now: Moment) -> Bool {
   a.settings.time_zone == b.settings.time_zone
     and a.settings.min_break_minutes == b.settings.min_break_minutes
     and every minute: Int { recorded.mark_at(a, minute) == recorded.mark_at(b, minute) }
-    and if calendar.period_of(dates, a.settings.zone(), now) returns period {
-      every day in period.days, totals: Totals {
-        if day.is_over and recorded.is_all_reported(a, day.span) {
-          recorded.are_totals_of(totals, a, day.span) == recorded.are_totals_of(totals, b, day.span)
+    and if calendar.period_of(dates, a.settings.zone(), now) returns asked {
+      if asked.with_days_before(days_back, a.settings.zone(), now) returns period {
+        every day in period.days, totals: Totals {
+          if day.is_over and recorded.is_all_reported(a, day.span) {
+            recorded.are_totals_of(totals, a, day.span)
+              == recorded.are_totals_of(totals, b, day.span)
+          }
         }
       }
     }
