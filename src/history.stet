@@ -235,6 +235,9 @@ pub fn Survey.minute_totals(self, span: Span) -> timeline.MinuteTotals {
   require @window.includes(span)
   claim result.is_confirmed()
     == every minute in span.from..span.to { not @marks[minute - @window.from].is_unconfirmed }
+  claim (result.active == 0)
+    == every minute in span.from..span.to { not @marks[minute - @window.from].is_active }
+
   claim (result.untracked == 0) == every minute in span.from..span.to {
     @marks[minute - @window.from].status() is not :untracked
   }

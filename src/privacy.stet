@@ -43,6 +43,8 @@ pub fn alike_diaries_look_the_same(a: State, b: State, dates: Dates, now: Moment
   claim result
 
   (first, second) = (outcome_of(a, dates, now), outcome_of(b, dates, now))
+  prove if are_alike(a, b, dates, now) { identical(a.settings, b.settings) }
+  proof same_totals(a, b, dates, now)
   prove if are_alike(a, b, dates, now) {
     every span: Span, margin: Int {
       identical(
@@ -62,6 +64,33 @@ pub fn alike_diaries_look_the_same(a: State, b: State, dates: Dates, now: Moment
   }
 
   proof_only(if are_alike(a, b, dates, now) { identical(first, second) })
+}
+
+// A coach is shown the same totals for both diaries.
+proof fn same_totals(a: State, b: State, dates: Dates, now: Moment) {
+  claim if are_alike(a, b, dates, now) {
+    if calendar.period_of(dates, a.settings.zone(), now) returns asked {
+      if asked.with_days_before(days_back, a.settings.zone(), now) returns period {
+        every first: [Totals?], second: [Totals?] {
+          if days.are_totals_for(:coach, first, a, period.days)
+              and days.are_totals_for(:coach, second, b, period.days) {
+            identical(first, second)
+          }
+        }
+      }
+    }
+  } by {
+    // Without these, the proof needs the prover's longer search.
+    prove every span: Span {
+      recorded.is_all_reported(a, span) == recorded.is_all_reported(b, span)
+    }
+
+    prove every span: Span, first: Totals, second: Totals {
+      if recorded.are_totals_of(first, b, span) and recorded.are_totals_of(second, b, span) {
+        first == second
+      }
+    }
+  }
 }
 
 proof fn same_surveys(a: State, b: State, span: Span, now: Int, margin: Int) {

@@ -36,6 +36,10 @@ pub spec fn is_all_tracked(state: State, span: Span) -> Bool {
   }
 }
 
+pub spec fn has_active_minute(state: State, span: Span) -> Bool {
+  any minute in span.from..span.to { mark_at(state, minute).is_active }
+}
+
 spec fn is_in_service(device: Device, minute: Int) -> Bool {
   device.since <= minute < (device.until else Int.max_value())
 }
@@ -62,6 +66,18 @@ pub spec fn are_totals_of(totals: Totals, state: State, span: Span) -> Bool {
 // What all that was counted in `span` adds to that figure of `part`.
 pub spec fn charge(state: State, span: Span, part: Part, figure: Figure) -> Int {
   state.devices.entries().sum(it => device_charge(state, it.0, it.1, span, part, figure))
+}
+
+pub proof fn idle_costs_nothing(state: State, span: Span) {
+  claim if not has_active_minute(state, span) { charge(state, span, :whole, :effort) == 0 } by {
+    prove every (name, device) in state.devices.entries() {
+      device_charge(state, name, device, span, :whole, :effort) == 0
+    } by {
+      prove every minute in span.from..span.to { not was_active(state, name, minute) } by {
+        prove not mark_at(state, minute).is_active
+      }
+    }
+  }
 }
 
 pub spec fn device_charge(
