@@ -95,8 +95,6 @@ pub fn days_reply(state: State, viewer: Viewer, dates: Dates, now: Moment) -> Da
     if is_week_before(week, period.days[first + days_back].date, zone, now) {
       week == period.days[first..first + days_back]
     }
-  } by {
-    prove every at in 0..days_back { week[at].date == period.days[first + at].date }
   }
 
   reply_from(state.settings, period.days, totals, daily_ratings(state, viewer, period.days), survey)

@@ -73,9 +73,7 @@ pub proof fn idle_costs_nothing(state: State, span: Span) {
     prove every (name, device) in state.devices.entries() {
       device_charge(state, name, device, span, :whole, :effort) == 0
     } by {
-      prove every minute in span.from..span.to { not was_active(state, name, minute) } by {
-        prove not mark_at(state, minute).is_active
-      }
+      prove every minute in span.from..span.to { not was_active(state, name, minute) }
     }
   }
 }
