@@ -45,7 +45,7 @@ Every route but `GET /healthz` takes a bearer token, which is the owner's unless
 |-|-|
 | `POST /reports` | **A device's token.** Accounts for the minutes from `from` up to `to`. It's safe to send again |
 | `GET /device` | **A device's token.** Shows that device, with the spans that it has reported |
-| `GET /days` | **The owner's or a coach's token.** Each day's totals, minutes, breaks and longest stretch, and its `soreness` if it's rated. For a coach, `soreness` is always `null`, and so is `totals` whenever the day's `confirmed` is false |
+| `GET /days` | **The owner's or a coach's token.** Each day's totals, how its effort compares with the usual, its minutes, breaks and longest stretch, and its `soreness` if it's rated. For a coach, `soreness` is always `null`, and so is `totals` whenever the day's `confirmed` is false |
 | `GET /load` | Effort by finger, device, shortcut and key, largest first |
 | `GET /stretches` | Unbroken stretches by effort, each with its costliest shortcuts |
 | `GET /timeline` | Which minutes were active, rest or unconfirmed, and what each device has yet to report |
@@ -87,6 +87,27 @@ service. An active minute that still awaits another device is also counted in `a
 A break is at least `min_break_minutes` of rest in a row, and a stretch is activity with no pause
 that long. A day, a period or a stretch is `confirmed` once it's over and fully reported. A
 confirmed day may still gain a break at midnight, once the other side of that rest is reported.
+
+## A day beside your usual
+
+Each day in `/days` has two figures that show whether it was far above what your hands are used to.
+
+- `usual_effort` is the mean of `totals.effort` over those of the seven days just before it that have
+  an active minute, so a weekend doesn't pull it down. It's rounded to one decimal place, halves up,
+  and is `null` if none of the seven has one.
+- `percent_of_usual` is the day's own `totals.effort`, as a percentage of that mean before rounding.
+  It's a whole number, halves up, and is `null` if there's no mean or the mean is exactly 0.
+
+So after a week whose only typing was days of 200, 225, 300 and 100, a day of 500 has
+`"usual_effort": 206.3` and `"percent_of_usual": 242`.
+
+The seven days are those of your time zone. They may lie before `from`, and don't count toward the
+limit of 366 days. Today and later dates go by what has been reported so far, and both figures follow
+later reports, corrections and weights.
+
+**A coach** gets the same figures, unless they'd give away the effort of a day that has an active
+minute and isn't confirmed. Such a day's own `percent_of_usual` is `null` for a coach, and so are
+both figures of the seven days after it, until it's confirmed.
 
 ## Comparing sore days with easy ones
 
@@ -170,6 +191,13 @@ request that panics.
   rankings, the percentages, the list of unplaced keys, and copying figures into a reply, apart from
   a breakdown's totals and fingers.
 
+**The usual effort**
+- Proved of the owner's `/days`, from the stored rows: it lists just the period's dates, and each
+  one's `usual_effort` and `percent_of_usual` are as "A day beside your usual" says, with their
+  rounding and their nulls. So they don't depend on the period.
+- Only tested: which minutes are in a day, writing the figures as JSON, and that a coach gets the
+  owner's figures wherever they aren't hidden.
+
 **Comparisons**
 - Proved of `/strain`'s reply, from the stored rows: each of the hand's ratings from its `from` to
   its `to` is in exactly one of `sore`, `easy` and `left_out`, and no other date is. Which one, and
@@ -193,13 +221,13 @@ request that panics.
 - Proved: every route is the owner's alone, but for `/days`, `/device`, `/reports` and `/healthz`,
   and of those only `/reports` can save.
 - Proved: `/days` gives a coach the same reply, or the same refusal, for two diaries with the same
-  time zone, length of a break and marks, and the same totals on each confirmed day. Their keys,
-  shortcuts, devices, layouts, weights and ratings can differ, as can all that was pressed on the
-  other days. A minute's mark says whether any device was in service, any was active, and any is
-  awaited. The proof is in src/privacy.stet. It stops short of the handler, which only passes on who
-  is asking, the dates and the time, and it doesn't show that a day's span is a whole day. It's
-  about one reply: if a confirmed day's totals change later, a coach who saw both learns the
-  difference.
+  time zone, length of a break and marks, and the same totals on each confirmed day of the period
+  and of the week before it. Their keys, shortcuts, devices, layouts, weights and ratings can
+  differ, as can all that was pressed on the other days. A minute's mark says whether any device was
+  in service, any was active, and any is awaited. The proof is in src/privacy.stet. It stops short
+  of the handler, which only passes on who is asking, the dates and the time, and it doesn't show
+  that a day's span is a whole day. It's about one reply: if a confirmed day's totals change later,
+  a coach who saw both learns the difference.
 - Proved: only a device's own token can report minutes for it, and `/device` is made from that
   device's row alone.
 - Checked on every change: nobody but the owner does anything but report.
