@@ -61,7 +61,9 @@ spec fn is_usual_of(usual: Usual, state: State, week: [Day]) -> Bool {
 
 // Whether the day's two figures are those of its own totals beside `usual`.
 spec fn DayReply.has_figures_of(self, usual: Usual) -> Bool {
-  @usual_effort == means.mean_of(usual.total, usual.days)
+  usual.total >= 0
+    and usual.days >= 0
+    and @usual_effort == means.mean_of(usual.total, usual.days)
     and @totals is some(totals)
     and @percent_of_usual == usual.percent(:known(totals.effort)).map(it => as_number(it))
 }
