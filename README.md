@@ -149,92 +149,93 @@ the clicks too.
 
 ## What's proved, and what's tested
 
-The proofs take the store's word for its own reads and writes. They say nothing of timing, or of a
-request that panics.
+The proofs trust the store to read and write correctly. They say nothing of timing, or of a request
+that panics. They also leave out these jobs, which all of the views share and which are only tested:
+- reading a request, with its defaults, and refusing it only when it should be refused
+- which dates a period has, which minutes a day or a period has (time zones, and changes of the
+  clocks), what time it is, and so when a day or a period is over
+- that a view asks the proved code about the right minutes, and copies the answers into its reply
 
 **Reports**
-- Proved: an accepted report marks just its own minutes as reported, and each of them then has just
-  the counts that were sent, with a shortcut's spellings added together. A report that's well
-  formed, over, in service, within the limit on gaps and in agreement with what's recorded passes
-  the checks on its minutes, and no other does.
-- Proved of every route: none changes or removes recorded counts, adds any to a minute that was
-  already reported, or makes a reported minute unreported.
-- Only tested: reading the JSON, its times and its names, which names are keys (so that typed text is
-  refused), the limit on a device's different names, what time it is, and that a report which passes
-  is saved and outlasts a crash.
+- Proved: an accepted report marks just its own minutes as reported. Each of them then has just the
+  counts that were sent, with a shortcut's spellings added together.
+- Proved: a report's minutes pass their checks exactly when they're well formed, have ended, were in
+  the device's time in service, agree with what's recorded and don't leave too many gaps.
+- Proved: no route changes or removes recorded counts, adds any to a minute that was already reported,
+  or makes a reported minute unreported.
+- Only tested: which names are keys (so that typed text is refused), the limit on a device's different
+  names, and that a report which passes is saved and outlasts a crash.
 
 **Minutes, breaks and stretches**
-- Proved, from the stored rows: a minute is marked rest exactly when some device was in service, each
-  one in service has reported it, and none was active. It's marked as awaiting a device exactly when
-  one in service hasn't reported it. A day or a period is confirmed exactly when it's over and has no
-  such minute. That a period with none is confirmed relies on each device's reported spans being
-  joined where they touch, and recording a report is proved to keep them so.
-- Proved, given those marks: each minute goes into just one of active, rest, unconfirmed and
-  untracked, however many devices were used in it. Every break is all rest and long enough, none is
-  missed, and one rest is never cut short, split or listed twice. Every active minute is in a
-  stretch, no stretch has a pause as long as a break, and two stretches are at least a break apart.
-  A stretch is confirmed exactly when it and a break's length on either side are known and reported.
-- Only tested: which minutes are in a day (time zones, and changes of the clocks) and when it's over,
-  that a view looks far enough past midnight, each day's share of the breaks and stretches, copying
-  `confirmed` into a reply, the timeline's segments, and what adding or retiring a device does to its
-  time in service.
+- Proved: a minute is rest exactly when some device was in service, each one in service has reported
+  it, and none was active. It's awaited exactly when a device in service hasn't reported it.
+- Proved: a minute is just one of active, rest, unconfirmed and untracked, however many devices were
+  used in it.
+- Proved: a day or a period is confirmed only if it's over and has no awaited minute. Nothing else
+  holds up a day. Nothing else holds up a period either, as long as each device's reports are stored
+  joined end to end, and recording a report is proved to keep them so.
+- Proved: every break is all rest and long enough. None is missed, cut short, split or listed twice.
+- Proved: every active minute is in a stretch, no stretch has a pause as long as a break, and two
+  stretches are at least a break apart. A stretch is confirmed exactly when it and a break's length on
+  either side have passed and been reported.
+- Only tested: that breaks and stretches are found with your `min_break_minutes`, and far enough past
+  midnight. So are the minutes, breaks and longest stretch that each day shows, the timeline's segments,
+  and what adding or retiring a device does to its time in service.
 
 **Effort**
-- Proved, from the stored rows: the effort and the count for each finger, hand, key, shortcut and
-  device in a span of time are what you get by pricing each stored stroke as "Effort" above says,
-  under the layout of its device's latest switch by that minute. src/pricing.stet and
-  src/recorded.stet spell that out. Strokes and devices each add up to the total, as do the fingers
-  or the hands along with the unplaced keys. Each stroke is counted in just one of `keys`,
-  `shortcuts` and `clicks`. A replay prices the same strokes, and changes only the layout.
+- Proved: each stored stroke is priced as "Effort" above says, under the layout that its device had in
+  that minute. The effort and the count for each finger, hand, key, shortcut and device are the sums of
+  those.
+- Proved: no effort goes missing. The strokes add up to the total, and so do the devices. So do the
+  fingers, or the hands, along with the unplaced keys.
+- Proved: each stroke is counted in just one of `keys`, `shortcuts` and `clicks`.
+- Proved: a replay prices the same strokes, and changes only the layout.
 - Only tested: which weight and hand belong to a finger, which weight to a reach, which strokes are
-  keys, shortcuts or clicks, and that each view asks for the right span and layout. So are the
-  rankings, the percentages, the list of unplaced keys, and copying figures into a reply, apart from
-  a breakdown's totals and fingers.
+  keys, shortcuts or clicks, and that a replay takes the layout that you named. So are the rankings, the
+  percentages and the list of unplaced keys.
 
 **The usual effort**
-- Proved of the owner's `/days`, from the stored rows: it lists just the period's dates, and each
-  one's `usual_effort` and `percent_of_usual` are as "A day beside your usual" says, with their
-  rounding and their nulls. So they don't depend on the period.
-- Only tested: which minutes are in a day, writing the figures as JSON, and that a coach gets the
-  owner's figures wherever they aren't hidden.
+- Proved: in your own `/days`, each `usual_effort` follows from the strokes stored for the seven days
+  before, whichever period you ask for. Each `percent_of_usual` follows from that mean and the day's
+  `totals.effort`. Both are rounded, or `null`, as "A day beside your usual" says.
+- Only tested: that a coach gets your figures wherever they aren't hidden.
 
 **Comparisons**
-- Proved of `/strain`'s reply, from the stored rows: each of the hand's ratings from its `from` to
-  its `to` is in exactly one of `sore`, `easy` and `left_out`, and no other date is. Which one, and
-  the reason, follow from the rating and the day that's `lag` days earlier, as "Groups" above says. So
-  only confirmed, fully tracked days are compared.
-- Proved, each by itself: a group's effort on a hand, for each finger, device, shortcut and key, is
-  what you get by pricing the stored strokes of its paired days. A mean is rounded halves up. A line's
-  `difference` is its `sore` less its `easy`, and the largest is first.
-- Only tested: that a rating is read, saved and removed as asked, which minutes are in a day, the
-  order of dates, which total and how many days go into each mean, which names are listed and in
-  which ranking, ties, and `limit`.
+- Proved: each of the hand's ratings between the reply's `from` and `to` is in exactly one of `sore`,
+  `easy` and `left_out`, as "Groups" above says, and no other date is. So only confirmed, fully tracked
+  days are compared.
+- Proved: a group's effort on a hand, for each finger, device, shortcut and key, is that of the strokes
+  stored for its paired days.
+- Proved: a mean is rounded halves up. A line's `difference` is its `sore` less its `easy`, and the
+  largest is first.
+- Only tested: that a rating is saved and removed as asked, the order of dates, which total and how
+  many days go into each mean, which names are listed and in which ranking, ties, and `limit`.
 
 **History**
-- Proved of every route: a reported minute keeps its layout, unless the request says
-  `correct_history=true`. The replay route is one that can't save.
-- Proved of every route: a change to the ratings changes no counts, device, layout, weight or setting,
-  which are all that minutes, totals and breaks are worked out from.
+- Proved: no route gives a reported minute another layout unless a correction is asked for. That it
+  takes `correct_history=true` to ask is only tested.
+- Proved: a replay can't save anything.
+- Proved: a change to the ratings changes no counts, device, layout, weight or setting. Minutes, totals
+  and breaks are worked out from those alone.
 - Checked on every change: a layout that's in use stays as it is, and a device's layouts exist.
 
 **Who sees and does what**
-- Proved: every route is the owner's alone, but for `/days`, `/device`, `/reports` and `/healthz`,
-  and of those only `/reports` can save.
-- Proved: `/days` gives a coach the same reply, or the same refusal, for two diaries with the same
-  time zone, length of a break and marks, and the same totals on each confirmed day of the period
-  and of the week before it. Their keys, shortcuts, devices, layouts, weights and ratings can
-  differ, as can all that was pressed on the other days. A minute's mark says whether any device was
-  in service, any was active, and any is awaited. The proof is in src/privacy.stet. It stops short
-  of the handler, which only passes on who is asking, the dates and the time, and it doesn't show
-  that a day's span is a whole day. It's about one reply: if a confirmed day's totals change later,
-  a coach who saw both learns the difference.
-- Proved: only a device's own token can report minutes for it, and `/device` is made from that
-  device's row alone.
-- Checked on every change: nobody but the owner does anything but report.
-- Only tested: which caller a token stands for, who may call `/days`, `/device` and `/reports`, that
-  `/days` tells a coach from the owner, and that nothing else a coach or a device is sent gives
-  anything away. For that, the tests run the server on two diaries and compare its replies on every
-  route.
+- Proved: every route asks for the owner, except `/days`, `/device`, `/reports` and `/healthz`. Of
+  those, only `/reports` can save.
+- Proved: all that a coach can learn from one reply of `/days` is:
+  - your time zone and the length of a break
+  - for each minute, whether any device was in service, any was active and any is awaited
+  - the totals of each confirmed day in the period, and in the week before it
+
+  Nothing else about your keys, devices, layouts, weights or ratings changes that reply. But if a
+  confirmed day's totals change later, a coach who saw both replies learns the difference.
+- Proved: a device can report only its own minutes, and nobody else can report them. `/device` shows
+  only what's stored for that device.
+- Checked on every change: only the owner can change anything other than by reporting.
+- Only tested: which caller a token stands for, that no other token passes for the owner's, who may
+  call `/days`, `/device` and `/reports`, and that `/days` tells a coach from the owner. That nothing
+  else gives anything away to a coach or a device is tested too, by comparing the server's replies on
+  every route for two diaries.
 
 The tests also compare the server with plain models, race its writes, fail its disk, and run the
 built program at its limits and on a year of typing, of which each view takes about a second.
