@@ -1873,3 +1873,62 @@ test "the figures are those that /days gives by hand, whichever period is asked 
     }
   })
 }
+
+// The start of a day in December.
+fn start_of(day: Int) -> Text { "2026-12-{day.zero_pad(2)}T00:00" }
+
+// The dates of a view of December, from one day to another.
+fn december_days(from: Int, to: Int) -> Text {
+  "from=2026-12-{from.zero_pad(2)}&to=2026-12-{to.zero_pad(2)}"
+}
+
+fn orders_of(keys: [Text]) -> List<List<Text>> {
+  if keys.is_empty() { return [[]] }
+  keys.flat_map(first => orders_of(keys.filter(it => it != first)).map(rest => [copy first] + rest))
+}
+
+// Reports December's first minute, with one press of each of `keys`, listed in that order.
+fn report_in_order(device: TestClient, keys: [Text]) -> Reply {
+  var counts = json.object()
+  for key in keys { counts = counts.put(key, 1) }
+  report(device, start_of(1), "2026-12-01T00:01", [(start_of(1), counts.finish())])
+}
+
+const password: List<Text> = ["h", "u", "n", "t", "e", "r", "2"]
+
+test "a report that's sent again under its idempotency-key gets one reply in every order" {
+  set_time_limit(5m)
+  with_server(() => {
+    save_layouts()
+    desk = add_qwerty_device("desk", start_of(1)).with_header("idempotency-key", "r1")
+    expect report_in_order(desk, password).int_at("new_active_minutes") == 1
+
+    kill()
+    start([])
+    orders = orders_of(password)
+    expect orders.size == 5_040
+    for order in orders {
+      again = report_in_order(desk, order)
+      expect again.status() == 200 and again.body == `{"new_active_minutes":0}`
+    }
+
+    day = "/days?{december_days(1, 1)}"
+    expect owner().get(day).int_at("days.0.totals.keys") == 7
+
+    // Other reports under that key are judged by what they say.
+    (second, third): (Text, Text) = ("2026-12-01T00:01", "2026-12-01T00:02")
+    other = report(desk, start_of(1), second, [(start_of(1), `{"e":2}`)])
+    expect other.status() == 409 and other.text_at("error") == "already_reported"
+    expect report(desk, second, third, [(copy second, `{"e":2}`)]).int_at("new_active_minutes") == 1
+    expect owner().get(day).int_at("days.0.totals.keys") == 9
+  })
+}
+
+test "the owner's writes still go by their idempotency-key" {
+  with_server(() => {
+    client = owner().with_header("idempotency-key", "r1")
+    expect client.put("/layouts/mine", qwerty).status() == 201
+    expect client.put("/layouts/mine", qwerty).status() == 201
+    expect client.put("/layouts/mine", colemak).text_at("error") == "key_reused"
+  })
+}
