@@ -1,8 +1,10 @@
 // These tests run the real server on a simulated network, disk and clock. Each begins on Monday
 // 2027-03-01, just after 09:00 UTC.
+import codec
 import json
 import keys { FakeKeys }
 import random
+import sha256
 import tasks
 import time
 import server/access_test { Customer }
@@ -1930,5 +1932,52 @@ test "the owner's writes still go by their idempotency-key" {
     expect client.put("/layouts/mine", qwerty).status() == 201
     expect client.put("/layouts/mine", qwerty).status() == 201
     expect client.put("/layouts/mine", colemak).text_at("error") == "key_reused"
+  })
+}
+
+// Reports `keys`, and sets `hash` to that of every byte on the disk. Then it gives a rating, since
+// the owner has to be able to tell two worlds apart.
+fn report_and_hash(device: TestClient, keys: [Text], edit hash: Text, score: Int) -> Reply {
+  expect report_in_order(device, keys).int_at("new_active_minutes") == 1
+  files = scenarios.main_host().edit_disk(disk => disk.files.values())
+  hash = codec.hex(sha256.sha256(files.map(bytes => codec.hex(sha256.sha256(bytes))).join("")))
+  rate("2027-03-01", json.object().put("left", score).finish())
+}
+
+test "no byte on the disk depends on the order in which a report lists its keys" {
+  set_time_limit(5m)
+  keys = password + ["left_click", "left_shift+a", "left_ctrl+left_alt+t", "left_alt+left_ctrl+t"]
+  two_worlds.run(with_server, worlds => {
+    _ = owner().put("/layouts/mine", `{"keys":{}}`)
+    desk = add_device("desk", start_of(1)).with_header("idempotency-key", "r1")
+    _ = switch_layout("desk", start_of(1), "mine")
+    var first = "", second = ""
+    _ = worlds.secretly_either(
+      owner: owner(),
+      outsiders: [desk],
+      () => report_and_hash(desk, keys, edit first, 1),
+      () => report_and_hash(desk, keys.reversed(), edit second, 2),
+    )
+
+    // Only replies are compared, so the hash is sent as an unknown field, which the refusal names.
+    hash = first + second  // Each world sets one of them.
+    expect desk.post("/reports", json.object().put(hash, 0).finish()).contains(hash)
+  })
+}
+
+// A header that the owner's routes would refuse is among them.
+test "a report gets just what it would without an idempotency-key" {
+  var rng = random.new(each(0..4))
+  with_server(() => {
+    (plain, keyed) = (add_device("plain", "08:00"), add_device("keyed", "08:00"))
+    for _ in 0..30 {
+      (minute, key) = (rng.below(4), ["r1", "r2", "", "é"][rng.below(4)])
+      (from, to) = ("08:0{minute}", "08:0{minute + 1}")
+      counts = [`{"a":1,"b":1}`, `{"b":1,"a":1}`, `{"a":2}`, `{"ab":1}`][rng.below(4)]
+      minutes: List<(Text, Text)> = [(copy from, copy counts)]
+      wanted = report(plain, from, to, minutes)
+      got = report(keyed.with_header("idempotency-key", key), from, to, minutes)
+      expect got.status() == wanted.status() and got.body == wanted.body
+    }
   })
 }
