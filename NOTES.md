@@ -21,7 +21,8 @@
 6. My coach sees daily totals and rest patterns, and nothing else. Until a day is confirmed, nothing
    that my coach is sent depends on which keys I pressed that day or how often, beyond which minutes
    were active. A computer's token only reports for that computer, and shows nothing of the others.
-7. What I typed is never stored: only how often each key was pressed in a minute.
+7. What I typed is never stored: only how often each key was pressed in a minute. Nothing that's
+   stored depends on the order in which a report lists its keys.
 8. Each stroke counts as just one of a key, a shortcut and a click, and its effort doesn't depend on
    which.
 9. A period is confirmed exactly when it's over and no computer owes any of it.

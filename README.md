@@ -43,7 +43,7 @@ Every route but `GET /healthz` takes a bearer token, which is the owner's unless
 
 | Route | What it does |
 |-|-|
-| `POST /reports` | **A device's token.** Accounts for the minutes from `from` up to `to`. It's safe to send again |
+| `POST /reports` | **A device's token.** Accounts for the minutes from `from` up to `to`. It's safe to send again, and ignores any `idempotency-key` header |
 | `GET /device` | **A device's token.** Shows that device, with the spans that it has reported |
 | `GET /days` | **The owner's or a coach's token.** Each day's totals, how its effort compares with the usual, its minutes, breaks and longest stretch, and its `soreness` if it's rated. For a coach, `soreness` is always `null`, and so is `totals` whenever the day's `confirmed` is false |
 | `GET /load` | Effort by finger, device, shortcut and key, largest first |
@@ -164,7 +164,8 @@ that panics. They also leave out these jobs, which all of the views share and wh
 - Proved: no route changes or removes recorded counts, adds any to a minute that was already reported,
   or makes a reported minute unreported.
 - Only tested: which names are keys (so that typed text is refused), the limit on a device's different
-  names, and that a report which passes is saved and outlasts a crash.
+  names, and that a report which passes is saved and outlasts a crash. So is that no byte on the disk
+  depends on the order of a report's keys.
 
 **Minutes, breaks and stretches**
 - Proved: a minute is rest exactly when some device was in service, each one in service has reported

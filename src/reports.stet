@@ -5,6 +5,7 @@
 import error
 import json { Json }
 import server/http { Request, Response }
+import server/rules
 import server/verbs { Verbs }
 import ./access { Reporter }
 import ./minutes { Stamp, minute_of }
@@ -148,7 +149,11 @@ fn receive(reporter: Reporter, request: Request, sent: SentReport) -> Response {
   claim before record(_, _, report, _) { report.is_all_of(sent) }
 
   report = read_report(sent)
-  database.write(request, reporter.caller, (state, tx) => {
+
+  // Under an idempotency key, the store would keep a hash of the body, which gives away the order
+  // of its keys. A report is safe to send again without one.
+  author = rules.caller(reporter.caller).ignore_idempotency_key()
+  database.write(request, author, (state, tx) => {
     claim if succeeds { record returned _ and extend_repertoire returned _ }
 
     // The change ends with the report's counts in the store, whatever is added to it later.
