@@ -18,6 +18,7 @@ import server/scenarios {
   Reply, TestClient, anonymous, as_user, checkpoint, count_files_containing,
   count_writes_containing, kill, served_routes, start, wait,
 }
+import server/verbs { Verbs }
 
 const owner_token: Str = "the-owner-token-for-tests"
 
@@ -1979,5 +1980,51 @@ test "a report gets just what it would without an idempotency-key" {
       got = report(keyed.with_header("idempotency-key", key), from, to, minutes)
       expect got.status() == wanted.status() and got.body == wanted.body
     }
+  })
+}
+
+// Keeps each report's idempotency key, as earlier releases did, along with a reply to look for.
+fn earlier_release() {
+  owner_key = access.owner_key()
+  with saved_state.Store = saved_state_disk.open(database) {
+    http.serve(
+      "127.0.0.1",
+      scenarios.port,
+      http.Config {},
+      request => access.sign_in(request, owner_key),
+      http.coded_errors,
+      router => router.write("POST /reports", keep_key),
+      store: database.upkeep(),
+    )
+  }
+}
+
+fn keep_key(reporter: access.Reporter, request: http.Request, _: http.Body) -> http.Response {
+  database.write(request, reporter.caller, (_, _) => http.json(200, `{"kept_with_the_hash":1}`))
+}
+
+fn either_release() -> u8 {
+  if Env.get("RELEASE") != "earlier" { return main() }
+  earlier_release() catch _ { return 1 }
+  0
+}
+
+test "what an earlier release kept under a report's idempotency-key is erased at the start" {
+  scenarios.run(either_release, () => {
+    (desk, laptop) = (add_device("desk", start_of(1)), add_device("laptop", start_of(1)))
+    client = owner().with_header("idempotency-key", "r1")
+    expect client.put("/layouts/mine", qwerty).status() == 201
+
+    kill()
+    start(["RELEASE=earlier"])
+    for device in [desk, laptop] {
+      expect report_in_order(device.with_header("idempotency-key", "r1"), password).status() == 200
+    }
+
+    expect count_files_containing("kept_with_the_hash") > 0
+    kill()
+    start(["RELEASE=this"])
+    expect client.put("/layouts/mine", colemak).text_at("error") == "key_reused"
+    expect count_files_containing("kept_with_the_hash") == 0
   })
 }
