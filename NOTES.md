@@ -57,6 +57,8 @@
 - A device that was off has to report that time as idle when it's back, or it stays unconfirmed.
 - Only minutes that have ended by the server's clock can be reported or shown.
 - A report may overlap earlier ones if it agrees with them. If it doesn't, all of it is refused.
+- The hashes of reports that earlier releases kept under an `idempotency-key` are erased when the server
+  starts. If that fails, it's logged, and they're gone within two days. Backups keep theirs.
 - A count of 0 is no activity. Two spellings of one shortcut in a minute are added together.
 - A device can't be retired before its last reported minute, and its name is never used again. A
   retired device can be given a new token, to send what it still owes. Retiring it again revokes that.

@@ -47,14 +47,15 @@ pub fn device_of(caller_id: Str) -> Text {
   caller_id.strip_prefix(device_prefix) else fail error.forbidden()
 }
 
+// The id of the caller that a device's token signs in.
+pub fn caller_id_of(device: Str) -> Text { "{device_prefix}{device}" }
+
 // Replaces any token that the device had.
 pub fn set_device_token(edit state: State, name: Str, hash: [u8]) {
-  state.tokens.put("{device_prefix}{name}", Token { hash: codec.hex(hash), role: device_role })
+  state.tokens.put(caller_id_of(name), Token { hash: codec.hex(hash), role: device_role })
 }
 
-pub fn revoke_device_token(edit state: State, name: Str) {
-  state.tokens.remove("{device_prefix}{name}")
-}
+pub fn revoke_device_token(edit state: State, name: Str) { state.tokens.remove(caller_id_of(name)) }
 
 // A coach is nothing more than a named token.
 pub fn coaches(state: State) -> List<Text> {

@@ -70,6 +70,9 @@ fn main() {
   // Check the settings first, since opening the data may upgrade it, and that can't be undone.
   http_config.validate(host)
   with saved_state.Store = saved_state_disk.open(database) {
+    // A full disk mustn't stop the views, and the keys also expire by themselves.
+    reports.erase_idempotency_keys() catch e { Log.line("couldn't erase old reports' hashes: {e}") }
+
     cores.each(config.core_count(port), _ => {
       http.serve(
         host,

@@ -172,6 +172,19 @@ fn receive(reporter: Reporter, request: Request, sent: SentReport) -> Response {
   })
 }
 
+// Erases the hashes of reports that earlier releases kept under idempotency keys.
+pub fn erase_idempotency_keys() {
+  var found_any = false
+  for name in database.state().devices.all().keys() {
+    id = access.caller_id_of(name)
+    while database.change(rules.no_caller(), (_, tx) => tx.remove_idempotency_keys(id)) {
+      found_any = true
+    }
+  }
+
+  if found_any { database.erase_removed_data() }
+}
+
 // Whether the report's minutes have ended, were in service and agree with what's recorded, and
 // the device has room for them.
 spec fn is_acceptable(report: Report, state: State, name: Str, now: Int) -> Bool {
