@@ -2028,3 +2028,81 @@ test "what an earlier release kept under a report's idempotency-key is erased at
     expect count_files_containing("kept_with_the_hash") == 0
   })
 }
+
+// Saves the layout `name`, which is QWERTY with only the keys that pass `is_kept`.
+fn save_part_of_qwerty(name: Str, is_kept: fn(Str) -> Bool) {
+  var keys = json.object()
+  for key, place in qwerty_places() {
+    if is_kept(key) { keys = keys.raw(key, place.text()) }
+  }
+
+  expect owner().put("/layouts/{name}", json.object().object("keys", keys).finish()).status() == 201
+}
+
+data SampleLayout is json.Json { keys: Map<Text, json.RawJson> }
+
+fn qwerty_places() -> Map<Text, json.RawJson> {
+  (json.try_decode<SampleLayout>(qwerty) else panic("it's a layout")).keys
+}
+
+// The keys that a replay's refusal names.
+fn missing_keys_in(reply: Reply) -> Text {
+  expect reply.status() == 409 and reply.text_at("error") == "missing_keys"
+  copy (reply.text_at("message").cut_text(": ").1 else panic("it names no keys"))
+}
+
+test "a replay is refused if its layout lacks a key that had a finger" {
+  with_server(() => {
+    save_layouts()
+    save_part_of_qwerty("letters", key => key.size == 1 and key[0].is_letter())
+    (desk, laptop) =
+      (add_qwerty_device("desk", start_of(1)), add_qwerty_device("laptop", start_of(1)))
+    sent = report(desk, start_of(1), start_of(3), [
+      ("2026-12-01T09:00", `{"left_ctrl+c":10,"left_click":1,"f5":1}`),
+      ("2026-12-02T09:00", `{"c":2,"f5":1}`),
+    ])
+
+    expect sent.status() == 200
+    first = "/replay?layout=letters&{december_days(1, 1)}"
+    expect missing_keys_in(owner().get(first)) == "left_click, left_ctrl"
+
+    second = owner().get("/replay?layout=letters&{december_days(2, 2)}")
+    expect ["recorded", "proposed"].map(it => second.int_at("{it}.totals.effort")) == [45, 45]
+    expect owner().get("/replay?layout=colemak&{december_days(1, 2)}").status() == 200
+
+    // Only the computer that's being changed counts, and the other refusals come first.
+    expect report(laptop, start_of(1), start_of(2), [("2026-12-01T10:00", `{"e":10}`)]).status()
+      == 200
+    expect owner().get("{first}&device=laptop").int_at("change") == 0
+    expect missing_keys_in(owner().get("{first}&device=desk")) == "left_click, left_ctrl"
+    tablet = owner().get("{first}&device=tablet")
+    expect tablet.status() == 404 and tablet.text_at("error") == "unknown_device"
+    expect owner().get("/replay?layout=letters&from=2025-12-01&to=2026-12-02").text_at("error")
+      == "period_too_long"
+  })
+}
+
+test "a refused replay names the first 20 missing keys as they're spelled, and logs none" {
+  with_server(() => {
+    save_layouts()
+    save_part_of_qwerty("empty", _ => false)
+    desk = add_qwerty_device("desk", start_of(1))
+    twenty = ["'", ",", "\\"] + "abcdefghijklmnopq".chars.map(char => "{char}")
+    var counts = json.object()
+    for key in twenty.reversed() { counts = counts.put(key, 1) }
+    sent = report(desk, start_of(1), start_of(4), [
+      (start_of(1), `{"z":1}`),
+      (start_of(2), counts.finish()),
+      (start_of(3), `{"left_ctrl+a":1}`),
+    ])
+
+    expect sent.status() == 200
+    since = checkpoint()
+    expect missing_keys_in(owner().get("/replay?layout=empty&{december_days(2, 2)}"))
+      == twenty.join(", ")
+    expect missing_keys_in(owner().get("/replay?layout=empty&{december_days(1, 3)}"))
+      == (twenty[..15] + ["left_ctrl"] + twenty[15..19]).join(", ") + ", and more"
+    wait(10s)
+    expect not since.was_logged("left_ctrl")
+  })
+}
