@@ -2106,3 +2106,74 @@ test "a refused replay names the first 20 missing keys as they're spelled, and l
     expect not since.was_logged("left_ctrl")
   })
 }
+
+const few_keys: List<Text> = ["a", "b", "f1", "left_click", "left_ctrl", "left_shift"]
+
+// Saves a layout that has most of `few_keys`, and returns those.
+fn save_at_random(name: Str, edit rng: random.Rng) -> List<Text> {
+  kept = few_keys.filter(_ => rng.below(4) > 0)
+  var keys = json.object()
+  for key in kept {
+    keys = keys.raw(key, `{"finger":"left_pinky","reach":"far"}`)
+  }
+
+  expect owner().put("/layouts/{name}", json.object().object("keys", keys).finish()).status() == 201
+  kept
+}
+
+// One key going down on a day in December.
+data Pressed { day: Int, computer: Computer, key: Text, had_finger: Bool }
+
+// Each computer is used twice a day for three days, and may get a new layout before each use.
+fn press_at_random(edit rng: random.Rng) -> List<Pressed> {
+  var presses = List<Pressed>()
+  for computer in Computer.all {
+    client = add_device(computer.name, start_of(1))
+    var placed = List<Text>(), minutes = List<(Text, Text)>()
+    for use in 0..6 {
+      day = 1 + use / 2
+      time = "2026-12-0{day}T{["00:00", "23:59"][use % 2]}"
+      if rng.below(2) == 0 {
+        placed = save_at_random("{computer.name}-{use}", edit rng)
+        expect switch_layout(computer.name, time, "{computer.name}-{use}").status() == 200
+      }
+
+      keys = few_keys[4..].filter(_ => rng.below(3) == 0) + [copy few_keys[rng.below(4)]]
+      minutes.push((time, json.object().put(keys.join("+"), 1).finish()))
+      presses.append(keys.map(key => Pressed { day, computer, key, had_finger: placed.has(key) }))
+    }
+
+    expect report(client, start_of(1), start_of(4), minutes).status() == 200
+  }
+
+  presses
+}
+
+test "a replay is refused just when it would take a key's finger away" {
+  set_time_limit(5m)
+  var rng = random.new(each(0..8))
+  with_server(() => {
+    presses = press_at_random(edit rng)
+    for idea in 0..20 {
+      proposed = save_at_random("idea-{idea}", edit rng)
+      from = 1 + rng.below(3)
+      to = from + rng.below(4 - from)
+      device = ["", "desk", "laptop"][rng.below(3)]
+      reply = owner().get("/replay?layout=idea-{idea}&device={device}&{december_days(from, to)}")
+      missing = few_keys.filter(
+        key => not proposed.has(key) and presses.any(it => {
+          it.key == key
+            and it.had_finger
+            and from <= it.day <= to
+            and ["", it.computer.name].has(device)
+        })
+      )
+
+      if missing.is_empty() {
+        expect reply.int_at("proposed.totals.unplaced") <= reply.int_at("recorded.totals.unplaced")
+      } else {
+        expect missing_keys_in(reply) == missing.join(", ")
+      }
+    }
+  })
+}

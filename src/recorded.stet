@@ -52,6 +52,16 @@ pub spec fn was_active(state: State, name: Text, minute: Int) -> Bool {
   Int.min_value() <= minute <= Int.max_value() and state.counts.row((name, minute)) is not none
 }
 
+// Whether `key` went down on the device in a minute of `span`, and its layout then placed that key.
+pub spec fn had_finger(state: State, name: Text, device: Device, span: Span, key: Text) -> Bool {
+  any minute in span.from..span.to {
+    was_active(state, name, minute)
+      and state.counts.row((name, minute)) is some(counts)
+      and counts.any(it => it.0.presses(key))
+      and layout_named(state, schedule.layout_at(device.switches, minute)).keys.has(key)
+  }
+}
+
 // Whether `totals` are those of all that was counted in `span`.
 pub spec fn are_totals_of(totals: Totals, state: State, span: Span) -> Bool {
   totals.effort == charge(state, span, :whole, :effort)

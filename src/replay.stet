@@ -6,11 +6,12 @@ import server/http { Request }
 import server/verbs { Verbs }
 import ./access { Owner }
 import ./breakdown { Breakdown, Top, breakdown_of }
-import ./calendar { Dates }
+import ./calendar { Dates, Day, Period }
 import ./effort { Load, Usage }
 import ./history
 import ./layouts { Layout }
-import ./state { database, Name }
+import ./recorded
+import ./state { database, Name, State }
 import ./usage { usages_in }
 
 pub fn add_routes(edit router: http.Router<Text>) {
@@ -51,26 +52,51 @@ fn show_replay(
     }
 
     period = calendar.period_of(dates, state.settings.zone(), now)
-    var recorded = Load(), proposed = Load(), days = List<DayReply>()
-    for day in period.days {
-      usages = usages_in(state, day.span)
-      days.push(DayReply {
-        date: day.date,
-        recorded: recorded.add_usages(usages, state.weights),
-        proposed: proposed.add_usages(replayed(usages, layout, proposal.device), state.weights),
-      })
-    }
-
-    ReplayReply {
-      from: period.from,
-      to: period.to,
-      confirmed: history.is_confirmed(state, period),
-      change: proposed.total - recorded.total,
-      days,
-      recorded: breakdown_of(recorded, top.limit),
-      proposed: breakdown_of(proposed, top.limit),
-    }
+    replay_reply(state, period, layout, proposal.device, top.limit)
   })
+}
+
+// Whether `key` had a finger when it was pressed on one of `days`, on a device that's being
+// changed.
+spec fn is_needed(key: Text, state: State, days: [Day], device: Text?) -> Bool {
+  any day in days, (name, found) in state.devices.entries() {
+    (device is none or device == name) and recorded.had_finger(state, name, found, day.span, key)
+  }
+}
+
+fn replay_reply(
+  state: State,
+  period: Period,
+  layout: Layout,
+  device: Text?,
+  limit: Size,
+) -> ReplayReply {
+  // No key that had a finger is priced as unplaced.
+  claim if succeeds {
+    every key: Text {
+      if is_needed(key, state, period.days, device) { layout.keys.has(key) }
+    }
+  }
+
+  var actual = Load(), proposed = Load(), days = List<DayReply>()
+  for day in period.days {
+    usages = usages_in(state, day.span)
+    days.push(DayReply {
+      date: day.date,
+      recorded: actual.add_usages(usages, state.weights),
+      proposed: proposed.add_usages(replayed(usages, layout, device), state.weights),
+    })
+  }
+
+  ReplayReply {
+    from: period.from,
+    to: period.to,
+    confirmed: history.is_confirmed(state, period),
+    change: proposed.total - actual.total,
+    days,
+    recorded: breakdown_of(actual, limit),
+    proposed: breakdown_of(proposed, limit),
+  }
 }
 
 fn replayed(usages: [Usage], layout: Layout, device: Text?) -> List<Usage> {

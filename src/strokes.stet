@@ -68,6 +68,9 @@ fn modifier_bit(name: Str) -> u16? { modifiers.find(name).map(at => u16(1) << at
 
 pub spec fn Stroke.held_list(self) -> [Text] { @held_among(modifiers.size) }
 
+// Whether `key` goes down in this stroke, as a modifier or as its last key.
+pub spec fn Stroke.presses(self, key: Text) -> Bool { @key == key or @held_list().has(key) }
+
 // Those of the first `count` modifiers that are held.
 spec fn Stroke.held_among(self, count: Int) -> [Text] {
   if count <= 0 or count > modifiers.size { return [] }
