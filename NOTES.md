@@ -33,6 +33,7 @@
 13. A day's `usual_effort` and `percent_of_usual` are the same whichever period I ask for.
 14. My `usual_effort` and `percent_of_usual` are just what I'd get by hand from the totals in my own
     `/days`.
+15. A replay never treats a key as unplaced if it had a finger when I pressed it.
 
 ## Other rules
 

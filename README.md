@@ -49,7 +49,7 @@ Every route but `GET /healthz` takes a bearer token, which is the owner's unless
 | `GET /load` | Effort by finger, device, shortcut and key, largest first |
 | `GET /stretches` | Unbroken stretches by effort, each with its costliest shortcuts |
 | `GET /timeline` | Which minutes were active, rest or unconfirmed, and what each device has yet to report |
-| `GET /replay?layout=NAME` | The load as recorded and as it would have been. Add `device=NAME` to change only one |
+| `GET /replay?layout=NAME` | The load as recorded and as it would have been. Add `device=NAME` to change only one. It's refused if the layout is unfinished, as below |
 | `PUT`, `DELETE /soreness/:date` | Rates a day up to today with `{"left"?, "right"?}`, from 0 to 10 and for at least one hand. It replaces that date's whole rating |
 | `GET /strain?hand=left` | Compares that hand's sore days with its easy ones, as below |
 | `GET`, `POST /devices` | Lists devices, or adds `{"name", "since"?}` and shows its token once |
@@ -87,6 +87,11 @@ service. An active minute that still awaits another device is also counted in `a
 A break is at least `min_break_minutes` of rest in a row, and a stretch is activity with no pause
 that long. A day, a period or a stretch is `confirmed` once it's over and fully reported. A
 confirmed day may still gain a break at midnight, once the other side of that rest is reported.
+
+**Replays.** A replay gets 409 `missing_keys` if the proposed layout lacks a key that was pressed in
+the period, on a computer being changed, and that had a finger then. Modifiers and mouse buttons are
+keys here. The `message` names the missing keys, or the first 20 by name. A key that was unplaced when
+it was pressed causes no refusal, and any other refusal comes first.
 
 ## A day beside your usual
 

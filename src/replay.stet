@@ -2,7 +2,7 @@
 import error
 import json { Json }
 import time { Date }
-import server/http { Request }
+import server/http { Request, Response }
 import server/verbs { Verbs }
 import ./access { Owner }
 import ./breakdown { Breakdown, Top, breakdown_of }
@@ -37,15 +37,24 @@ data ReplayReply is Json {
   proposed: Breakdown,
 }
 
-fn show_replay(
-  _: Owner,
-  request: Request,
-  proposal: Proposal,
-  dates: Dates,
-  top: Top,
-) -> ReplayReply {
+// The keys that the proposed layout would have to place.
+data MissingKeys { keys: Set<Text> }
+
+data Refusal is Json { error: Text, message: Text }
+
+const max_keys_named = 20
+
+// This isn't an error.Error, whose message may be logged, and has a key such as \ escaped.
+fn MissingKeys.response(self) -> Response {
+  names = @keys.keys().sorted().first_items(max_keys_named).join(", ")
+  more = if @keys.size > max_keys_named { ", and more" } else { "" }
+  message = "the proposed layout lacks keys that were pressed: {names}{more}"
+  http.json(409, json.encode(Refusal { error: "missing_keys", message }))
+}
+
+fn show_replay(_: Owner, request: Request, proposal: Proposal, dates: Dates, top: Top) -> Response {
   now = Clock.now()
-  database.read(request, state => {
+  reply = database.read(request, state => {
     layout = state.layouts.get(proposal.layout) else fail error.new(404, code: "unknown_layout")
     if proposal.device is some(name) and not state.devices.has(name) {
       fail error.new(404, code: "unknown_device")
@@ -53,7 +62,11 @@ fn show_replay(
 
     period = calendar.period_of(dates, state.settings.zone(), now)
     replay_reply(state, period, layout, proposal.device, top.limit)
-  })
+  }) catch MissingKeys(missing) {
+    return missing.response()
+  }
+
+  http.json_of(200, reply)
 }
 
 // Whether `key` had a finger when it was pressed on one of `days`, on a device that's being
@@ -79,8 +92,10 @@ fn replay_reply(
   }
 
   var actual = Load(), proposed = Load(), days = List<DayReply>()
+  var missing = Set<Text>()
   for day in period.days {
     usages = usages_in(state, day.span)
+    missing.add_all(keys_lost(usages, layout, device))
     days.push(DayReply {
       date: day.date,
       recorded: actual.add_usages(usages, state.weights),
@@ -88,6 +103,7 @@ fn replay_reply(
     })
   }
 
+  if not missing.is_empty() { fail MissingKeys { keys: missing } }
   ReplayReply {
     from: period.from,
     to: period.to,
@@ -97,6 +113,21 @@ fn replay_reply(
     recorded: breakdown_of(actual, limit),
     proposed: breakdown_of(proposed, limit),
   }
+}
+
+// The keys that had a finger when they were pressed, and would have none under `layout`.
+fn keys_lost(usages: [Usage], layout: Layout, device: Text?) -> Set<Text> {
+  var lost = Set<Text>()
+  for usage in usages {
+    if device is not none and device != usage.device { continue }
+    for stroke, _ in usage.counts {
+      for key in stroke.held_keys() + [stroke.key] {
+        if usage.layout.keys.has(key) and not layout.keys.has(key) { lost.add(key) }
+      }
+    }
+  }
+
+  lost
 }
 
 fn replayed(usages: [Usage], layout: Layout, device: Text?) -> List<Usage> {
