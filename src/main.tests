@@ -2177,3 +2177,60 @@ test "a replay is refused just when it would take a key's finger away" {
     }
   })
 }
+
+// Each group's effort on the hand, and its unplaced effort.
+fn efforts_in(reply: Reply) -> List<Text> {
+  ["sore", "easy"].map(it => "{reply.json_at("{it}.effort")} {reply.json_at("{it}.unplaced")}")
+}
+
+test "a day on which a computer was used without a layout is left out until that's corrected" {
+  with_server(() => {
+    save_layouts()
+    (desk, laptop) = (add_device("desk", start_of(1)), add_device("laptop", start_of(1)))
+    expect switch_layout("desk", start_of(2), "qwerty").status() == 200
+    sent = report(desk, start_of(1), start_of(4), [
+      ("2026-12-01T09:00", `{"e":1000}`),
+      ("2026-12-02T09:00", `{"e":10}`),
+      ("2026-12-03T09:00", `{"e":20,"f5":3}`),
+    ])
+
+    expect sent.status() == 200 and report(laptop, start_of(1), start_of(4)).status() == 200
+    for index, score in [8, 1, 6] {
+      _ = rate("2026-12-0{index + 1}", json.object().put("left", score).finish())
+    }
+
+    path = "/strain?hand=left&{december_days(1, 3)}"
+    expect groups_in(owner().get(path)) == "01 no_layout, 03 sore, 02 easy"
+    expect efforts_in(owner().get(path)) == ["300.0 45.0", "150.0 0.0"]
+
+    lagged = owner().get("{path}&lag=1")
+    expect groups_in(lagged) == "01 untracked, 02 no_layout, 03 sore"
+    expect efforts_in(lagged) == ["150.0 0.0", "null null"]
+
+    expect switch_layout("desk", start_of(1), "qwerty", "?correct_history=true").status() == 200
+    expect groups_in(owner().get(path)) == "01 sore, 03 sore, 02 easy"
+    expect efforts_in(owner().get(path)) == ["7650.0 22.5", "150.0 0.0"]
+  })
+}
+
+test "one active minute before a computer's first layout is enough, but other reasons come first" {
+  with_server(() => {
+    save_part_of_qwerty("empty", _ => false)
+    desk = add_device("desk", "2026-12-01T00:01")
+    times: List<Text> = [
+      "2026-12-01T09:00", "2026-12-02T23:59", "2026-12-04T09:00", "2026-12-05T09:00",
+    ]
+    minutes = times.map(time => (copy time, copy one_key))
+    expect report(desk, "2026-12-01T00:01", "2026-12-05T23:59", minutes).status() == 200
+    for day in 1..=5 { _ = rate("2026-12-0{day}", `{"left":5}`) }
+    unsettled: Str = "01 untracked, 02 no_layout, 04 no_layout, 05 unconfirmed, 03 sore"
+    expect groups_in(strain("hand=left")) == unsettled
+
+    // A layout that places no key is still a layout.
+    _ = switch_layout("desk", "2026-12-04T09:01", "empty", "?correct_history=true")
+    expect groups_in(strain("hand=left")) == unsettled
+    _ = switch_layout("desk", "2026-12-04T09:00", "empty", "?correct_history=true")
+    expect groups_in(strain("hand=left"))
+      == "01 untracked, 02 no_layout, 05 unconfirmed, 03 sore, 04 sore"
+  })
+}
