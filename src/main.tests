@@ -1671,6 +1671,8 @@ fn expect_comparison(typings: [Typing], hand: Str, scores: Map<Int, Int>, edit r
       left_out.push("{date} unconfirmed")
     } else if day_figure(february, date - lag, "minutes.untracked") > 0 {
       left_out.push("{date} untracked")
+    } else if strain_model.lacks_layout(typings, date - lag) {
+      left_out.push("{date} no_layout")
     } else if score >= sore_from {
       sore.push(date - lag)
     } else {
@@ -1690,6 +1692,8 @@ fn expect_comparison(typings: [Typing], hand: Str, scores: Map<Int, Int>, edit r
     means =
       figures.map(figure => strain_model.mean(days.map(day => day_figure(february, day, figure))))
     expect means_in(reply, group) == means.join(" ")
+    expect reply.json_at("{group}.unplaced")
+      == strain_model.mean(days.map(day => day_figure(february, day, "totals.unplaced")))
   }
 
   for (ranking, most) in [("fingers", 10), ("devices", 2), ("shortcuts", limit), ("keys", limit)] {

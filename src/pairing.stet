@@ -16,7 +16,7 @@ pub data Question is http.Query { hand: Hand, sore_from: SoreFrom = 4, lag: Lag 
 // `date` is the rating's own.
 pub data Pair { date: Date, day: Day }
 
-pub type Reason = unconfirmed | untracked
+pub type Reason = unconfirmed | untracked | no_layout
 pub data LeftOut { date: Date, reason: Reason }
 
 pub data Groups { sore: List<Pair> = [], easy: List<Pair> = [], left_out: List<LeftOut> = [] }
@@ -33,6 +33,7 @@ pub spec fn fate_of(state: State, question: Question, date: Date, day: Day) -> F
   }
 
   if not recorded.is_all_tracked(state, day.span) { return :left_out(:untracked) }
+  if recorded.lacks_layout(state, day.span) { return :left_out(:no_layout) }
   if score >= question.sore_from { :sore } else { :easy }
 }
 
@@ -73,6 +74,9 @@ pub fn groups_of(
       and recorded.is_all_reported(state, pair.day.span)
       and recorded.is_all_tracked(state, pair.day.span)
   }
+
+  // Nor is a day on which a computer was used without a layout, whose keys count for neither hand.
+  claim every pair in result.sore + result.easy { not recorded.lacks_layout(state, pair.day.span) }
 
   var groups = Groups {}
   for done, rated in period.days {

@@ -36,6 +36,13 @@ pub spec fn is_all_tracked(state: State, span: Span) -> Bool {
   }
 }
 
+// Whether some device was active in a minute of `span` in which it had no layout.
+pub spec fn lacks_layout(state: State, span: Span) -> Bool {
+  any (name, device) in state.devices.entries(), minute in span.from..span.to {
+    was_active(state, name, minute) and schedule.layout_at(device.switches, minute) is none
+  }
+}
+
 pub spec fn has_active_minute(state: State, span: Span) -> Bool {
   any minute in span.from..span.to { mark_at(state, minute).is_active }
 }

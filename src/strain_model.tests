@@ -49,6 +49,10 @@ fn efforts(typings: [Typing], hand: Str, ranking: Str, days: [Int]) -> List<(Tex
   found
 }
 
+pub fn lacks_layout(typings: [Typing], day: Int) -> Bool {
+  typings.any(it => it.day == day and it.keyboard is none)
+}
+
 fn tenths(total: Int, days: Int) -> Int { (20 * total + days) / (2 * days) }
 
 fn shown(tenths: Int) -> Text {
