@@ -27,7 +27,8 @@
    which.
 9. A period is confirmed exactly when it's over and no computer owes any of it.
 10. Each of a hand's ratings in a period is in exactly one of `sore`, `easy` and `left_out`, and only
-    confirmed, fully tracked days are compared.
+    confirmed, fully tracked days are compared. A day on which I used a computer without a layout is
+    never compared.
 11. Nothing that a coach or a computer is sent depends on my ratings.
 12. Rating a day changes no recorded minute, total or break.
 13. A day's `usual_effort` and `percent_of_usual` are the same whichever period I ask for.
@@ -63,7 +64,8 @@
 - A count of 0 is no activity. Two spellings of one shortcut in a minute are added together.
 - A device can't be retired before its last reported minute, and its name is never used again. A
   retired device can be given a new token, to send what it still owes. Retiring it again revokes that.
-- Before a device has its first layout, all of its keys are unplaced.
+- Before a device has its first layout, all of its keys are unplaced. A layout that places no key still
+  counts as a layout, so its days are compared.
 - Weights, the time zone and a break's length apply to all of history, so that days can be compared.
 - A stretch is shown whole, with all of its effort, in each day or period that it touches. A break is
   judged whole too, but each day lists only its own part, which may be shorter than a break.

@@ -125,8 +125,10 @@ With those days' typing reported, apart from the end of the 6th, the reply might
 
     {"from": "2026-12-01", "to": "2026-12-06",
      "left_out": [{"date": "2026-12-06", "reason": "unconfirmed"}],
-     "sore": {"dates": ["2026-12-03"], "effort": 649.0, "active_minutes": 2.0, "breaks": 2.0, "longest_stretch": 4.0},
-     "easy": {"dates": ["2026-12-02"], "effort": 150.0, "active_minutes": 1.0, "breaks": 2.0, "longest_stretch": 1.0},
+     "sore": {"dates": ["2026-12-03"], "effort": 649.0, "unplaced": 0.0,
+              "active_minutes": 2.0, "breaks": 2.0, "longest_stretch": 4.0},
+     "easy": {"dates": ["2026-12-02"], "effort": 150.0, "unplaced": 0.0,
+              "active_minutes": 1.0, "breaks": 2.0, "longest_stretch": 1.0},
      "fingers": [{"name": "left_pinky", "sore": 424.0, "easy": 0.0, "difference": 424.0},
                  {"name": "left_middle", "sore": 225.0, "easy": 150.0, "difference": 75.0}],
      "devices": [{"name": "desk", "sore": 649.0, "easy": 150.0, "difference": 499.0}],
@@ -138,13 +140,14 @@ common, and a few days can differ by chance.
 
 **Groups.** `hand` is `left` or `right`. Each of its ratings in the period is paired with the day
 that's `lag` days earlier (0 to 7, default 0), as pain often comes later. The rating is left out if
-that day is `unconfirmed`, or else if any of its minutes is `untracked`. The rest are sore if they're
-at least `sore_from` (1 to 10, default 4), and otherwise easy. The reply has the ratings' own dates.
+that day is `unconfirmed`, or else if any of its minutes is `untracked`, or else for `no_layout` if a
+computer was active that day in a minute when it had no layout. The rest are sore if they're at least
+`sore_from` (1 to 10, default 4), and otherwise easy. The reply has the ratings' own dates.
 
 **Means.** A group's figures are means over its paired days of what `/days` shows: that hand's
-effort, the active minutes, the number of breaks, and the longest stretch's minutes (0 if there's
-none). Every mean is rounded to one decimal place, halves up. An empty group's are `null`, and then
-nothing is ranked.
+effort, the `unplaced` effort, the active minutes, the number of breaks, and the longest stretch's
+minutes (0 if there's none). Every mean is rounded to one decimal place, halves up. An empty group's
+are `null`, and then nothing is ranked.
 
 **Rankings.** A line has the mean effort that its name put on that hand in each group, and is listed
 if it put any. So a two-handed shortcut or capital is split, each modifier taking its extras with it,

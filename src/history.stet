@@ -71,6 +71,17 @@ fn active_minutes(state: State, name: Str, window: Span) -> List<Int> {
   keys.map(((_, minute)) => minute)
 }
 
+// Whether some device was active in `span` before it had a layout.
+pub fn lacks_layout(state: State, span: Span) -> Bool {
+  claim result == recorded.lacks_layout(state, span)
+
+  state.devices.all().to_list().any(((name, device)) => {
+    first = device.switches.min_by(switch => switch.from)?.from else span.to
+    early = Span { from: span.from, to: min(first, span.to) }
+    early.from < early.to and not active_minutes(state, name, early).is_empty()
+  })
+}
+
 // Whether the period is over, and every device has reported all that it owes of it.
 pub fn is_confirmed(state: State, period: Period) -> Bool {
   claim if result {

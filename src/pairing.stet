@@ -92,7 +92,7 @@ pub fn groups_of(
 
     score = state.ratings.get(rated.date)?.score_of(question.hand) else continue
     pair = Pair { date: rated.date, day: earlier.days[done] }
-    if reason_to_leave_out(pair.day, survey) is some(reason) {
+    if reason_to_leave_out(state, pair.day, survey) is some(reason) {
       groups.left_out.push(LeftOut { date: pair.date, reason })
     } else if score >= question.sore_from {
       groups.sore.push(pair)
@@ -104,15 +104,16 @@ pub fn groups_of(
   groups
 }
 
-fn reason_to_leave_out(day: Day, survey: Survey) -> Reason? {
-  claim every state: State {
-    if survey.marks == recorded.marks_in(state, survey.window) {
-      is_confirmed = day.is_over and recorded.is_all_reported(state, day.span)
-      (result is some(:unconfirmed)) == not is_confirmed
-        and (result is none) == (is_confirmed and recorded.is_all_tracked(state, day.span))
-    }
-  }
+fn reason_to_leave_out(state: State, day: Day, survey: Survey) -> Reason? {
+  proved require survey.marks == recorded.marks_in(state, survey.window)
+  spec is_confirmed = day.is_over and recorded.is_all_reported(state, day.span)
+  spec is_tracked = recorded.is_all_tracked(state, day.span)
+  claim (result is some(:unconfirmed)) == not is_confirmed
+  claim (result is some(:untracked)) == (is_confirmed and not is_tracked)
+  claim (result is none)
+    == (is_confirmed and is_tracked and not recorded.lacks_layout(state, day.span))
 
   if not survey.is_day_confirmed(day) { return :unconfirmed }
-  if survey.minute_totals(day.span).untracked > 0 { :untracked } else { none }
+  if survey.minute_totals(day.span).untracked > 0 { return :untracked }
+  if history.lacks_layout(state, day.span) { :no_layout } else { none }
 }

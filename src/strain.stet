@@ -23,6 +23,7 @@ pub fn add_routes(edit router: http.Router<Text>) { router.read("GET /strain", s
 data GroupReply {
   dates: List<Date>,
   effort: Mean?,
+  unplaced: Mean?,
   active_minutes: Mean?,
   breaks: Mean?,
   longest_stretch: Mean?,
@@ -97,7 +98,9 @@ fn strain_reply(
   groups = pairing.groups_of(state, question, period, earlier, survey)
   prove every date: Date {
     groups.left_out.count(it => it.date == date)
-      == groups.times(date, :left_out(:unconfirmed)) + groups.times(date, :left_out(:untracked))
+      == groups.times(date, :left_out(:unconfirmed))
+        + groups.times(date, :left_out(:untracked))
+        + groups.times(date, :left_out(:no_layout))
   }
 
   prove every date: Date {
@@ -106,6 +109,7 @@ fn strain_reply(
         + groups.times(date, :easy)
         + groups.times(date, :left_out(:unconfirmed))
         + groups.times(date, :left_out(:untracked))
+        + groups.times(date, :left_out(:no_layout))
       == if is_rated and period.from <= date <= period.to { 1 } else { 0 }
   }
 
@@ -184,6 +188,7 @@ fn group_reply(pairs: [Pair], load: Load, hand: Hand, survey: Survey) -> GroupRe
   GroupReply {
     dates: pairs.map(pair => pair.date),
     effort: mean_of(load.effort_of(hand), days.size),
+    unplaced: mean_of(load.effort_of(none), days.size),
     active_minutes: mean_of(days.sum(day => survey.minute_totals(day).active), days.size),
     breaks: mean_of(days.sum(day => survey.breaks_in(day).size), days.size),
     longest_stretch: mean_of(
