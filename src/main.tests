@@ -2238,3 +2238,47 @@ test "one active minute before a computer's first layout is enough, but other re
       == "01 untracked, 02 no_layout, 05 unconfirmed, 03 sore, 04 sore"
   })
 }
+
+// Each day's `usual_confirmed`, as T or F.
+fn usual_marks(client: TestClient, dates: Str) -> Text {
+  reply = client.get("/days?{dates}")
+  List
+    .filled_by(
+      reply.int_at("days.size"),
+      index => match reply.json_at("days.{index}.usual_confirmed") {
+        "true" => "T"
+        "false" => "F"
+        else => "?"
+      },
+    )
+    .join("")
+}
+
+fn expect_usual_marks(coach: TestClient, marks: Str) {
+  for client in [owner(), copy coach] {
+    expect usual_marks(client, december_days(1, 11)) == marks
+    expect List.filled_by(11, it => usual_marks(client, december_days(it + 1, it + 1))).join("")
+      == marks
+  }
+}
+
+test "a usual effort is marked until all seven of its days are confirmed" {
+  with_server(() => {
+    save_layouts()
+    (desk, coach) = (add_qwerty_device("desk", start_of(1)), add_coach("kim"))
+    ten: Str = "2026-12-01T10:00"
+    expect report(desk, start_of(1), ten, [("2026-12-01T09:00", `{"j":1}`)]).status() == 200
+    expect report(desk, start_of(2), start_of(10), [("2026-12-02T09:00", `{"j":100}`)]).status()
+      == 200
+    expect_usual_marks(coach, "TFFFFFFFTTF")
+    expect figures_on(owner(), [2]) == ["10.0 10000"]
+
+    expect report(desk, ten, start_of(2), [("2026-12-01T11:00", `{"j":99}`)]).status() == 200
+    expect_usual_marks(coach, "TTTTTTTTTTF")
+    expect figures_on(owner(), [2]) == ["1000.0 100"]
+
+    // Today isn't over, though nothing is owed.
+    expect report(desk, start_of(10), "09:00").status() == 200
+    expect usual_marks(coach, "from=2027-03-01&to=2027-03-02") == "TF"
+  })
+}
