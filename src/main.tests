@@ -824,6 +824,8 @@ fn expect_agreement(diary: Model, coach: TestClient) {
     expect day.json_at("days.0.confirmed") == "{is_confirmed}"
     expect confirmations("from={date}&to={date}").all(it => it == "{is_confirmed}")
 
+    expect day.json_at("days.0.usual_confirmed") == "{diary.is_confirmed(0, from)}"
+
     var hidden = List<Str>()
     if not is_confirmed { hidden.push("totals") }
     if not diary.is_confirmed(0, from) and minutes_in(0, from).any(it => diary.is_active(it)) {
@@ -1862,6 +1864,11 @@ fn figures_by_hand(february: Reply, day: Int) -> Text {
   "{strain_model.mean(efforts)} {(halves + 1) / 2}"
 }
 
+fn usual_mark_by_hand(february: Reply, day: Int) -> Text {
+  week = List.filled_by(7, it => day - 1 - it)
+  if week.all(it => february.json_at("days.{it - 1}.confirmed") == "true") { "T" } else { "F" }
+}
+
 test "the figures are those that /days gives by hand, whichever period is asked for" {
   set_time_limit(5m)
   var rng = random.new(each(0..8))
@@ -1872,10 +1879,12 @@ test "the figures are those that /days gives by hand, whichever period is asked 
     for client in [owner(), add_coach("kim")] {
       february = client.get("/days?from=2027-02-01&to=2027-02-28")
       by_hand = List.filled_by(21, it => figures_by_hand(february, 8 + it))
+      marks = List.filled_by(21, it => usual_mark_by_hand(february, 8 + it)).join("")
       for from in 8..=28 {
         to = from + rng.below(29 - from)
-        expect figures(client, "from=2027-02-{from.zero_pad(2)}&to=2027-02-{to.zero_pad(2)}")
-          == by_hand[from - 8..to - 7]
+        dates = "from=2027-02-{from.zero_pad(2)}&to=2027-02-{to.zero_pad(2)}"
+        expect figures(client, dates) == by_hand[from - 8..to - 7]
+        expect usual_marks(client, dates) == marks[from - 8..to - 7]
       }
     }
   })
