@@ -2,10 +2,7 @@
 
 ## Open questions about the spec
 
-- Should a coach get a stand-in while a day's `usual_effort` is hidden? The ticket asks for both
-  figures "for both of us", today included, but they'd give away the effort of a day that isn't
-  confirmed, against rule 6. So a coach gets `null` for just the figures that depend on such an
-  effort. A mean of the confirmed days alone would be safe too, but would differ from mine.
+None.
 
 ## Rules that must always hold
 
@@ -31,7 +28,8 @@
     never compared.
 11. Nothing that a coach or a computer is sent depends on my ratings.
 12. Rating a day changes no recorded minute, total or break.
-13. A day's `usual_effort` and `percent_of_usual` are the same whichever period I ask for.
+13. A day's `usual_effort`, `percent_of_usual` and `usual_confirmed` are the same whichever period I
+    ask for.
 14. My `usual_effort` and `percent_of_usual` are just what I'd get by hand from the totals in my own
     `/days`.
 15. A replay never treats a key as unplaced if it had a finger when I pressed it.
@@ -56,6 +54,7 @@
   effort so far can only be 0.
 - A day whose presses all weigh 0 still has an active minute, so it counts toward the usual effort.
 - A date that the time zone skipped is one of the seven before a day, and has no active minute.
+  It's confirmed once it has passed.
 - A device that was off has to report that time as idle when it's back, or it stays unconfirmed.
 - Only minutes that have ended by the server's clock can be reported or shown.
 - A report may overlap earlier ones if it agrees with them. If it doesn't, all of it is refused.

@@ -108,11 +108,13 @@ So after a week whose only typing was days of 200, 225, 300 and 100, a day of 50
 
 The seven days are those of your time zone. They may lie before `from`, and don't count toward the
 limit of 366 days. Today and later dates go by what has been reported so far, and both figures follow
-later reports, corrections and weights.
+later reports, corrections and weights. So each day also has `usual_confirmed`, which is true exactly
+when all seven days before it are confirmed, active or not. Until then, the mean may be incomplete.
 
 **A coach** gets the same figures, unless they'd give away the effort of a day that has an active
 minute and isn't confirmed. Such a day's own `percent_of_usual` is `null` for a coach, and so are
-both figures of the seven days after it, until it's confirmed.
+both figures of the seven days after it, until it's confirmed. There's no stand-in for them, so that
+you and a coach never see different numbers for one day. `usual_confirmed` is always the same for both.
 
 ## Comparing sore days with easy ones
 

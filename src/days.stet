@@ -30,6 +30,7 @@ data DayReply {
   totals: Totals?,
   usual_effort: Mean?,
   percent_of_usual: json.Number?,
+  usual_confirmed: Bool,
   minutes: MinuteTotals,
   longest_stretch: LongestStretch?,
   breaks: List<Interval>,
@@ -59,6 +60,10 @@ spec fn is_usual_of(usual: Usual, state: State, week: [Day]) -> Bool {
     and usual.total == week.sum(day => recorded.charge(state, day.span, :whole, :effort))
 }
 
+spec fn are_confirmed(days: [Day], state: State) -> Bool {
+  every day in days { day.is_over and recorded.is_all_reported(state, day.span) }
+}
+
 // Whether the day's two figures are those of its own totals beside `usual`.
 spec fn DayReply.has_figures_of(self, usual: Usual) -> Bool {
   usual.total >= 0
@@ -84,6 +89,15 @@ pub fn days_reply(state: State, viewer: Viewer, dates: Dates, now: Moment) -> Da
       if is_week_before(week, day.date, state.settings.zone(), now)
           and is_usual_of(usual, state, week) {
         day.has_figures_of(usual)
+      }
+    }
+  }
+
+  // For either viewer, the usual effort is confirmed exactly when each of its days is.
+  claim if succeeds {
+    every day in result.days, week: [Day] {
+      if is_week_before(week, day.date, state.settings.zone(), now) {
+        day.usual_confirmed == are_confirmed(week, state)
       }
     }
   }
@@ -156,6 +170,12 @@ fn reply_from(
     }
   }
 
+  claim every first in 0..result.days.size, state: State {
+    if survey.marks == recorded.marks_in(state, survey.window) {
+      result.days[first].usual_confirmed == are_confirmed(days[first..first + days_back], state)
+    }
+  }
+
   efforts = List.filled_by(days.size, at => effort_of(days[at], totals[at], survey))
   prove every first in 0..days.size - days_back, state: State, usual: Usual {
     if shows_all(state, days, totals, survey)
@@ -170,12 +190,21 @@ fn reply_from(
     }
   }
 
+  confirmed = days.map(day => survey.is_day_confirmed(day))
   DaysReply {
     time_zone: settings.time_zone,
     min_break_minutes: settings.min_break_minutes,
     days: List.filled_by(days.size - days_back, first => {
       at = first + days_back
-      reply_for(days[at], totals[at], usual_of(efforts[first..at]), soreness[at], survey)
+      usual_confirmed = not confirmed[first..at].has(false)
+      reply_for(
+        days[at],
+        totals[at],
+        usual_of(efforts[first..at]),
+        usual_confirmed,
+        soreness[at],
+        survey,
+      )
     }),
   }
 }
@@ -206,10 +235,11 @@ fn reply_for(
   day: Day,
   totals: Totals?,
   usual: Usual?,
+  usual_confirmed: Bool,
   soreness: Rating?,
   survey: Survey,
 ) -> DayReply {
-  claim result.date == day.date
+  claim result.date == day.date and result.usual_confirmed == usual_confirmed
   claim every state: State {
     if survey.marks == recorded.marks_in(state, survey.window)
         and totals is some(shown)
@@ -225,6 +255,7 @@ fn reply_for(
     totals,
     usual_effort: usual?.mean(),
     percent_of_usual: usual?.percent(effort_of(day, totals, survey)).map(it => as_number(it)),
+    usual_confirmed,
     minutes: survey.minute_totals(day.span),
     longest_stretch: survey.longest_stretch(day.span).map(longest => LongestStretch {
       from: Stamp(longest.from),

@@ -554,7 +554,7 @@ test "a coach sees daily totals and rest patterns until their token is revoked" 
     expect coach.get("/days?{today}").body
       == [
         `{"time_zone":"UTC","min_break_minutes":5,"days":[{"date":"2027-03-01","confirmed":false,`,
-        `"totals":null,"usual_effort":null,"percent_of_usual":null,`,
+        `"totals":null,"usual_effort":null,"percent_of_usual":null,"usual_confirmed":true,`,
         `"minutes":{"active":3,"rest":57,"unconfirmed":0,"untracked":480,"active_unconfirmed":0},`,
         `"longest_stretch":{"from":"2027-03-01T08:29:00Z","to":"2027-03-01T08:31:00Z","minutes":2,`,
         `"confirmed":true},"breaks":[`,
