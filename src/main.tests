@@ -2291,3 +2291,31 @@ test "a usual effort is marked until all seven of its days are confirmed" {
     expect usual_marks(coach, "from=2027-03-01&to=2027-03-02") == "TF"
   })
 }
+
+// A ranking's `confirmed` and `ranking_confirmed`.
+fn ranking_marks(reply: Reply) -> Text {
+  "{reply.json_at("confirmed")} {reply.json_at("ranking_confirmed")}"
+}
+
+test "a ranking of stretches isn't confirmed while one that it cuts may run past midnight" {
+  with_server(() => {
+    save_layouts()
+    desk = add_qwerty_device("desk", start_of(1))
+    sent = report(desk, start_of(1), start_of(2), [
+      ("2026-12-01T09:00", `{"j":100}`),
+      ("2026-12-01T23:59", `{"j":1}`),
+    ])
+
+    expect sent.status() == 200
+    path = "/stretches?{december_days(1, 1)}&limit=1"
+    early = owner().get(path)
+    expect spans_at(early, "stretches") == [(at("2026-12-01T09:00"), at("2026-12-01T09:01"))]
+    expect ranking_marks(early) == "true false"
+
+    expect report(desk, start_of(2), start_of(3), [(start_of(2), `{"j":500}`)]).status() == 200
+    whole = owner().get(path)
+    expect spans_at(whole, "stretches") == [(at("2026-12-01T23:59"), at("2026-12-02T00:01"))]
+    expect whole.int_at("stretches.0.totals.effort") == 5010 and ranking_marks(whole) == "true true"
+    expect ranking_marks(owner().get("/stretches?{december_days(3, 3)}&limit=1")) == "false false"
+  })
+}
