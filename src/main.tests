@@ -823,6 +823,8 @@ fn expect_agreement(diary: Model, coach: TestClient) {
     is_confirmed = diary.is_confirmed(from, to)
     expect day.json_at("days.0.confirmed") == "{is_confirmed}"
     expect confirmations("from={date}&to={date}").all(it => it == "{is_confirmed}")
+    expect owner().get("/stretches?from={date}&to={date}&limit=1").json_at("ranking_confirmed")
+      == "{diary.is_ranking_confirmed(from, to)}"
 
     expect day.json_at("days.0.usual_confirmed") == "{diary.is_confirmed(0, from)}"
 
@@ -844,9 +846,7 @@ fn expect_agreement(diary: Model, coach: TestClient) {
   stretches = owner().get("/stretches")
   expect spans_at(stretches, "stretches") == as_times(hardest)
   for index, (from, to) in hardest {
-    is_awaited =
-      minutes_in(from - diary.min_break, to + diary.min_break).any(it => diary.is_awaited(it))
-    expect stretches.json_at("stretches.{index}.confirmed") == "{not is_awaited}"
+    expect stretches.json_at("stretches.{index}.confirmed") == "{not diary.may_change(from, to)}"
   }
 
   expect owner().get("/replay?layout=colemak").int_at("proposed.totals.effort")
@@ -2317,5 +2317,49 @@ test "a ranking of stretches isn't confirmed while one that it cuts may run past
     expect spans_at(whole, "stretches") == [(at("2026-12-01T23:59"), at("2026-12-02T00:01"))]
     expect whole.int_at("stretches.0.totals.effort") == 5010 and ranking_marks(whole) == "true true"
     expect ranking_marks(owner().get("/stretches?{december_days(3, 3)}&limit=1")) == "false false"
+  })
+}
+
+// Two computers report the 2nd, and then the minutes on both sides of it, in any order.
+test "no later report changes a confirmed ranking of stretches" {
+  set_time_limit(5m)
+  var rng = random.new(each(0..12))
+  with_server(() => {
+    _ = owner()
+      .patch("/settings", json.object().put("min_break_minutes", 1 + rng.below(3)).finish())
+    clients = Computer.all.map(it => add_device(it.name, "2026-12-01T23:52"))
+    var edges = List<(Text, Text)>()
+    for step in 0..8 {
+      edges.push(
+        (
+          "2026-12-01T23:{52 + step}",
+          if step < 7 { "2026-12-01T23:{53 + step}" } else { start_of(2) },
+        )
+      )
+      edges.push(("2026-12-03T00:0{step}", "2026-12-03T00:0{step + 1}"))
+    }
+
+    var owed = List<(Int, Text, Text)>()
+    for computer, client in clients {
+      times: List<Text> = ["2026-12-02T00:0{rng.below(3)}", "2026-12-02T23:5{7 + rng.below(3)}"]
+      minutes = times.map(time => (copy time, copy one_key)) + [("2026-12-02T12:00", `{"a":3}`)]
+      expect report(client, start_of(2), start_of(3), minutes).status() == 200
+      owed.append(edges.map(((from, to)) => (computer, copy from, copy to)))
+    }
+
+    rng.shuffle(edit owed)
+    var settled: Text? = none
+    for (computer, from, to) in owed {
+      // The outermost minutes are idle, so that every stretch is confirmed in the end.
+      is_near = from[11..] >= "23:55" or from[11..] < "00:05"
+      counts = json.object().put("a", if is_near and rng.below(4) == 0 { 9 } else { 0 }).finish()
+      expect report(clients[computer], from, to, [(copy from, counts)]).status() == 200
+
+      reply = owner().get("/stretches?{december_days(2, 2)}&limit=1")
+      if settled is some(body) { expect reply.body == body }
+      if ranking_marks(reply) == "true true" { settled = reply.body }
+    }
+
+    expect settled is not none
   })
 }

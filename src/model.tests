@@ -55,6 +55,17 @@ pub fn Model.is_in_stretch(self, minute: Int) -> Bool {
   )
 }
 
+// Whether a minute of the stretch, or one within a break's length of it, is awaited.
+pub fn Model.may_change(self, from: Int, to: Int) -> Bool {
+  minutes_in(from - @min_break, to + @min_break).any(it => @is_awaited(it))
+}
+
+pub fn Model.is_ranking_confirmed(self, from: Int, to: Int) -> Bool {
+  @is_confirmed(from, to)
+    and not runs_where(0, world_size, it => @is_in_stretch(it))
+      .any(run => run.0 < to and from < run.1 and @may_change(run.0, run.1))
+}
+
 // With the default weights. `proposed` takes the place of every recorded layout.
 pub fn Model.effort(self, minute: Int, proposed: Keyboard? = none) -> Int {
   Computer.all.sum(computer => {
