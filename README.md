@@ -87,6 +87,9 @@ service. An active minute that still awaits another device is also counted in `a
 A break is at least `min_break_minutes` of rest in a row, and a stretch is activity with no pause
 that long. A day, a period or a stretch is `confirmed` once it's over and fully reported. A
 confirmed day may still gain a break at midnight, once the other side of that rest is reported.
+Likewise, a stretch that runs past midnight may still overtake the others. So `/stretches` also has
+`ranking_confirmed`, which is true exactly when the period is confirmed and so is every stretch that
+touches it, even one that `limit` cuts.
 
 **Replays.** A replay gets 409 `missing_keys` if the proposed layout lacks a key that was pressed in
 the period, on a computer being changed, and that had a finger then. Modifiers and mouse buttons are

@@ -46,11 +46,12 @@ data StretchReply {
 }
 
 // `count` is how many stretches there are, including those beyond the limit. Until the period is
-// `confirmed`, some may be missing.
+// `confirmed`, some may be missing. Until `ranking_confirmed`, one may still grow past its ends.
 data StretchesReply is Json {
   from: Date,
   to: Date,
   confirmed: Bool,
+  ranking_confirmed: Bool,
   count: Int,
   stretches: List<StretchReply>,
 }
@@ -66,10 +67,12 @@ fn show_stretches(_: Owner, request: Request, dates: Dates, top: Top) -> Stretch
     hardest = List
       .filled_by(efforts.size, at => (efforts[at], survey.stretches[at]))
       .sorted_by(((total, _)) => -total)
+    confirmed = history.is_confirmed(state, period)
     StretchesReply {
       from: period.from,
       to: period.to,
-      confirmed: history.is_confirmed(state, period),
+      confirmed,
+      ranking_confirmed: confirmed and survey.stretches.all(it => survey.is_confirmed(it)),
       count: hardest.size,
       stretches: hardest.first_items(top.limit).map(((_, stretch)) => {
         stretch_reply(stretch, history.load_in(state, stretch), survey)
