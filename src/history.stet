@@ -4,8 +4,9 @@ import ./calendar { Day, Period }
 import ./effort { Load }
 import ./pricing { Figure, Part }
 import ./recorded
+import ./schedule
 import ./spans { Span }
-import ./state { BreakMinutes, State }
+import ./state { BreakMinutes, Device, State }
 import ./usage { device_usages, usages_in }
 import ./timeline { Mark, Source }
 
@@ -65,6 +66,8 @@ fn active_minutes(state: State, name: Str, window: Span) -> List<Int> {
     result.has(minute) == recorded.was_active(state, name, minute)
   }
 
+  claim every minute in result { window.has(minute) }
+
   keys = state.counts.all().from((name, window.from)).before((name, window.to)).keys()
   prove every key in keys { key.0 == name and state.counts.row(key) is not none }
   prove every key in keys { recorded.was_active(state, name, key.1) }
@@ -75,11 +78,21 @@ fn active_minutes(state: State, name: Str, window: Span) -> List<Int> {
 pub fn lacks_layout(state: State, span: Span) -> Bool {
   claim result == recorded.lacks_layout(state, span)
 
-  state.devices.all().to_list().any(((name, device)) => {
-    first = device.switches.min_by(switch => switch.from)?.from else span.to
-    early = Span { from: span.from, to: min(first, span.to) }
-    early.from < early.to and not active_minutes(state, name, early).is_empty()
-  })
+  state.devices.all()
+    .to_list()
+    .any(((name, device)) => device_lacks_layout(state, name, device, span))
+}
+
+fn device_lacks_layout(state: State, name: Str, device: Device, span: Span) -> Bool {
+  claim result == recorded.device_lacks_layout(state, name, device, span)
+
+  first = device.switches.min_by(switch => switch.from)?.from else span.to
+  early = Span { from: span.from, to: min(first, span.to) }
+  prove every minute in span.from..span.to {
+    (schedule.layout_at(device.switches, minute) is none) == early.has(minute)
+  }
+
+  early.from < early.to and not active_minutes(state, name, early).is_empty()
 }
 
 // Whether the period is over, and every device has reported all that it owes of it.

@@ -38,7 +38,11 @@ pub spec fn is_all_tracked(state: State, span: Span) -> Bool {
 
 // Whether some device was active in a minute of `span` in which it had no layout.
 pub spec fn lacks_layout(state: State, span: Span) -> Bool {
-  any (name, device) in state.devices.entries(), minute in span.from..span.to {
+  state.devices.entries().any(it => device_lacks_layout(state, it.0, it.1, span))
+}
+
+pub spec fn device_lacks_layout(state: State, name: Text, device: Device, span: Span) -> Bool {
+  any minute in span.from..span.to {
     was_active(state, name, minute) and schedule.layout_at(device.switches, minute) is none
   }
 }
