@@ -128,6 +128,16 @@ pub spec fn Usage.charge(self, part: Part, figure: Figure, weights: Weights) -> 
     .sum(it => it.value * pricing.charge(part, figure, @device, it.key, @layout, weights))
 }
 
+// Whether `key` went down in one of its strokes, and its layout places that key.
+pub spec fn Usage.had_finger(self, key: Text) -> Bool {
+  @layout.keys.has(key) and any stroke: Stroke { @counts.has(stroke) and stroke.presses(key) }
+}
+
+// The same for any of `usages`, or for just those of a `chosen` device.
+pub spec fn had_finger(usages: [Usage], chosen: Text?, key: Text) -> Bool {
+  usages.any(usage => (chosen is none or chosen == usage.device) and usage.had_finger(key))
+}
+
 pub fn Load.new() -> Load {
   claim every part: Part, figure: Figure { result.shows(part, figure) == 0 }
 

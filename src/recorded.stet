@@ -63,14 +63,32 @@ pub spec fn was_active(state: State, name: Text, minute: Int) -> Bool {
   Int.min_value() <= minute <= Int.max_value() and state.counts.row((name, minute)) is not none
 }
 
-// Whether `key` went down on the device in a minute of `span`, and its layout then placed that key.
-pub spec fn had_finger(state: State, name: Text, device: Device, span: Span, key: Text) -> Bool {
-  any minute in span.from..span.to {
-    was_active(state, name, minute)
-      and state.counts.row((name, minute)) is some(counts)
-      and counts.any(it => it.0.presses(key))
+// Whether `key` went down in a minute of `span`, on a device whose layout then placed it. With a
+// `chosen` device, the others don't count.
+pub spec fn had_finger(state: State, chosen: Text?, span: Span, key: Text) -> Bool {
+  state.devices.entries().any(
+    it => (chosen is none or chosen == it.0) and device_had_finger(state, it.0, it.1, span, key)
+  )
+}
+
+pub spec fn device_had_finger(
+  state: State,
+  name: Text,
+  device: Device,
+  span: Span,
+  key: Text,
+) -> Bool {
+  any minute in span.from..span.to, stroke: Stroke {
+    was_counted(state, name, minute, stroke)
+      and stroke.presses(key)
       and layout_named(state, schedule.layout_at(device.switches, minute)).keys.has(key)
   }
+}
+
+pub spec fn was_counted(state: State, name: Text, minute: Int, stroke: Stroke) -> Bool {
+  was_active(state, name, minute)
+    and state.counts.row((name, minute)) is some(counts)
+    and counts.any(it => it.0 == stroke)
 }
 
 // Whether `totals` are those of all that was counted in `span`.

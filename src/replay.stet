@@ -12,6 +12,7 @@ import ./history
 import ./layouts { Layout }
 import ./recorded
 import ./state { database, Name, State }
+import ./strokes { Stroke }
 import ./usage { usages_in }
 
 pub fn add_routes(edit router: http.Router<Text>) {
@@ -69,12 +70,10 @@ fn show_replay(_: Owner, request: Request, proposal: Proposal, dates: Dates, top
   http.json_of(200, reply)
 }
 
-// Whether `key` had a finger when it was pressed on one of `days`, on a device that's being
+// Whether `layout` lacks a key that had a finger on one of `days`, on a device that's being
 // changed.
-spec fn is_needed(key: Text, state: State, days: [Day], device: Text?) -> Bool {
-  any day in days, (name, found) in state.devices.entries() {
-    (device is none or device == name) and recorded.had_finger(state, name, found, day.span, key)
-  }
+spec fn is_missing(key: Text, state: State, days: [Day], layout: Layout, device: Text?) -> Bool {
+  not layout.keys.has(key) and days.any(day => recorded.had_finger(state, device, day.span, key))
 }
 
 fn replay_reply(
@@ -84,16 +83,20 @@ fn replay_reply(
   device: Text?,
   limit: Size,
 ) -> ReplayReply {
-  // No key that had a finger is priced as unplaced.
-  claim if succeeds {
+  // No key that had a finger is priced as unplaced, and nothing else is refused.
+  claim succeeds == every key: Text { not is_missing(key, state, period.days, layout, device) }
+  claim if fails MissingKeys { keys } {
     every key: Text {
-      if is_needed(key, state, period.days, device) { layout.keys.has(key) }
+      keys.has(key) == is_missing(key, state, period.days, layout, device)
     }
   }
 
-  var actual = Load(), proposed = Load(), days = List<DayReply>()
-  var missing = Set<Text>()
-  for day in period.days {
+  var actual = Load(), proposed = Load(), days = List<DayReply>(), missing = Set<Text>()
+  for done, day in period.days {
+    invariant every key: Text {
+      missing.has(key) == is_missing(key, state, period.days[..done], layout, device)
+    }
+
     usages = usages_in(state, day.span)
     missing.add_all(keys_lost(usages, layout, device))
     days.push(DayReply {
@@ -117,14 +120,38 @@ fn replay_reply(
 
 // The keys that had a finger when they were pressed, and would have none under `layout`.
 fn keys_lost(usages: [Usage], layout: Layout, device: Text?) -> Set<Text> {
+  claim every key: Text {
+    result.has(key) == (not layout.keys.has(key) and effort.had_finger(usages, device, key))
+  }
+
   var lost = Set<Text>()
-  for usage in usages {
-    if device is not none and device != usage.device { continue }
-    for stroke, _ in usage.counts {
-      for key in stroke.held_keys() + [stroke.key] {
-        if usage.layout.keys.has(key) and not layout.keys.has(key) { lost.add(key) }
-      }
+  for done, usage in usages {
+    invariant every key: Text {
+      lost.has(key) == (not layout.keys.has(key) and effort.had_finger(usages[..done], device, key))
     }
+
+    if device is none or device == usage.device { lost.add_all(keys_lost_from(usage, layout)) }
+  }
+
+  lost
+}
+
+fn keys_lost_from(usage: Usage, layout: Layout) -> Set<Text> {
+  claim every key: Text {
+    result.has(key) == (usage.had_finger(key) and not layout.keys.has(key))
+  }
+
+  var lost = Set<Text>()
+  for stroke, _ in usage.counts {
+    invariant every key: Text {
+      lost.has(key)
+        == (usage.layout.keys.has(key) and not layout.keys.has(key) and any done: Stroke {
+          usage.counts.has(done) and not _rest.has(done) and done.presses(key)
+        })
+    }
+
+    pressed = stroke.held_keys() + [stroke.key]
+    lost.extend(pressed.filter(key => usage.layout.keys.has(key) and not layout.keys.has(key)))
   }
 
   lost

@@ -1,6 +1,10 @@
 // What the counts that have been added up so far come to, and how that grows with each minute.
 part of usage
 
+spec fn is_counted(by_layout: ByLayout, layout: Text?, stroke: Stroke) -> Bool {
+  by_layout.get(layout) is some(totals) and totals.has(stroke)
+}
+
 spec fn charge_of(
   groups: [MapEntry<Text?, Map<Stroke, Int>>],
   state: State,
