@@ -88,6 +88,8 @@ fn device_lacks_layout(state: State, name: Str, device: Device, span: Span) -> B
 
   first = device.switches.min_by(switch => switch.from)?.from else span.to
   early = Span { from: span.from, to: min(first, span.to) }
+
+  // A device has a layout from its first switch on.
   prove every minute in span.from..span.to {
     (schedule.layout_at(device.switches, minute) is none) == early.has(minute)
   }
