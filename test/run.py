@@ -34,11 +34,20 @@ def check_the_year():
 
     figures = [(day["usual_effort"], day["percent_of_usual"]) for day in days]
     assert figures == [(None, None)] + [(9 * per_stretch, 100)] * 365
+    assert all(day["usual_confirmed"] for day in days)
     assert get("/days?from=2024-12-31&to=2024-12-31")["days"] == days[-1:]
 
     assert get(f"/load?{YEAR}&limit=1000")["load"]["totals"]["effort"] == 366 * 9 * per_stretch
-    assert get(f"/stretches?{YEAR}&limit=1000")["count"] == 366 * 9
+    stretches = get(f"/stretches?{YEAR}&limit=1000")
+    assert stretches["count"] == 366 * 9 and stretches["ranking_confirmed"]
     assert get(f"/replay?{YEAR}&layout=far")["change"] == 366 * 9 * 55 * (26 * 4 + 14 * 2) * 10
+
+    call("PUT", "/layouts/empty", {"keys": {}})
+    try:
+        get(f"/replay?{YEAR}&layout=empty")
+        raise SystemExit("a layout with no keys was replayed")
+    except AssertionError as refusal:
+        assert ": 409 " in str(refusal) and ", l, left_ctrl, m, n, o, p, q, r, s, and more" in str(refusal), refusal
 
 
 def check_the_rated_year():
@@ -50,6 +59,7 @@ def check_the_rated_year():
     effort = 9 * 55 * (26 * 4 * 10 + 14 * 35)
     for group in [strain["sore"], strain["easy"]]:
         assert [group[it] for it in ["effort", "active_minutes", "breaks", "longest_stretch"]] == [effort, 450, 10, 50]
+        assert group["unplaced"] == 0
 
     assert strain["fingers"] == [{"name": "left_index", "sore": effort, "easy": effort, "difference": 0}]
     assert [line["name"] for line in strain["keys"]] == list(LETTERS) and len(strain["shortcuts"]) == 14
