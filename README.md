@@ -160,6 +160,14 @@ and unplaced keys count for neither hand. Lines are ranked by `difference`, whic
 `sore` less the rounded `easy`, and then by name. `limit` cuts only `shortcuts` and `keys`, which has
 the clicks too.
 
+## Limits
+
+- A replay keeps the shift that you pressed, even if its letter changes hands. So a capital may pay
+  `same_hand` there, though you'd have used the other shift.
+- A lost computer's gap between two reports stays unconfirmed, since a computer can't be retired before
+  its last reported minute.
+- The time zone rules are built in, so a later change to a country's clocks needs a new build.
+
 ## What's proved, and what's tested
 
 The proofs trust the store to read and write correctly. They say nothing of timing, or of a request
@@ -177,8 +185,9 @@ that panics. They also leave out these jobs, which all of the views share and wh
 - Proved: no route changes or removes recorded counts, adds any to a minute that was already reported,
   or makes a reported minute unreported.
 - Only tested: which names are keys (so that typed text is refused), the limit on a device's different
-  names, and that a report which passes is saved and outlasts a crash. So is that no byte on the disk
-  depends on the order of a report's keys.
+  names, and that a report which passes is saved and outlasts a crash.
+- Only tested: that no byte on the disk depends on the order of a report's keys, that a report's
+  `idempotency-key` is ignored, and that what earlier releases kept under one is erased.
 
 **Minutes, breaks and stretches**
 - Proved: a minute is rest exactly when some device was in service, each one in service has reported
@@ -194,7 +203,7 @@ that panics. They also leave out these jobs, which all of the views share and wh
   either side have passed and been reported.
 - Only tested: that breaks and stretches are found with your `min_break_minutes`, and far enough past
   midnight. So are the minutes, breaks and longest stretch that each day shows, the timeline's segments,
-  and what adding or retiring a device does to its time in service.
+  `ranking_confirmed`, and what adding or retiring a device does to its time in service.
 
 **Effort**
 - Proved: each stored stroke is priced as "Effort" above says, under the layout that its device had in
@@ -204,6 +213,9 @@ that panics. They also leave out these jobs, which all of the views share and wh
   fingers, or the hands, along with the unplaced keys.
 - Proved: each stroke is counted in just one of `keys`, `shortcuts` and `clicks`.
 - Proved: a replay prices the same strokes, and changes only the layout.
+- Proved: a replay that passes its other checks is refused exactly when its layout lacks a key that had
+  a finger in a stored minute of the period, on a device being changed. The status and the message of
+  that refusal are only tested.
 - Only tested: which weight and hand belong to a finger, which weight to a reach, which strokes are
   keys, shortcuts or clicks, and that a replay takes the layout that you named. So are the rankings, the
   percentages and the list of unplaced keys.
@@ -212,12 +224,14 @@ that panics. They also leave out these jobs, which all of the views share and wh
 - Proved: in your own `/days`, each `usual_effort` follows from the strokes stored for the seven days
   before, whichever period you ask for. Each `percent_of_usual` follows from that mean and the day's
   `totals.effort`. Both are rounded, or `null`, as "A day beside your usual" says.
+- Proved: for you and for a coach, `usual_confirmed` is true exactly when each of the seven days before
+  is over and has no awaited minute, whichever period is asked for.
 - Only tested: that a coach gets your figures wherever they aren't hidden.
 
 **Comparisons**
 - Proved: each of the hand's ratings between the reply's `from` and `to` is in exactly one of `sore`,
   `easy` and `left_out`, as "Groups" above says, and no other date is. So only confirmed, fully tracked
-  days are compared.
+  days are compared, and never one on which a computer was used without a layout.
 - Proved: a group's effort on a hand, for each finger, device, shortcut and key, is that of the strokes
   stored for its paired days.
 - Proved: a mean is rounded halves up. A line's `difference` is its `sore` less its `easy`, and the
