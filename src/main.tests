@@ -1953,6 +1953,14 @@ test "the owner's writes still go by their idempotency-key" {
 // the owner has to be able to tell two worlds apart.
 fn report_and_hash(device: TestClient, keys: [Text], edit hash: Text, score: Int) -> Reply {
   expect report_in_order(device, keys).int_at("new_active_minutes") == 1
+
+  // Then each key has a minute of its own, so the minutes are listed in that order too.
+  minutes = keys.map(key => {
+    place = keys.count(it => it < key)
+    ("2026-12-01T01:{place.zero_pad(2)}", json.object().put("right_alt+{key}", 1).finish())
+  })
+
+  expect report(device, "2026-12-01T01:00", "2026-12-01T02:00", minutes).status() == 200
   files = scenarios.main_host().edit_disk(disk => disk.files.values())
   hash = codec.hex(sha256.sha256(files.map(bytes => codec.hex(sha256.sha256(bytes))).join("")))
   rate("2027-03-01", json.object().put("left", score).finish())
