@@ -106,7 +106,14 @@ fn read_report(sent: SentReport) -> Report {
 
   active.retain((_, counts) => not counts.is_empty())
 
-  Report { span, active }
+  Report { span, active: in_time_order(active) }
+}
+
+// So that the order in which the minutes were listed isn't stored either.
+fn in_time_order(active: Map<Int, Counts>) -> Map<Int, Counts> {
+  claim every minute: Int { identical(result.get(minute), active.get(minute)) }
+
+  Map.of(active.keys().sorted(), minute => (minute, active[minute]))
 }
 
 // The result is sorted, so the order in which keys were first pressed isn't kept.
