@@ -63,6 +63,14 @@ fn save_layouts() {
   expect owner().put("/layouts/colemak", colemak).status() == 201
 }
 
+// Saves a new layout with just `keys`. `place_of` gives a key's finger and reach, as JSON.
+fn save_layout(name: Str, keys: [Text], place_of: fn(Str) -> Text) {
+  var places = json.object()
+  for key in keys { places = places.raw(key, place_of(key)) }
+  body = json.object().object("keys", places).finish()
+  expect owner().put("/layouts/{name}", body).status() == 201
+}
+
 fn switch_layout(device: Str, from: Str, layout: Str, query: Str = "") -> Reply {
   body = json.object().put("layout", layout).finish()
   owner().put("/devices/{device}/layouts/{at(from)}{query}", body)
@@ -212,13 +220,18 @@ test "settings are changed a field at a time, and checked" {
   })
 }
 
+// Each item of the list at `path`, as a reply whose body is just that item.
+fn items_at(reply: Reply, path: Str) -> List<Reply> {
+  List.filled_by(reply.int_at("{path}.size"), index => {
+    Reply { end: reply.end, body: reply.json_at("{path}.{index}") }
+  })
+}
+
 // Today's segments, each as its start and its status, with a ? if it isn't confirmed.
 fn segments() -> List<Text> {
-  timeline = owner().get("/timeline?{today}")
-  List.filled_by(timeline.int_at("segments.size"), index => {
-    segment = "segments.{index}"
-    doubt = if timeline.json_at("{segment}.confirmed") == "true" { "" } else { "?" }
-    "{timeline.text_at("{segment}.from")[11..16]} {timeline.text_at("{segment}.status")}{doubt}"
+  items_at(owner().get("/timeline?{today}"), "segments").map(segment => {
+    doubt = if segment.json_at("confirmed") == "true" { "" } else { "?" }
+    "{segment.text_at("from")[11..16]} {segment.text_at("status")}{doubt}"
   })
 }
 
@@ -783,9 +796,7 @@ fn send_truth(
 
 // The `from` and `to` of each item of a list in a reply.
 fn spans_at(reply: Reply, path: Str) -> List<(Text, Text)> {
-  List.filled_by(reply.int_at("{path}.size"), index => {
-    (reply.text_at("{path}.{index}.from"), reply.text_at("{path}.{index}.to"))
-  })
+  items_at(reply, path).map(span => (span.text_at("from"), span.text_at("to")))
 }
 
 fn as_times(runs: [(Int, Int)]) -> List<(Text, Text)> {
@@ -1051,20 +1062,13 @@ type Difference = keys | shortcuts | unplaced_keys | time_of_day | devices | lay
 
 // Two stretches of one minute each, yesterday evening. Every key is under the left pinky.
 fn record_an_evening(difference: Difference?) -> Reply {
-  (layout, finger) = if difference is some(:layout) {
-    ("other", "left_ring")
+  (layout, place): (Str, Str) = if difference is some(:layout) {
+    ("other", `{"finger":"left_ring","reach":"near"}`)  // 16 + 4 is 20 too
   } else {
-    ("mine", "left_pinky")
+    ("mine", `{"finger":"left_pinky","reach":"home"}`)
   }
 
-  reach = if difference is some(:layout) { "near" } else { "home" }  // 16 + 4 is 20 too
-  var keys = json.object()
-  for key in ["a", "b", "left_ctrl", "left_alt"] {
-    keys = keys.object(key, json.object().put("finger", finger).put("reach", reach))
-  }
-
-  expect owner().put("/layouts/{layout}", json.object().object("keys", keys).finish()).status()
-    == 201
+  save_layout(layout, ["a", "b", "left_ctrl", "left_alt"], _ => place)
   if difference is some(:weights) {
     expect owner().patch("/weights", `{"held":15,"same_hand":0}`).status() == 200
   }
@@ -1220,9 +1224,7 @@ fn record_one_minute(date: Str, next_date: Str, counts: Str) {
 
 // Each line of a ranking, as its name and its effort.
 fn ranking_at(reply: Reply, path: Str) -> List<Text> {
-  List.filled_by(reply.int_at("{path}.size"), index => {
-    "{reply.text_at("{path}.{index}.name")} {reply.int_at("{path}.{index}.effort")}"
-  })
+  items_at(reply, path).map(line => "{line.text_at("name")} {line.int_at("effort")}")
 }
 
 test "capitals and shifted symbols are ranked as keys, and cost as much as ever" {
@@ -1268,8 +1270,6 @@ test "every view counts a shifted character as a key, and other shifted strokes 
   })
 }
 
-const december: Str = "from=2026-12-01&to=2026-12-06"
-
 // The 1st is partly untracked, and the 6th is only half reported.
 fn record_december() -> TestClient {
   save_layouts()
@@ -1310,7 +1310,7 @@ test "a rating is replaced whole, outlasts a crash, and is kept from a coach" {
   with_server(() => {
     _ = record_december()
     coach = add_coach("kim")
-    week: Str = "/days?from=2026-12-01&to=2026-12-07"
+    week = "/days?{december_days(1, 7)}"
     unrated = coach.get(week).body
     expect unrated.count(`"soreness":null`) == 7
 
@@ -1377,13 +1377,14 @@ test "a date can be rated once it's today in the owner's time zone, and keeps it
 test "rating a day changes no minute, total or break" {
   with_server(() => {
     _ = record_december()
-    views = ["/load", "/stretches", "/timeline", "/devices"].map(view => "{view}?{december}")
+    views =
+      ["/load", "/stretches", "/timeline", "/devices"].map(view => "{view}?{december_days(1, 6)}")
     before = views.map(path => owner().get(path).body)
-    unrated = owner().get("/days?{december}").body
+    unrated = owner().get("/days?{december_days(1, 6)}").body
 
     rate_december()
     expect views.map(path => owner().get(path).body) == before
-    var days = owner().get("/days?{december}").body
+    var days = owner().get("/days?{december_days(1, 6)}").body
     for day in 1..=6 { days = days.replace(soreness_on("2026-12-0{day}"), "null") }
     expect days == unrated
   })
@@ -1421,19 +1422,16 @@ test "neither a coach nor a device can tell that a day is rated" {
   })
 }
 
-fn strain(query: Str) -> Reply { owner().get("/strain?{december}&{query}") }
+fn strain(query: Str) -> Reply { owner().get("/strain?{december_days(1, 6)}&{query}") }
 
 // Where a comparison put each rating, by its day of the month, as in "3 sore". Those that were
 // left out come first.
 fn groups_in(reply: Reply) -> Text {
-  var found = List.filled_by(reply.int_at("left_out.size"), index => {
-    "{reply.text_at("left_out.{index}.date")[8..]} {reply.text_at("left_out.{index}.reason")}"
-  })
+  var found = items_at(reply, "left_out")
+    .map(rating => { "{rating.text_at("date")[8..]} {rating.text_at("reason")}" })
 
   for group in ["sore", "easy"] {
-    for index in 0..reply.int_at("{group}.dates.size") {
-      found.push("{reply.text_at("{group}.dates.{index}")[8..]} {group}")
-    }
+    for date in items_at(reply, "{group}.dates") { found.push("{date.text_at("")[8..]} {group}") }
   }
 
   found.join(", ")
@@ -1446,10 +1444,9 @@ fn means_in(reply: Reply, group: Str) -> Text {
 }
 
 fn lines_in(reply: Reply, ranking: Str) -> List<Text> {
-  List.filled_by(reply.int_at("{ranking}.size"), index => {
-    line = "{ranking}.{index}"
-    means = ["sore", "easy", "difference"].map(it => reply.json_at("{line}.{it}"))
-    "{reply.text_at("{line}.name")} {means.join(" ")}"
+  items_at(reply, ranking).map(line => {
+    means = ["sore", "easy", "difference"].map(it => line.json_at(it))
+    "{line.text_at("name")} {means.join(" ")}"
   })
 }
 
@@ -1559,7 +1556,7 @@ test "a comparison needs a hand, and numbers that are in range" {
 test "only the owner rates and compares days" {
   with_rated_december(desk => {
     for client in [add_coach("kim"), copy desk] {
-      expect client.get("/strain?{december}&hand=left").status() == 403
+      expect client.get("/strain?{december_days(1, 6)}&hand=left").status() == 403
       expect client.put("/soreness/2026-12-03", `{"left":1}`).status() == 403
       expect client.delete("/soreness/2026-12-03").status() == 403
     }
@@ -1744,20 +1741,17 @@ fn record_sixteen_days() -> TestClient {
 }
 
 // Each day's usual effort, and its own percentage of that.
-fn figures(client: TestClient, dates: Str = "from=2026-12-01&to=2026-12-16") -> List<Text> {
-  reply = client.get("/days?{dates}")
-  List.filled_by(reply.int_at("days.size"), index => {
-    "{reply.json_at("days.{index}.usual_effort")} {reply.json_at("days.{index}.percent_of_usual")}"
+fn figures(client: TestClient, dates: Str) -> List<Text> {
+  items_at(client.get("/days?{dates}"), "days").map(day => {
+    "{day.json_at("usual_effort")} {day.json_at("percent_of_usual")}"
   })
 }
 
 // The same, for some days of December.
 fn figures_on(client: TestClient, days: [Int]) -> List<Text> {
-  all = figures(client)
+  all = figures(client, december_days(1, 16))
   days.map(day => copy all[day - 1])
 }
-
-const the_eighth: Str = "from=2026-12-08&to=2026-12-08"
 
 test "each day is shown beside the usual effort of the seven before it" {
   with_server(() => {
@@ -1766,11 +1760,12 @@ test "each day is shown beside the usual effort of the seven before it" {
       == ["null null", "200.0 113", "212.5 0", "212.5 141", "241.7 41", "206.3 242"]
     expect figures_on(owner(), [9, 15, 16]) == ["281.3 0", "500.0 0", "null null"]
 
-    expect figures(owner(), the_eighth) == ["206.3 242"]
+    expect figures(owner(), december_days(8, 8)) == ["206.3 242"]
     expect figures(owner(), "from=2000-01-01&to=2000-12-31") == List.filled(366, "null null")
 
     coach = add_coach("kim")
-    expect figures(coach) == figures(owner()) and figures(coach, the_eighth) == ["206.3 242"]
+    expect figures(coach, december_days(1, 16)) == figures(owner(), december_days(1, 16))
+    expect figures(coach, december_days(8, 8)) == ["206.3 242"]
 
     expect owner().patch("/weights", `{"fingers":{"right_index":0}}`).status() == 200
     expect figures_on(owner(), [2, 4]) == ["0.0 null", "112.5 267"]
@@ -1796,16 +1791,16 @@ test "a coach misses just the figures that depend on the effort of an unconfirme
     _ = record_sixteen_days()
     add_half_a_day_on_a_laptop()
     coach = add_coach("kim")
-    expect figures(coach)[..6] == figures(owner())[..6]
+    dates = december_days(1, 16)
+    expect figures(coach, dates)[..6] == figures(owner(), dates)[..6]
     expect figures_on(coach, [7, 8, 9, 15]) == ["241.7 null", "null null", "null null", "null null"]
-    expect figures(coach, the_eighth) == ["null null"]
+    expect figures(coach, december_days(8, 8)) == ["null null"]
 
     expect retire("laptop", "2026-12-07T12:00").status() == 200
-    expect figures(coach) == figures(owner())
+    expect figures(coach, dates) == figures(owner(), dates)
 
     // The days from the 17th on are unconfirmed too, but have no active minute.
-    later: Str = "from=2026-12-23&to=2026-12-24"
-    expect figures(coach, later) == ["10.0 0", "null null"]
+    expect figures(coach, december_days(23, 24)) == ["10.0 0", "null null"]
   })
 }
 
@@ -2050,20 +2045,12 @@ test "what an earlier release kept under a report's idempotency-key is erased at
   })
 }
 
-// Saves the layout `name`, which is QWERTY with only the keys that pass `is_kept`.
-fn save_part_of_qwerty(name: Str, is_kept: fn(Str) -> Bool) {
-  var keys = json.object()
-  for key, place in qwerty_places() {
-    if is_kept(key) { keys = keys.raw(key, place.text()) }
-  }
-
-  expect owner().put("/layouts/{name}", json.object().object("keys", keys).finish()).status() == 201
-}
-
 data SampleLayout is json.Json { keys: Map<Text, json.RawJson> }
 
-fn qwerty_places() -> Map<Text, json.RawJson> {
-  (json.try_decode<SampleLayout>(qwerty) else panic("it's a layout")).keys
+// Saves the layout `name`, which is QWERTY with only the keys that pass `is_kept`.
+fn save_part_of_qwerty(name: Str, is_kept: fn(Str) -> Bool) {
+  places = (json.try_decode<SampleLayout>(qwerty) else panic("it's a layout")).keys
+  save_layout(name, places.keys().filter(key => is_kept(key)), key => places[key].text())
 }
 
 // The keys that a replay's refusal names.
@@ -2133,12 +2120,7 @@ const few_keys: List<Text> = ["a", "b", "f1", "left_click", "left_ctrl", "left_s
 // Saves a layout that has most of `few_keys`, and returns those.
 fn save_at_random(name: Str, edit rng: random.Rng) -> List<Text> {
   kept = few_keys.filter(_ => rng.below(4) > 0)
-  var keys = json.object()
-  for key in kept {
-    keys = keys.raw(key, `{"finger":"left_pinky","reach":"far"}`)
-  }
-
-  expect owner().put("/layouts/{name}", json.object().object("keys", keys).finish()).status() == 201
+  save_layout(name, kept, _ => `{"finger":"left_pinky","reach":"far"}`)
   kept
 }
 
@@ -2258,17 +2240,14 @@ test "one active minute before a computer's first layout is enough, but other re
 
 // Each day's `usual_confirmed`, as T or F.
 fn usual_marks(client: TestClient, dates: Str) -> Text {
-  reply = client.get("/days?{dates}")
-  List
-    .filled_by(
-      reply.int_at("days.size"),
-      index => match reply.json_at("days.{index}.usual_confirmed") {
-        "true" => "T"
-        "false" => "F"
-        else => "?"
-      },
-    )
-    .join("")
+  days = items_at(client.get("/days?{dates}"), "days")
+  marks = days.map(day => match day.json_at("usual_confirmed") {
+    "true" => "T"
+    "false" => "F"
+    else => "?"
+  })
+
+  marks.join("")
 }
 
 fn expect_usual_marks(coach: TestClient, marks: Str) {
