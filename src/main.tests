@@ -1,93 +1,36 @@
-// These tests run the real server on a simulated network, disk and clock. Each begins on Monday
-// 2027-03-01, just after 09:00 UTC.
+// These tests run the real server, as src/main.fakes sets it up.
 import codec
 import json
-import keys { FakeKeys }
 import random
 import sha256
 import tasks
 import time
 import server/access_test { Customer }
 import server/request_search
+import server/scenarios {
+  Reply, TestClient, anonymous, checkpoint, count_files_containing, count_writes_containing, kill,
+  served_routes, start, wait,
+}
 import server/two_worlds
+import server/verbs { Verbs }
 import ./model {
   Computer, Doing, Keyboard, Minute, Model, midnight, minutes_in, runs_where, world_size,
 }
-import ./strain_model { Typed, Typing }
-import server/scenarios {
-  Reply, TestClient, anonymous, as_user, checkpoint, count_files_containing,
-  count_writes_containing, kill, served_routes, start, wait,
+import ./strain_model { Typing }
+import ./scenes/helpers/diaries {
+  add_half_a_day_on_a_laptop, rate_december, record_a_morning, record_around_midnights,
+  record_at_random, record_december, record_sixteen_days,
 }
-import server/verbs { Verbs }
-
-const owner_token: Str = "the-owner-token-for-tests"
-
-with scenarios
-with Keys, KeyChecks = FakeKeys.with_keys([("OWNER_TOKEN", owner_token.bytes)])
-
-fn with_server(scene: fn()) { scenarios.run(main, scene) }
-
-fn with_token(name: Str, token: Str) -> TestClient {
-  as_user(name).with_header("authorization", "Bearer {token}")
+import ./scenes/helpers/replies {
+  confirmations, day_figure, figures, figures_on, items_at, segments, spans_at,
+}
+import ./scenes/helpers/requests {
+  add_coach, add_device, add_qwerty_device, at, colemak, december_days, one_key, owner, qwerty,
+  rate, report, retire, save_layout, save_layouts, save_part_of_qwerty, set_zone, start_of,
+  switch_layout, the_fourth, today, with_token,
 }
 
-fn owner() -> TestClient { with_token("owner", owner_token) }
-
-// A time in UTC on the day that the tests begin, such as "08:30", or with its date, such as
-// "02-28T23:59" or "2026-12-31T23:59".
-fn at(time: Str) -> Text {
-  if time.count("-") == 2 { return "{time}:00Z" }
-  if time.has('T') { "2027-{time}:00Z" } else { "2027-03-01T{time}:00Z" }
-}
-
-fn add_device(name: Str, since: Str) -> TestClient {
-  added = owner().post("/devices", json.object().put("name", name).put("since", at(since)).finish())
-  with_token(name, added.text_at("token"))
-}
-
-// Each of `minutes` is a time and a JSON object of counts.
-fn report(device: TestClient, from: Str, to: Str, minutes: [(Text, Text)] = []) -> Reply {
-  listed = minutes.map(((time, counts)) => "\{\"at\":\"{at(time)}\",\"counts\":{counts}}")
-  body = json.object().put("from", at(from)).put("to", at(to))
-  device.post("/reports", body.raw("minutes", "[{listed.join(",")}]").finish())
-}
-
-const today: Str = "from=2027-03-01&to=2027-03-01"
-const one_key: Str = `{"a":1}`
-
-const qwerty: Str = embed "../layouts/qwerty.json"
-const colemak: Str = embed "../layouts/colemak.json"
-
-fn save_layouts() {
-  expect owner().put("/layouts/qwerty", qwerty).status() == 201
-  expect owner().put("/layouts/colemak", colemak).status() == 201
-}
-
-// Saves a new layout with just `keys`. `place_of` gives a key's finger and reach, as JSON.
-fn save_layout(name: Str, keys: [Text], place_of: fn(Str) -> Text) {
-  var places = json.object()
-  for key in keys { places = places.raw(key, place_of(key)) }
-  body = json.object().object("keys", places).finish()
-  expect owner().put("/layouts/{name}", body).status() == 201
-}
-
-fn switch_layout(device: Str, from: Str, layout: Str, query: Str = "") -> Reply {
-  body = json.object().put("layout", layout).finish()
-  owner().put("/devices/{device}/layouts/{at(from)}{query}", body)
-}
-
-fn add_coach(name: Str) -> TestClient {
-  with_token(
-    name,
-    owner().post("/coaches", json.object().put("name", name).finish()).text_at("token"),
-  )
-}
-
-fn retire(name: Str, until: Str) -> Reply {
-  owner().post("/devices/{name}/retire", json.object().put("until", at(until)).finish())
-}
-
-fn rate(date: Str, rating: Str) -> Reply { owner().put("/soreness/{date}", rating) }
+with main
 
 test "a device survives a crash, and its name can't be used again" {
   with_server(() => {
@@ -217,21 +160,6 @@ test "settings are changed a field at a time, and checked" {
     expect owner().patch("/settings", `{"time_zone":"Mars/Tharsis"}`).status() == 400
     expect owner().patch("/settings", `{"min_break_minutes":0}`).status() == 400
     expect owner().get("/settings").body == `{"time_zone":"Europe/Berlin","min_break_minutes":10}`
-  })
-}
-
-// Each item of the list at `path`, as a reply whose body is just that item.
-fn items_at(reply: Reply, path: Str) -> List<Reply> {
-  List.filled_by(reply.int_at("{path}.size"), index => {
-    Reply { end: reply.end, body: reply.json_at("{path}.{index}") }
-  })
-}
-
-// Today's segments, each as its start and its status, with a ? if it isn't confirmed.
-fn segments() -> List<Text> {
-  items_at(owner().get("/timeline?{today}"), "segments").map(segment => {
-    doubt = if segment.json_at("confirmed") == "true" { "" } else { "?" }
-    "{segment.text_at("from")[11..16]} {segment.text_at("status")}{doubt}"
   })
 }
 
@@ -372,24 +300,6 @@ test "a layout that's in use can be sent again with its keys in another order" {
   })
 }
 
-// The desk goes from QWERTY to Colemak at 08:30, and the laptop keeps QWERTY. With the default
-// weights, an e costs 15 on QWERTY and 11 on Colemak, left_ctrl+c costs 60 on both, and
-// left_ctrl+p costs 59 on both.
-fn record_a_morning() -> TestClient {
-  save_layouts()
-  (desk, laptop) = (add_device("desk", "08:00"), add_device("laptop", "08:00"))
-  _ = switch_layout("desk", "08:00", "qwerty")
-  _ = switch_layout("desk", "08:30", "colemak")
-  _ = switch_layout("laptop", "08:00", "qwerty")
-  _ = report(desk, "08:00", "09:00", [
-    ("08:29", `{"e":10,"left_ctrl+c":2}`),
-    ("08:30", `{"e":10}`),
-    ("08:50", `{"left_ctrl+p":5,"f5":1}`),
-  ])
-  _ = report(laptop, "08:00", "09:00", [("08:30", `{"e":100,"left_click":2}`)])
-  desk
-}
-
 test "effort follows each device's layout at the time" {
   with_server(() => {
     _ = record_a_morning()
@@ -427,13 +337,6 @@ test "a period's load is confirmed once it's over and all reported" {
     _ = report(desk, "02-28T23:59", "09:00")
     expect owner().get(yesterday).json_at("confirmed") == "true"
     expect owner().get("/load").json_at("confirmed") == "false"
-  })
-}
-
-// What /load, /stretches and /replay each say of whether the period is confirmed.
-fn confirmations(dates: Str) -> List<Text> {
-  ["/load", "/stretches", "/replay"].map(view => {
-    owner().get("{view}?layout=qwerty&{dates}").json_at("confirmed")
   })
 }
 
@@ -754,7 +657,9 @@ type Action =
   | crash
 
 type Actions = List<Action> where it.size <= 10
+
 type ShortBreak = Int where 1 <= it <= 4
+
 type Deeds = List<(Computer, Minute, Doing)> where it.size <= 20
 
 fn time_of(minute: Int) -> Text {
@@ -792,11 +697,6 @@ fn send_truth(
     expect status == 200
     for key, doing in done { diary.reported[key] = doing }
   }
-}
-
-// The `from` and `to` of each item of a list in a reply.
-fn spans_at(reply: Reply, path: Str) -> List<(Text, Text)> {
-  items_at(reply, path).map(span => (span.text_at("from"), span.text_at("to")))
 }
 
 fn as_times(runs: [(Int, Int)]) -> List<(Text, Text)> {
@@ -950,27 +850,6 @@ test "the server agrees with a plain diary when much is going on" {
   compare_with_model(since, min_break, deeds, actions)
 }
 
-// In Kathmandu, a day ends at 18:15 UTC. The desk is used on both sides of two such midnights, and
-// it owes part of the evening that follows. An e costs 15 on QWERTY and 11 on Colemak.
-fn record_around_midnights() {
-  save_layouts()
-  desk = add_device("desk", "02-27T00:00")
-  _ = switch_layout("desk", "02-27T00:00", "qwerty")
-  sent = report(desk, "02-27T00:00", "02-28T18:20", [
-    ("02-27T18:14", `{"e":1}`),
-    ("02-27T18:30", `{"e":10}`),
-    ("02-28T18:14", `{"e":100}`),
-    ("02-28T18:15", `{"e":1000}`),
-  ])
-
-  expect sent.status() == 200
-  expect report(desk, "02-28T23:00", "01:00", [("02-28T23:30", `{"e":10000}`)]).status() == 200
-}
-
-fn set_zone(name: Str) {
-  expect owner().patch("/settings", json.object().put("time_zone", name).finish()).status() == 200
-}
-
 test "every view's days are those of the owner's time zone" {
   with_server(() => {
     record_around_midnights()
@@ -1114,14 +993,6 @@ test "a coach can't tell apart diaries with the same daily totals and rest patte
       "/days?from=2020-01-01",
     ])
   })
-}
-
-const the_fourth: Str = "from=2027-01-04&to=2027-01-04"
-
-fn add_qwerty_device(name: Str, since: Str) -> TestClient {
-  device = add_device(name, since)
-  expect switch_layout(name, since, "qwerty").status() == 200
-  device
 }
 
 test "a coach sees a day's totals only while that day is confirmed" {
@@ -1268,38 +1139,6 @@ test "every view counts a shifted character as a key, and other shifted strokes 
       expect ["keys", "shortcuts", "clicks"].map(it => reply.int_at("{totals}.{it}")) == [2, 4, 0]
     }
   })
-}
-
-// The 1st is partly untracked, and the 6th is only half reported.
-fn record_december() -> TestClient {
-  save_layouts()
-  desk = add_qwerty_device("desk", "2026-12-01T08:00")
-  sent = report(desk, "2026-12-01T08:00", "2026-12-06T12:00", [
-    ("2026-12-01T09:00", `{"e":100}`),
-    ("2026-12-02T09:00", `{"e":10,"j":10}`),
-    ("2026-12-03T09:00", `{"e":10,"left_ctrl+c":5}`),
-    ("2026-12-03T09:03", `{"left_ctrl+k":4,"left_shift+a":1}`),
-    ("2026-12-04T09:00", `{"e":21,"é":2}`),
-    ("2026-12-04T14:00", `{"left_ctrl+c":1}`),
-    ("2026-12-06T09:00", `{"e":50}`),
-  ])
-
-  expect sent.status() == 200
-  desk
-}
-
-fn rate_december() {
-  for (day, rating) in [
-    (1, `{"left":9}`),
-    (2, `{"left":1,"right":5}`),
-    (3, `{"left":7,"right":0}`),
-    (4, `{"left":4,"right":0}`),
-    (5, `{"left":6,"right":6}`),
-    (5, `{"left":3}`),
-    (6, `{"left":8}`),
-  ] {
-    expect rate("2026-12-0{day}", rating).status() == 200
-  }
 }
 
 fn soreness_on(date: Str) -> Text {
@@ -1618,43 +1457,6 @@ test "a comparison follows later corrections and weights" {
   })
 }
 
-// Each computer starts on the 10th or 11th of February, switches to a layout at noon on some days,
-// and reports most of the days up to the 21st.
-fn record_at_random(edit rng: random.Rng) -> List<Typing> {
-  var typings = List<Typing>()
-  for computer in Computer.all {
-    first = 10 + rng.below(2)
-    client = add_device(computer.name, "02-{first}T00:00")
-    var keyboard: Keyboard? = none
-    for day in first..=21 {
-      var minutes = List<(Text, Text)>()
-      for time in ["00:01", "11:59", "12:00", "23:58"] {
-        if time == "12:00" and rng.below(2) == 0 {
-          chosen = Keyboard.all[rng.below(2)]
-          expect switch_layout(computer.name, "02-{day}T12:00", chosen.name).status() == 200
-          keyboard = chosen
-        }
-
-        if rng.below(3) == 0 { continue }
-        (typed, count) = (Typed.all[rng.below(Typed.all.size)], 1 + rng.below(3))
-        typings.push(Typing { day, computer, keyboard, typed, count })
-        minutes.push(("02-{day}T{time}", json.object().put(typed.text, count).finish()))
-      }
-
-      if rng.below(10) == 0 { continue }
-      expect report(client, "02-{day}T00:00", "02-{day + 1}T00:00", minutes).status() == 200
-    }
-  }
-
-  typings
-}
-
-// One figure of a day in February, as /days shows it.
-fn day_figure(february: Reply, day: Int, figure: Str) -> Int {
-  if february.json_at("days.{day - 1}.{figure.cut('.').0}") == "null" { return 0 }
-  february.int_at("days.{day - 1}.{figure}")
-}
-
 // `scores` has the hand's ratings, by their day in February.
 fn expect_comparison(typings: [Typing], hand: Str, scores: Map<Int, Int>, edit rng: random.Rng) {
   (lag, sore_from, limit) = (rng.below(8), 3 + rng.below(6), 1 + rng.below(3))
@@ -1723,36 +1525,6 @@ test "a comparison agrees with a plain one, and with /days" {
   })
 }
 
-// The desk reports the 1st to the 16th of December, and is used on six of those days.
-fn record_sixteen_days() -> TestClient {
-  save_layouts()
-  desk = add_qwerty_device("desk", "2026-12-01T00:00")
-  sent = report(desk, "2026-12-01T00:00", "2026-12-17T00:00", [
-    ("2026-12-01T09:00", `{"j":20}`),
-    ("2026-12-02T09:00", `{"e":15}`),
-    ("2026-12-04T09:00", `{"left_ctrl+c":5}`),
-    ("2026-12-07T09:00", `{"j":10}`),
-    ("2026-12-08T09:00", `{"j":50}`),
-    ("2026-12-16T09:00", `{"j":1}`),
-  ])
-
-  expect sent.status() == 200
-  desk
-}
-
-// Each day's usual effort, and its own percentage of that.
-fn figures(client: TestClient, dates: Str) -> List<Text> {
-  items_at(client.get("/days?{dates}"), "days").map(day => {
-    "{day.json_at("usual_effort")} {day.json_at("percent_of_usual")}"
-  })
-}
-
-// The same, for some days of December.
-fn figures_on(client: TestClient, days: [Int]) -> List<Text> {
-  all = figures(client, december_days(1, 16))
-  days.map(day => copy all[day - 1])
-}
-
 test "each day is shown beside the usual effort of the seven before it" {
   with_server(() => {
     _ = record_sixteen_days()
@@ -1777,13 +1549,6 @@ test "each day is shown beside the usual effort of the seven before it" {
     set_zone("Pacific/Honolulu")
     expect figures_on(owner(), [1, 6, 7]) == ["200.0 113", "241.7 41", "206.3 291"]
   })
-}
-
-// The laptop is used on the 7th, and owes everything from noon that day.
-fn add_half_a_day_on_a_laptop() {
-  laptop = add_qwerty_device("laptop", "2026-12-07T00:00")
-  minutes: List<(Text, Text)> = [("2026-12-07T10:00", `{"j":10}`)]
-  expect report(laptop, "2026-12-07T00:00", "2026-12-07T12:00", minutes).status() == 200
 }
 
 test "a coach misses just the figures that depend on the effort of an unconfirmed day" {
@@ -1883,14 +1648,6 @@ test "the figures are those that /days gives by hand, whichever period is asked 
       }
     }
   })
-}
-
-// The start of a day in December.
-fn start_of(day: Int) -> Text { "2026-12-{day.zero_pad(2)}T00:00" }
-
-// The dates of a view of December, from one day to another.
-fn december_days(from: Int, to: Int) -> Text {
-  "from=2026-12-{from.zero_pad(2)}&to=2026-12-{to.zero_pad(2)}"
 }
 
 fn orders_of(keys: [Text]) -> List<List<Text>> {
@@ -2043,14 +1800,6 @@ test "what an earlier release kept under a report's idempotency-key is erased at
     expect client.put("/layouts/mine", colemak).text_at("error") == "key_reused"
     expect count_files_containing("kept_with_the_hash") == 0
   })
-}
-
-data SampleLayout is json.Json { keys: Map<Text, json.RawJson> }
-
-// Saves the layout `name`, which is QWERTY with only the keys that pass `is_kept`.
-fn save_part_of_qwerty(name: Str, is_kept: fn(Str) -> Bool) {
-  places = (json.try_decode<SampleLayout>(qwerty) else panic("it's a layout")).keys
-  save_layout(name, places.keys().filter(key => is_kept(key)), key => places[key].text())
 }
 
 // The keys that a replay's refusal names.
