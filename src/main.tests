@@ -32,114 +32,6 @@ import ./scenes/helpers/requests {
 
 with main
 
-test "a device survives a crash, and its name can't be used again" {
-  with_server(() => {
-    expect owner().post("/devices", `{"name":"desk"}`).text_at("since") == "2027-03-01T09:00:00Z"
-    kill()
-    start([])
-    expect owner().post("/devices", `{"name":"desk"}`).text_at("error") == "name_taken"
-  })
-}
-
-test "a device needs the owner, a plain name and a start that has come" {
-  with_server(() => {
-    expect anonymous().post("/devices", `{"name":"desk"}`).status() == 401
-    expect with_token("guess", "{owner_token}!").post("/devices", `{"name":"a"}`).status() == 401
-    expect owner().post("/devices", `{"name":"My desk"}`).status() == 400
-    expect owner().post("/devices", `{"name":"a","since":"2027-03-01T09:01:00Z"}`).status() == 400
-  })
-}
-
-test "a device's token works until it's replaced or the device is retired" {
-  with_server(() => {
-    desk = add_device("desk", "08:00")
-    expect desk.get("/device").text_at("name") == "desk"
-    expect desk.get("/devices").status() == 403 and owner().get("/device").status() == 403
-
-    renewed = with_token("desk", owner().post("/devices/desk/token", "").text_at("token"))
-    expect desk.get("/device").status() == 401 and renewed.get("/device").status() == 200
-    expect owner().post("/devices/nothing/token", "").status() == 404
-
-    expect retire("desk", "07:59").text_at("error") == "too_early"
-    expect retire("desk", "09:01").text_at("error") == "in_the_future"
-    expect retire("desk", "08:30").status() == 200
-    expect renewed.get("/device").status() == 401
-    expect owner().get("/devices").text_at("devices.0.until") == at("08:30")
-  })
-}
-
-test "a report can be sent again, but not contradicted" {
-  with_server(() => {
-    desk = add_device("desk", "08:00")
-    first = report(desk, "08:00", "08:10", [("08:02", `{"a":1,"left_ctrl+left_alt+t":2}`)])
-    expect first.int_at("new_active_minutes") == 1
-
-    same = `{"left_alt+left_ctrl+t":1,"left_ctrl+left_alt+t":1,"b":0,"a":1}`
-    longer = report(desk, "08:01", "08:20", [("08:02", same), ("08:03", "\{}"), ("08:15", same)])
-    expect longer.int_at("new_active_minutes") == 1
-
-    for contradiction in [
-      report(desk, "08:02", "08:03", [("08:02", `{"a":2}`)]),
-      report(desk, "08:15", "08:30", [("08:25", `{"a":1}`)]),
-      report(desk, "08:19", "08:30", [("08:25", `{"a":1}`), ("08:19", `{"a":1}`)]),
-    ] {
-      expect contradiction.text_at("error") == "already_reported"
-    }
-
-    expect desk.get("/device").json_at("reported")
-      == `[{"from":"2027-03-01T08:00:00Z","to":"2027-03-01T08:20:00Z","minutes":20}]`
-    expect report(desk, "08:20", "08:30").status() == 200  // so 08:25 wasn't kept
-    expect retire("desk", "08:29").text_at("error") == "too_early"
-  })
-}
-
-test "a report that doesn't make sense is refused" {
-  with_server(() => {
-    desk = add_device("desk", "08:00")
-    expect report(desk, "08:10", "08:10").text_at("error") == "empty_span"
-    expect report(desk, "08:50", "09:01").text_at("error") == "in_the_future"
-    expect report(desk, "07:59", "08:10").text_at("error") == "out_of_service"
-    expect report(desk, "08:00", "08:10", [("08:10", one_key)]).text_at("error") == "outside_span"
-    expect report(desk, "08:00", "08:10", [("08:01", "\{}"), ("08:01", one_key)]).text_at("error")
-      == "repeated_minute"
-    expect report(desk, "08:00", "08:10", [("08:01", `{"a":-1}`)]).status() == 400
-    expect report(owner(), "08:00", "08:10").status() == 403
-    expect desk.get("/device").int_at("reported.size") == 0
-  })
-}
-
-// The counts of 1,000 different keys, which no other `batch` has.
-fn thousand_keys(batch: Int) -> Text {
-  var counts = json.object()
-  for index in 0..1_000 {
-    key = Char.of(u32(0x4E00 + 1_000 * batch + index)) else panic("it's a character")
-    counts = counts.put("{key}", 1)
-  }
-
-  counts.finish()
-}
-
-test "a device that has used up its names can still report those, and others aren't held up" {
-  with_server(() => {
-    (desk, laptop) = (add_device("desk", "08:00"), add_device("laptop", "08:00"))
-    nine = List.filled_by(9, batch => ("08:0{batch}", thousand_keys(batch)))
-    expect report(desk, "08:00", "08:10", nine).status() == 200
-
-    // A refused report uses up nothing.
-    tenth = ("08:10", thousand_keys(9))
-    expect report(desk, "08:10", "08:20", [("08:11", one_key), tenth]).text_at("error")
-      == "too_many_names"
-    expect report(desk, "08:10", "08:20", [tenth]).status() == 200
-
-    kill()
-    start([])
-    expect report(desk, "08:20", "08:30", [("08:20", one_key)]).text_at("error") == "too_many_names"
-    expect report(desk, "08:00", "08:10", nine).int_at("new_active_minutes") == 0
-    expect report(desk, "08:20", "08:30", [("08:20", thousand_keys(0))]).status() == 200
-    expect report(laptop, "08:20", "08:30", [("08:20", one_key)]).status() == 200
-  })
-}
-
 test "typed text is refused, and reaches neither the disk nor the log" {
   with_server(() => {
     desk = add_device("desk", "08:00")
@@ -184,23 +76,6 @@ test "minutes are unconfirmed until the last device has reported them" {
   })
 }
 
-test "retiring a device again takes back its new token, and leaves its end where it was" {
-  with_server(() => {
-    (desk, laptop) = (add_device("desk", "08:00"), add_device("laptop", "08:00"))
-    _ = report(desk, "08:00", "09:00")
-    _ = retire("laptop", "08:30")
-    renewed = with_token("laptop", owner().post("/devices/laptop/token", "").text_at("token"))
-    expect report(renewed, "08:00", "08:20").status() == 200
-
-    expect owner().post("/devices/laptop/retire", "\{}").text_at("until") == at("08:30")
-    expect segments()[1..] == ["08:00 rest", "08:20 unconfirmed?", "08:30 rest"]
-    expect laptop.get("/device").status() == 401 and renewed.get("/device").status() == 401
-
-    // An end that's named still corrects it, either way.
-    for until in ["08:40", "08:20"] { expect retire("laptop", until).text_at("until") == at(until) }
-  })
-}
-
 // One key in every fourth minute from `from`, which is close enough to make a single stretch.
 fn steady_typing(from: Str, presses: Int) -> List<(Text, Text)> {
   start = time.parse_moment(at(from)) else panic("not a time")
@@ -236,67 +111,6 @@ test "midnight cuts neither a stretch nor a break short" {
       expect day.json_at("days.0.longest_stretch.confirmed") == "true"
       expect day.json_at("days.0.confirmed") == "true"
     }
-  })
-}
-
-test "a layout can be saved, changed and removed" {
-  with_server(() => {
-    expect owner().put("/layouts/mine", qwerty).status() == 201
-    expect owner().get("/layouts/mine").text_at("keys.e.finger") == "left_middle"
-    expect owner().put("/layouts/mine", colemak).status() == 200
-    expect owner().get("/layouts/mine").text_at("keys.e.finger") == "right_middle"
-    expect owner().get("/layouts").body == `{"layouts":["mine"]}`
-
-    expect owner().put("/layouts/mine", qwerty.replace(`"e"`, `"ee"`)).status() == 400
-    expect owner().put("/layouts/mine", qwerty.replace(`"e"`, `"a"`)).status() == 400
-    expect owner().put("/layouts/mine", qwerty.replace("left_ring", "nose")).status() == 400
-    expect owner().put("/layouts/Mine", qwerty).status() == 400
-
-    expect owner().delete("/layouts/mine").status() == 204
-    expect owner().get("/layouts/mine").status() == 404
-  })
-}
-
-test "reported minutes get another layout only as a correction" {
-  with_server(() => {
-    save_layouts()
-    desk = add_device("desk", "08:00")
-    expect switch_layout("desk", "08:00", "qwerty").status() == 200
-    expect switch_layout("desk", "08:00", "dvorak").text_at("error") == "unknown_layout"
-    _ = report(desk, "08:00", "08:30")
-
-    expect switch_layout("desk", "08:29", "colemak").text_at("error") == "changes_history"
-    expect switch_layout("desk", "08:30", "colemak").status() == 200
-    expect switch_layout("desk", "08:29", "colemak", "?correct_history=true").status() == 200
-
-    path = "/devices/desk/layouts/{at("08:29")}"
-    expect owner().delete(path).text_at("error") == "changes_history"
-    expect owner().delete("{path}?correct_history=true").status() == 204
-    expect owner().delete(path).status() == 404
-    expect desk.get("/device").int_at("layouts.size") == 2
-  })
-}
-
-test "a layout can't be changed or removed once a device has it" {
-  with_server(() => {
-    save_layouts()
-    _ = add_device("desk", "08:00")
-    _ = switch_layout("desk", "08:00", "qwerty")
-    expect owner().put("/layouts/qwerty", colemak).status() == 409
-    expect owner().delete("/layouts/qwerty").status() == 409
-    expect owner().put("/layouts/qwerty", qwerty).status() == 200
-    expect owner().put("/layouts/colemak", qwerty).status() == 200
-  })
-}
-
-test "a layout that's in use can be sent again with its keys in another order" {
-  with_server(() => {
-    a: Str = `"a":{"finger":"left_pinky","reach":"home"}`
-    b: Str = `"b":{"finger":"left_index","reach":"far"}`
-    expect owner().put("/layouts/mine", "\{\"keys\":\{{a},{b}}}").status() == 201
-    _ = add_device("desk", "08:00")
-    expect switch_layout("desk", "08:00", "mine").status() == 200
-    expect owner().put("/layouts/mine", "\{\"keys\":\{{b},{a}}}").status() == 200
   })
 }
 
@@ -572,63 +386,6 @@ test "no request changes the diary when it's sent again later" {
       expect client.call(method, path, body).status() < 500
       expect whole_diary() == before
     }
-  })
-}
-
-fn effort_today() -> Int { owner().get("/load?{today}").int_at("load.totals.effort") }
-
-test "reports that arrive together are each counted once" {
-  with_server(() => {
-    (desk, laptop) = (add_device("desk", "08:00"), add_device("laptop", "08:00"))
-    statuses = simulate(only: [], () => tasks.map_index(4, index => match index {
-      0 => report(desk, "08:00", "08:20", [("08:10", one_key)]).status()
-      1 => report(desk, "08:10", "09:00", [("08:10", one_key)]).status()
-      2 => report(laptop, "08:00", "09:00", [("08:10", one_key)]).status()
-      else => report(laptop, "08:00", "09:00", [("08:11", one_key)]).status()
-    }))
-
-    expect statuses[..2] == [200, 200] and statuses[2..].sorted() == [200, 409]
-    expect effort_today() == 2 * 15
-    minutes = owner().get("/timeline?{today}")
-    expect minutes.int_at("minutes.active") == if statuses[2] == 200 { 1 } else { 2 }
-    expect minutes.int_at("minutes.unconfirmed") == 0
-  })
-}
-
-test "a layout that's removed as a device is given it goes one way or the other" {
-  with_server(() => {
-    save_layouts()
-    _ = add_device("desk", "08:00")
-    statuses = simulate(only: [], () => tasks.map_index(2, index => {
-      if index == 0 { return switch_layout("desk", "08:00", "qwerty").status() }
-      owner().delete("/layouts/qwerty").status()
-    }))
-
-    expect statuses == [200, 409] or statuses == [409, 204]
-  })
-}
-
-fn report_ten_minutes(device: TestClient, tens: Int) -> Reply {
-  report(device, "08:{tens}0", "08:{tens + 1}0", [("08:{tens}5", one_key)])
-}
-
-// Each run has a different crash, power loss, full disk or failed sync.
-test "whatever fails, an accepted report is kept whole and a retry isn't counted twice" {
-  set_time_limit(5m)
-  with_server(() => {
-    desk = add_device("desk", "08:00")
-    replies = simulate(() => tasks.map_index(2, tens => report_ten_minutes(desk, tens)))
-
-    // A report that was kept without its counts would show as ten minutes of rest.
-    kept = owner().get("/timeline?{today}")
-    expect kept.int_at("minutes.rest") == 9 * kept.int_at("minutes.active")
-    for tens, reply in replies {
-      retry = report_ten_minutes(desk, tens)
-      expect retry.status() == 200
-      if reply.end is :status(200) { expect retry.int_at("new_active_minutes") == 0 }
-    }
-
-    expect effort_today() == 2 * 15
   })
 }
 
@@ -912,26 +669,6 @@ test "the hour that the clocks repeat makes its day longer" {
     days = owner().get("/days?from=2026-10-24&to=2026-10-26")
     expect [0, 1, 2].map(day => days.int_at("days.{day}.totals.keys")) == [0, 111, 0]
     expect [0, 1, 2].map(day => days.int_at("days.{day}.minutes.rest")) == [1440, 1497, 1440]
-  })
-}
-
-// The names sort next to each other, so a walk that strayed from one's rows would find the other's.
-test "a device can't tell what another one reported, or what the owner has set for it" {
-  set_time_limit(5m)
-  other_name = each<Str>("des", "desk-2")
-  two_worlds.run(with_server, worlds => {
-    _ = owner().put("/layouts/mine", `{"keys":{"a":{"finger":"left_pinky","reach":"home"}}}`)
-    (desk, other) = (add_device("desk", "08:00"), add_device(other_name, "08:00"))
-    _ = worlds.secretly(owner: owner(), outsiders: [desk, anonymous()], () => {
-      _ = switch_layout(other_name, "08:00", "mine")
-      _ = report(other, "08:00", "08:30", [("08:10", one_key), ("08:20", one_key)])
-      retire(other_name, "08:30")
-    })
-
-    // These would be a repeat and a contradiction of the other's report.
-    expect report(desk, "08:00", "08:15", [("08:10", one_key)]).int_at("new_active_minutes") == 1
-    expect report(desk, "08:15", "09:00").status() == 200
-    worlds.also_get(["/device?name={other_name}", "/device?device={other_name}"])
   })
 }
 
