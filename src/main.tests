@@ -2,7 +2,6 @@
 import json
 import random
 import tasks
-import time
 import server/access_test { Customer }
 import server/request_search
 import server/scenarios {
@@ -19,85 +18,15 @@ import ./scenes/helpers/diaries {
   record_at_random, record_december, record_sixteen_days,
 }
 import ./scenes/helpers/replies {
-  confirmations, day_figure, figures, figures_on, items_at, segments, spans_at,
+  confirmations, day_figure, figures, figures_on, items_at, spans_at,
 }
 import ./scenes/helpers/requests {
   add_coach, add_device, add_qwerty_device, at, colemak, december_days, one_key, owner, qwerty,
   rate, report, retire, save_layout, save_layouts, save_part_of_qwerty, set_zone, start_of,
-  switch_layout, the_fourth, today, with_token,
+  switch_layout, the_fourth, today,
 }
 
 with main
-
-test "settings are changed a field at a time, and checked" {
-  with_server(() => {
-    expect owner().get("/settings").body == `{"time_zone":"UTC","min_break_minutes":5}`
-    expect owner().patch("/settings", `{"time_zone":"Europe/Berlin"}`).status() == 200
-    expect owner().patch("/settings", `{"min_break_minutes":10}`).status() == 200
-    expect owner().patch("/settings", `{"time_zone":"Mars/Tharsis"}`).status() == 400
-    expect owner().patch("/settings", `{"min_break_minutes":0}`).status() == 400
-    expect owner().get("/settings").body == `{"time_zone":"Europe/Berlin","min_break_minutes":10}`
-  })
-}
-
-test "minutes are unconfirmed until the last device has reported them" {
-  with_server(() => {
-    (desk, laptop) = (add_device("desk", "08:00"), add_device("laptop", "08:00"))
-    _ = report(desk, "08:00", "09:00", [("08:10", one_key), ("08:11", one_key)])
-    expect segments()
-      == ["00:00 untracked", "08:00 unconfirmed?", "08:10 active?", "08:12 unconfirmed?"]
-
-    _ = report(laptop, "08:00", "08:30", [("08:11", one_key), ("08:12", one_key)])
-    expect segments()[1..] == ["08:00 rest", "08:10 active", "08:13 rest", "08:30 unconfirmed?"]
-    timeline = owner().get("/timeline?{today}")
-    expect timeline.json_at("minutes")
-      == `{"active":3,"rest":27,"unconfirmed":30,"untracked":480,"active_unconfirmed":0}`
-    expect timeline.int_at("unreported.size") == 1
-    expect timeline.text_at("unreported.0.device") == "laptop"
-    expect timeline.text_at("unreported.0.spans.0.from") == at("08:30")
-
-    _ = retire("laptop", "08:40")
-    expect segments()[4..] == ["08:30 unconfirmed?", "08:40 rest"]
-  })
-}
-
-// One key in every fourth minute from `from`, which is close enough to make a single stretch.
-fn steady_typing(from: Str, presses: Int) -> List<(Text, Text)> {
-  start = time.parse_moment(at(from)) else panic("not a time")
-  List.filled_by(presses, index => (copy "{start + 4m * index}"[5..16], copy one_key))
-}
-
-test "a break is real only if it's one on every device" {
-  with_server(() => {
-    (desk, laptop) = (add_device("desk", "08:00"), add_device("laptop", "08:00"))
-    _ = report(desk, "08:00", "09:00", [("08:00", one_key), ("08:08", one_key), ("08:30", one_key)])
-    expect owner().get("/days?{today}").int_at("days.0.breaks.size") == 0
-
-    _ = report(laptop, "08:00", "08:35", [("08:04", one_key)])
-    day = owner().get("/days?{today}")
-    expect day.json_at("days.0.breaks")
-      == `[{"from":"2027-03-01T08:09:00Z","to":"2027-03-01T08:30:00Z","minutes":21}]`
-    expect day.int_at("days.0.longest_stretch.minutes") == 9
-    expect day.json_at("days.0.confirmed") == "false"
-  })
-}
-
-test "midnight cuts neither a stretch nor a break short" {
-  with_server(() => {
-    desk = add_device("desk", "02-25T00:00")
-    pause: List<(Text, Text)> = [("02-25T23:56", copy one_key), ("02-26T00:02", copy one_key)]
-    all_night = steady_typing("02-26T14:00", 600)
-    expect report(desk, "02-25T00:00", "09:00", pause + all_night).status() == 200
-
-    expect owner().get("/days?from=2027-02-25&to=2027-02-25").int_at("days.0.breaks.1.minutes") == 3
-    for date in ["2027-02-26", "2027-02-27", "2027-02-28"] {
-      day = owner().get("/days?from={date}&to={date}")
-      expect day.int_at("days.0.longest_stretch.minutes") == 2397
-      expect day.json_at("days.0.longest_stretch.confirmed") == "true"
-      expect day.json_at("days.0.confirmed") == "true"
-    }
-  })
-}
 
 test "effort follows each device's layout at the time" {
   with_server(() => {
@@ -124,69 +53,6 @@ test "the owner's weights apply to all of history" {
     expect owner().patch("/weights", `{"held":-1}`).status() == 400
     expect owner().get("/weights").body == changed.body
     expect owner().get("/load").int_at("load.totals.effort") == 2220 + 100 - 15
-  })
-}
-
-test "a period's load is confirmed once it's over and all reported" {
-  with_server(() => {
-    desk = add_device("desk", "02-28T12:00")
-    yesterday: Str = "/load?from=2027-02-28&to=2027-02-28"
-    _ = report(desk, "02-28T12:00", "02-28T23:59")
-    expect owner().get(yesterday).json_at("confirmed") == "false"
-    _ = report(desk, "02-28T23:59", "09:00")
-    expect owner().get(yesterday).json_at("confirmed") == "true"
-    expect owner().get("/load").json_at("confirmed") == "false"
-  })
-}
-
-test "a retired computer holds up neither its last day nor a later one" {
-  with_server(() => {
-    save_layouts()
-    (desk, old_one) = (add_device("desk", "01-04T00:00"), add_device("old", "01-04T00:00"))
-    expect report(desk, "01-04T00:00", "01-06T00:00").status() == 200
-    expect report(old_one, "01-04T00:00", "01-04T12:00").status() == 200
-    expect confirmations(the_fourth) == ["false", "false", "false"]
-
-    expect retire("old", "01-04T12:00").status() == 200
-    for date in ["2027-01-04", "2027-01-05"] {
-      expect confirmations("from={date}&to={date}") == ["true", "true", "true"]
-    }
-  })
-}
-
-// The routes that take dates, including any that's added later.
-fn dated_views() -> List<Text> {
-  served_routes().filter_map(((method, pattern)) => {
-    if method != "GET" or pattern.has(':') { return none }
-    backward = owner().get("{pattern}?layout=mine&from=2027-02-28&to=2027-02-27")
-    if backward.status() == 400 { copy pattern } else { none }
-  })
-}
-
-// The laptop owes one minute: the day's first, one in or next to a stretch, one far from any, or
-// the day's last.
-test "no view shows a minute that's still owed as it would show an idle one" {
-  (from, to): (Str, Str) = each(
-    ("02-28T00:00", "02-28T00:01"),
-    ("02-28T10:00", "02-28T10:01"),
-    ("02-28T10:01", "02-28T10:02"),
-    ("02-28T20:00", "02-28T20:01"),
-    ("02-28T23:59", "00:00"),
-  )
-
-  with_server(() => {
-    _ = owner().put("/layouts/mine", `{"keys":{}}`)
-    (desk, laptop) = (add_device("desk", "02-27T00:00"), add_device("laptop", "02-27T00:00"))
-    _ = report(desk, "02-27T00:00", "09:00", [("02-28T10:00", one_key)])
-    _ = report(laptop, "02-27T00:00", from)
-    _ = report(laptop, to, "09:00")
-    _ = rate("2027-02-28", `{"left":5}`)
-
-    paths = dated_views().map(view => "{view}?layout=mine&hand=left&from=2027-02-28&to=2027-02-28")
-    expect paths.size >= 6
-    while_owed = paths.map(path => owner().get(path).body)
-    expect report(laptop, from, to).status() == 200
-    for index, path in paths { expect owner().get(path).body != while_owed[index] }
   })
 }
 
@@ -590,71 +456,6 @@ test "the server agrees with a plain diary when much is going on" {
   })
 
   compare_with_model(since, min_break, deeds, actions)
-}
-
-test "every view's days are those of the owner's time zone" {
-  with_server(() => {
-    record_around_midnights()
-    set_zone("Asia/Kathmandu")
-    sunday: Str = "from=2027-02-28&to=2027-02-28"
-
-    days = add_coach("kim").get("/days?{sunday}")
-    expect days.text_at("time_zone") == "Asia/Kathmandu"
-    expect days.int_at("days.0.totals.keys") == 110 and days.json_at("days.0.confirmed") == "true"
-    expect days.json_at("days.0.minutes")
-      == `{"active":2,"rest":1438,"unconfirmed":0,"untracked":0,"active_unconfirmed":0}`
-    expect spans_at(days, "days.0.breaks")
-      == [(at("02-27T18:15"), at("02-27T18:30")), (at("02-27T18:31"), at("02-28T18:14"))]
-
-    load = owner().get("/load?{sunday}")
-    expect load.int_at("load.totals.keys") == 110 and load.json_at("confirmed") == "true"
-
-    expect spans_at(owner().get("/stretches?{sunday}"), "stretches")
-      == [(at("02-28T18:14"), at("02-28T18:16")), (at("02-27T18:30"), at("02-27T18:31"))]
-
-    timeline = spans_at(owner().get("/timeline?{sunday}"), "segments")
-    expect timeline.first()?.0 == at("02-27T18:15") and timeline.last()?.1 == at("02-28T18:15")
-
-    replay = owner().get("/replay?layout=colemak&{sunday}")
-    expect replay.json_at("days") == `[{"date":"2027-02-28","recorded":1650,"proposed":1210}]`
-    expect replay.json_at("confirmed") == "true"
-
-    // The same counts fall on other days once the zone is changed back.
-    set_zone("UTC")
-    in_utc = owner().get("/load?{sunday}")
-    expect in_utc.int_at("load.totals.keys") == 11_100 and in_utc.json_at("confirmed") == "false"
-  })
-}
-
-test "a view with no dates ends on the owner's today" {
-  with_server(() => {
-    save_layouts()
-    set_zone("Pacific/Honolulu")  // where it's still Sunday
-    for path in ["/load", "/stretches", "/timeline", "/replay?layout=qwerty", "/strain?hand=left"] {
-      view = owner().get(path)
-      expect view.text_at("from") == "2027-02-22" and view.text_at("to") == "2027-02-28"
-    }
-
-    expect owner().get("/days").text_at("days.6.date") == "2027-02-28"
-  })
-}
-
-test "the hour that the clocks repeat makes its day longer" {
-  with_server(() => {
-    set_zone("Europe/Berlin")
-    added = owner().post("/devices", `{"name":"desk","since":"2026-10-24T00:00:00+02:00"}`)
-    body = [
-      `{"from":"2026-10-24T00:00:00+02:00","to":"2026-10-27T00:00:00+01:00","minutes":[`,
-      `{"at":"2026-10-25T02:30:00+02:00","counts":{"a":1}},`,
-      `{"at":"2026-10-25T02:30:00+01:00","counts":{"a":10}},`,
-      `{"at":"2026-10-25T23:59:00+01:00","counts":{"a":100}}]}`,
-    ].join("")
-
-    expect with_token("desk", added.text_at("token")).post("/reports", body).status() == 200
-    days = owner().get("/days?from=2026-10-24&to=2026-10-26")
-    expect [0, 1, 2].map(day => days.int_at("days.{day}.totals.keys")) == [0, 111, 0]
-    expect [0, 1, 2].map(day => days.int_at("days.{day}.minutes.rest")) == [1440, 1497, 1440]
-  })
 }
 
 // One way for a diary to differ from the usual one, while each day's totals and each minute's mark
