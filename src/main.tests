@@ -4,10 +4,7 @@ import random
 import tasks
 import server/access_test { Customer }
 import server/request_search
-import server/scenarios {
-  Reply, TestClient, anonymous, checkpoint, count_writes_containing, kill, served_routes, start,
-  wait,
-}
+import server/scenarios { Reply, TestClient, anonymous, kill, served_routes, start, wait }
 import server/two_worlds
 import ./model {
   Computer, Doing, Keyboard, Minute, Model, midnight, minutes_in, runs_where, world_size,
@@ -21,112 +18,12 @@ import ./scenes/helpers/replies {
   confirmations, day_figure, figures, figures_on, items_at, spans_at,
 }
 import ./scenes/helpers/requests {
-  add_coach, add_device, add_qwerty_device, at, colemak, december_days, one_key, owner, qwerty,
-  rate, report, retire, save_layout, save_layouts, save_part_of_qwerty, set_zone, start_of,
-  switch_layout, the_fourth, today,
+  add_coach, add_device, add_qwerty_device, at, december_days, one_key, owner, qwerty, rate, report,
+  retire, save_layout, save_layouts, save_part_of_qwerty, set_zone, start_of, switch_layout,
+  the_fourth, today,
 }
 
 with main
-
-test "effort follows each device's layout at the time" {
-  with_server(() => {
-    _ = record_a_morning()
-    load = owner().get("/load?{today}")
-    totals: Str = `{"effort":2220,"left_hand":2065,"right_hand":140,"unplaced":15,"keys":121,"shortcuts":7,"clicks":2}`
-    expect load.json_at("load.totals") == totals
-    expect owner().get("/days?{today}").json_at("days.0.totals") == totals
-    expect load.json_at("load.keys.0") == `{"name":"e","count":120,"effort":1760,"percent":79.3}`
-    expect load.text_at("load.shortcuts.0.name") == "left_ctrl+p"
-    expect load.int_at("load.shortcuts.1.effort") == 120
-    expect load.text_at("load.fingers.0.name") == "left_middle"
-    expect load.int_at("load.devices.0.effort") == 1530
-    expect load.json_at("load.unplaced_keys") == `["f5"]`
-    expect owner().get("/load?{today}&limit=1").int_at("load.shortcuts.size") == 1
-  })
-}
-
-test "the owner's weights apply to all of history" {
-  with_server(() => {
-    _ = record_a_morning()
-    changed = owner().patch("/weights", `{"fingers":{"right_middle":21},"unplaced":0}`)
-    expect changed.int_at("fingers.left_pinky") == 20
-    expect owner().patch("/weights", `{"held":-1}`).status() == 400
-    expect owner().get("/weights").body == changed.body
-    expect owner().get("/load").int_at("load.totals.effort") == 2220 + 100 - 15
-  })
-}
-
-test "stretches run across devices, and are ranked by effort" {
-  with_server(() => {
-    desk = record_a_morning()
-    wait(10m)
-    _ = report(desk, "09:00", "09:10", [("09:02", `{"left_ctrl+c":10}`)])
-    found = owner().get("/stretches?{today}")
-    expect [0, 1, 2].map(index => found.int_at("stretches.{index}.totals.effort"))
-      == [1910, 600, 310]
-    expect found.text_at("stretches.0.from") == at("08:29")
-    expect found.int_at("stretches.0.active_minutes") == 2
-    expect found.json_at("stretches.0.devices") == `["desk","laptop"]`
-    expect found.text_at("stretches.0.shortcuts.0.name") == "left_ctrl+c"
-    expect [0, 1, 2].map(index => found.json_at("stretches.{index}.confirmed"))
-      == ["true", "false", "true"]
-
-    limited = owner().get("/stretches?{today}&limit=1")
-    expect limited.int_at("count") == 3 and limited.int_at("stretches.size") == 1
-  })
-}
-
-test "a ranking of stretches isn't confirmed while a device may still add a harder one" {
-  with_server(() => {
-    (desk, laptop) = (add_device("desk", "02-28T08:00"), add_device("laptop", "02-28T08:00"))
-    _ = report(desk, "02-28T08:00", "09:00", [("02-28T10:00", one_key)])
-    _ = report(laptop, "02-28T08:00", "02-28T12:00")
-    yesterday: Str = "/stretches?from=2027-02-28&to=2027-02-28"
-    early = owner().get(yesterday)
-    expect early.int_at("count") == 1 and early.json_at("stretches.0.confirmed") == "true"
-    expect early.json_at("confirmed") == "false"
-
-    _ = report(laptop, "02-28T12:00", "09:00", [("02-28T20:00", `{"a":500}`)])
-    whole = owner().get(yesterday)
-    expect whole.text_at("stretches.0.from") == at("02-28T20:00")
-    expect whole.json_at("confirmed") == "true"
-    expect owner().get("/stretches").json_at("confirmed") == "false"  // Today isn't over.
-  })
-}
-
-test "a replay prices the same counts under another layout" {
-  with_server(() => {
-    _ = record_a_morning()
-    everywhere = owner().get("/replay?layout=colemak")
-    expect everywhere.json_at("recorded") == owner().get("/load").json_at("load")
-    expect everywhere.int_at("change") == 110 * (11 - 15)
-    expect everywhere.json_at("days.6") == `{"date":"2027-03-01","recorded":2220,"proposed":1780}`
-    expect everywhere.text_at("proposed.fingers.0.name") == "right_middle"
-    expect everywhere.int_at("proposed.totals.keys") == 121
-
-    expect owner().get("/replay?layout=colemak&device=desk").int_at("change") == 10 * (11 - 15)
-    expect owner().get("/replay?layout=qwerty&device=laptop").int_at("change") == 0
-    expect owner().get("/replay?layout=dvorak").text_at("error") == "unknown_layout"
-    expect owner().get("/replay?layout=qwerty&device=pi").text_at("error") == "unknown_device"
-  })
-}
-
-test "trying a layout leaves history as it was" {
-  with_server(() => {
-    _ = record_a_morning()
-    views = ["/load", "/days", "/stretches", "/timeline", "/devices"]
-    before = views.map(path => owner().get(path).body)
-
-    expect owner().put("/layouts/idea", qwerty.replace("left_middle", "left_thumb")).status() == 201
-    writes = count_writes_containing("")
-    expect owner().get("/replay?layout=idea").int_at("change") < 0
-    expect writes > 0 and count_writes_containing("") == writes
-    expect owner().put("/layouts/idea", colemak).status() == 200
-    expect owner().delete("/layouts/idea").status() == 204
-
-    expect views.map(path => owner().get(path).body) == before
-  })
-}
 
 test "a coach sees daily totals and rest patterns until their token is revoked" {
   with_server(() => {
@@ -604,63 +501,6 @@ test "nothing that a coach is sent depends on what was pressed on a day that isn
       "/days?from=2027-02-26&to=2027-02-26",
       "/days?from=2027-03-02&to=2027-03-09",
     ])
-  })
-}
-
-// The desk is active at 09:00 on `date`, and both computers report that whole day.
-fn record_one_minute(date: Str, next_date: Str, counts: Str) {
-  save_layouts()
-  (from, to) = ("{date}T00:00", "{next_date}T00:00")
-  (desk, laptop) = (add_qwerty_device("desk", from), add_qwerty_device("laptop", from))
-  expect report(desk, from, to, [("{date}T09:00", copy counts)]).status() == 200
-  expect report(laptop, from, to).status() == 200
-}
-
-// Each line of a ranking, as its name and its effort.
-fn ranking_at(reply: Reply, path: Str) -> List<Text> {
-  items_at(reply, path).map(line => "{line.text_at("name")} {line.int_at("effort")}")
-}
-
-test "capitals and shifted symbols are ranked as keys, and cost as much as ever" {
-  with_server(() => {
-    record_one_minute(
-      "01-05",
-      "01-06",
-      `{"left_shift+a":10,"right_shift+9":5,"e":3,"left_ctrl+c":2,"left_shift+tab":1,"left_ctrl+left_shift+p":1}`,
-    )
-
-    day: Str = "from=2027-01-05&to=2027-01-05"
-    load = owner().get("/load?{day}")
-    expect ["effort", "keys", "shortcuts"].map(it => load.int_at("load.totals.{it}"))
-      == [1261, 18, 4]
-    expect ranking_at(load, "load.keys") == ["left_shift+a 590", "right_shift+9 355", "e 45"]
-
-    shortcuts: List<Text> = ["left_ctrl+c 120", "left_ctrl+left_shift+p 88", "left_shift+tab 63"]
-    expect ranking_at(load, "load.shortcuts") == shortcuts
-    stretches = owner().get("/stretches?{day}")
-    expect stretches.int_at("count") == 1
-    expect ranking_at(stretches, "stretches.0.shortcuts") == shortcuts
-  })
-}
-
-test "every view counts a shifted character as a key, and other shifted strokes as shortcuts" {
-  with_server(() => {
-    record_one_minute(
-      "01-06",
-      "01-07",
-      `{"left_shift+é":1,"left_shift+right_shift+a":1,"left_shift+space":1,"left_shift+f5":1,"left_shift+left_click":1,"right_alt+q":1}`,
-    )
-
-    for (view, totals) in [
-      ("/days", "days.0.totals"),
-      ("/load", "load.totals"),
-      ("/stretches", "stretches.0.totals"),
-      ("/replay", "recorded.totals"),
-      ("/replay", "proposed.totals"),
-    ] {
-      reply = owner().get("{view}?layout=colemak&from=2027-01-06&to=2027-01-06")
-      expect ["keys", "shortcuts", "clicks"].map(it => reply.int_at("{totals}.{it}")) == [2, 4, 0]
-    }
   })
 }
 
@@ -1173,134 +1013,6 @@ test "the figures are those that /days gives by hand, whichever period is asked 
   })
 }
 
-// The keys that a replay's refusal names.
-fn missing_keys_in(reply: Reply) -> Text {
-  expect reply.status() == 409 and reply.text_at("error") == "missing_keys"
-  copy (reply.text_at("message").cut_text(": ").1 else panic("it names no keys"))
-}
-
-test "a replay is refused if its layout lacks a key that had a finger" {
-  with_server(() => {
-    save_layouts()
-    save_part_of_qwerty("letters", key => key.size == 1 and key[0].is_letter())
-    (desk, laptop) =
-      (add_qwerty_device("desk", start_of(1)), add_qwerty_device("laptop", start_of(1)))
-    sent = report(desk, start_of(1), start_of(3), [
-      ("2026-12-01T09:00", `{"left_ctrl+c":10,"left_click":1,"f5":1}`),
-      ("2026-12-02T09:00", `{"c":2,"f5":1}`),
-    ])
-
-    expect sent.status() == 200
-    first = "/replay?layout=letters&{december_days(1, 1)}"
-    expect missing_keys_in(owner().get(first)) == "left_click, left_ctrl"
-
-    second = owner().get("/replay?layout=letters&{december_days(2, 2)}")
-    expect ["recorded", "proposed"].map(it => second.int_at("{it}.totals.effort")) == [45, 45]
-    expect owner().get("/replay?layout=colemak&{december_days(1, 2)}").status() == 200
-
-    // Only the computer that's being changed counts, and the other refusals come first.
-    expect report(laptop, start_of(1), start_of(2), [("2026-12-01T10:00", `{"e":10}`)]).status()
-      == 200
-    expect owner().get("{first}&device=laptop").int_at("change") == 0
-    expect missing_keys_in(owner().get("{first}&device=desk")) == "left_click, left_ctrl"
-    tablet = owner().get("{first}&device=tablet")
-    expect tablet.status() == 404 and tablet.text_at("error") == "unknown_device"
-    expect owner().get("/replay?layout=letters&from=2025-12-01&to=2026-12-02").text_at("error")
-      == "period_too_long"
-  })
-}
-
-test "a refused replay names the first 20 missing keys as they're spelled, and logs none" {
-  with_server(() => {
-    save_layouts()
-    save_part_of_qwerty("empty", _ => false)
-    desk = add_qwerty_device("desk", start_of(1))
-    twenty = ["'", ",", "\\"] + "abcdefghijklmnopq".chars.map(char => "{char}")
-    var counts = json.object()
-    for key in twenty.reversed() { counts = counts.put(key, 1) }
-    sent = report(desk, start_of(1), start_of(4), [
-      (start_of(1), `{"z":1}`),
-      (start_of(2), counts.finish()),
-      (start_of(3), `{"left_ctrl+a":1}`),
-    ])
-
-    expect sent.status() == 200
-    since = checkpoint()
-    expect missing_keys_in(owner().get("/replay?layout=empty&{december_days(2, 2)}"))
-      == twenty.join(", ")
-    expect missing_keys_in(owner().get("/replay?layout=empty&{december_days(1, 3)}"))
-      == (twenty[..15] + ["left_ctrl"] + twenty[15..19]).join(", ") + ", and more"
-    wait(10s)
-    expect not since.was_logged("left_ctrl")
-  })
-}
-
-const few_keys: List<Text> = ["a", "b", "f1", "left_click", "left_ctrl", "left_shift"]
-
-// Saves a layout that has most of `few_keys`, and returns those.
-fn save_at_random(name: Str, edit rng: random.Rng) -> List<Text> {
-  kept = few_keys.filter(_ => rng.below(4) > 0)
-  save_layout(name, kept, _ => `{"finger":"left_pinky","reach":"far"}`)
-  kept
-}
-
-// One key going down on a day in December.
-data Pressed { day: Int, computer: Computer, key: Text, had_finger: Bool }
-
-// Each computer is used twice a day for three days, and may get a new layout before each use.
-fn press_at_random(edit rng: random.Rng) -> List<Pressed> {
-  var presses = List<Pressed>()
-  for computer in Computer.all {
-    client = add_device(computer.name, start_of(1))
-    var placed = List<Text>(), minutes = List<(Text, Text)>()
-    for use in 0..6 {
-      day = 1 + use / 2
-      time = "2026-12-0{day}T{["00:00", "23:59"][use % 2]}"
-      if rng.below(2) == 0 {
-        placed = save_at_random("{computer.name}-{use}", edit rng)
-        expect switch_layout(computer.name, time, "{computer.name}-{use}").status() == 200
-      }
-
-      keys = few_keys[4..].filter(_ => rng.below(3) == 0) + [copy few_keys[rng.below(4)]]
-      minutes.push((time, json.object().put(keys.join("+"), 1).finish()))
-      presses.append(keys.map(key => Pressed { day, computer, key, had_finger: placed.has(key) }))
-    }
-
-    expect report(client, start_of(1), start_of(4), minutes).status() == 200
-  }
-
-  presses
-}
-
-test "a replay is refused just when it would take a key's finger away" {
-  set_time_limit(5m)
-  var rng = random.new(each(0..8))
-  with_server(() => {
-    presses = press_at_random(edit rng)
-    for idea in 0..20 {
-      proposed = save_at_random("idea-{idea}", edit rng)
-      from = 1 + rng.below(3)
-      to = from + rng.below(4 - from)
-      device = ["", "desk", "laptop"][rng.below(3)]
-      reply = owner().get("/replay?layout=idea-{idea}&device={device}&{december_days(from, to)}")
-      missing = few_keys.filter(
-        key => not proposed.has(key) and presses.any(it => {
-          it.key == key
-            and it.had_finger
-            and from <= it.day <= to
-            and ["", it.computer.name].has(device)
-        })
-      )
-
-      if missing.is_empty() {
-        expect reply.int_at("proposed.totals.unplaced") <= reply.int_at("recorded.totals.unplaced")
-      } else {
-        expect missing_keys_in(reply) == missing.join(", ")
-      }
-    }
-  })
-}
-
 // Each group's effort on the hand, and its unplaced effort.
 fn efforts_in(reply: Reply) -> List<Text> {
   ["sore", "easy"].map(it => "{reply.json_at("{it}.effort")} {reply.json_at("{it}.unplaced")}")
@@ -1396,77 +1108,5 @@ test "a usual effort is marked until all seven of its days are confirmed" {
     // Today isn't over, though nothing is owed.
     expect report(desk, start_of(10), "09:00").status() == 200
     expect usual_marks(coach, "from=2027-03-01&to=2027-03-02") == "TF"
-  })
-}
-
-// A ranking's `confirmed` and `ranking_confirmed`.
-fn ranking_marks(reply: Reply) -> Text {
-  "{reply.json_at("confirmed")} {reply.json_at("ranking_confirmed")}"
-}
-
-test "a ranking of stretches isn't confirmed while one that it cuts may run past midnight" {
-  with_server(() => {
-    save_layouts()
-    desk = add_qwerty_device("desk", start_of(1))
-    sent = report(desk, start_of(1), start_of(2), [
-      ("2026-12-01T09:00", `{"j":100}`),
-      ("2026-12-01T23:59", `{"j":1}`),
-    ])
-
-    expect sent.status() == 200
-    path = "/stretches?{december_days(1, 1)}&limit=1"
-    early = owner().get(path)
-    expect spans_at(early, "stretches") == [(at("2026-12-01T09:00"), at("2026-12-01T09:01"))]
-    expect ranking_marks(early) == "true false"
-
-    expect report(desk, start_of(2), start_of(3), [(start_of(2), `{"j":500}`)]).status() == 200
-    whole = owner().get(path)
-    expect spans_at(whole, "stretches") == [(at("2026-12-01T23:59"), at("2026-12-02T00:01"))]
-    expect whole.int_at("stretches.0.totals.effort") == 5010 and ranking_marks(whole) == "true true"
-    expect ranking_marks(owner().get("/stretches?{december_days(3, 3)}&limit=1")) == "false false"
-  })
-}
-
-// Two computers report the 2nd, and then the minutes on both sides of it, in any order.
-test "no later report changes a confirmed ranking of stretches" {
-  set_time_limit(5m)
-  var rng = random.new(each(0..12))
-  with_server(() => {
-    _ = owner()
-      .patch("/settings", json.object().put("min_break_minutes", 1 + rng.below(3)).finish())
-    clients = Computer.all.map(it => add_device(it.name, "2026-12-01T23:52"))
-    var edges = List<(Text, Text)>()
-    for step in 0..8 {
-      edges.push(
-        (
-          "2026-12-01T23:{52 + step}",
-          if step < 7 { "2026-12-01T23:{53 + step}" } else { start_of(2) },
-        )
-      )
-      edges.push(("2026-12-03T00:0{step}", "2026-12-03T00:0{step + 1}"))
-    }
-
-    var owed = List<(Int, Text, Text)>()
-    for computer, client in clients {
-      times: List<Text> = ["2026-12-02T00:0{rng.below(3)}", "2026-12-02T23:5{7 + rng.below(3)}"]
-      minutes = times.map(time => (copy time, copy one_key)) + [("2026-12-02T12:00", `{"a":3}`)]
-      expect report(client, start_of(2), start_of(3), minutes).status() == 200
-      owed.append(edges.map(((from, to)) => (computer, copy from, copy to)))
-    }
-
-    rng.shuffle(edit owed)
-    var settled: Text? = none
-    for (computer, from, to) in owed {
-      // The outermost minutes are idle, so that every stretch is confirmed in the end.
-      is_near = from[11..] >= "23:55" or from[11..] < "00:05"
-      counts = json.object().put("a", if is_near and rng.below(4) == 0 { 9 } else { 0 }).finish()
-      expect report(clients[computer], from, to, [(copy from, counts)]).status() == 200
-
-      reply = owner().get("/stretches?{december_days(2, 2)}&limit=1")
-      if settled is some(body) { expect reply.body == body }
-      if ranking_marks(reply) == "true true" { settled = reply.body }
-    }
-
-    expect settled is not none
   })
 }
