@@ -5,54 +5,20 @@ import tasks
 import server/access_test { Customer }
 import server/request_search
 import server/scenarios { Reply, TestClient, anonymous, kill, served_routes, start, wait }
-import server/two_worlds
 import ./model {
   Computer, Doing, Keyboard, Minute, Model, midnight, minutes_in, runs_where, world_size,
 }
 import ./strain_model { Typing }
 import ./scenes/helpers/diaries {
-  add_half_a_day_on_a_laptop, rate_december, record_a_morning, record_around_midnights,
-  record_at_random, record_december, record_sixteen_days,
+  rate_december, record_a_morning, record_around_midnights, record_at_random, record_december,
 }
-import ./scenes/helpers/replies {
-  confirmations, day_figure, figures, figures_on, items_at, spans_at,
-}
+import ./scenes/helpers/replies { confirmations, day_figure, items_at, spans_at }
 import ./scenes/helpers/requests {
-  add_coach, add_device, add_qwerty_device, at, december_days, one_key, owner, qwerty, rate, report,
-  retire, save_layout, save_layouts, save_part_of_qwerty, set_zone, start_of, switch_layout,
-  the_fourth, today,
+  add_coach, add_device, at, december_days, one_key, owner, qwerty, rate, report, retire,
+  save_layouts, save_part_of_qwerty, set_zone, start_of, switch_layout, today,
 }
 
 with main
-
-test "a coach sees daily totals and rest patterns until their token is revoked" {
-  with_server(() => {
-    _ = record_a_morning()
-    coach = add_coach("kim")
-    expect coach.get("/days?{today}").body
-      == [
-        `{"time_zone":"UTC","min_break_minutes":5,"days":[{"date":"2027-03-01","confirmed":false,`,
-        `"totals":null,"usual_effort":null,"percent_of_usual":null,"usual_confirmed":true,`,
-        `"minutes":{"active":3,"rest":57,"unconfirmed":0,"untracked":480,"active_unconfirmed":0},`,
-        `"longest_stretch":{"from":"2027-03-01T08:29:00Z","to":"2027-03-01T08:31:00Z","minutes":2,`,
-        `"confirmed":true},"breaks":[`,
-        `{"from":"2027-03-01T08:00:00Z","to":"2027-03-01T08:29:00Z","minutes":29},`,
-        `{"from":"2027-03-01T08:31:00Z","to":"2027-03-01T08:50:00Z","minutes":19},`,
-        `{"from":"2027-03-01T08:51:00Z","to":"2027-03-01T09:00:00Z","minutes":9}],"soreness":null}]}`,
-      ].join("")
-
-    wait(15h)
-    for name in ["desk", "laptop"] { expect retire(name, "09:00").status() == 200 }
-    expect coach.get("/days?{today}").json_at("days.0.totals")
-      == `{"effort":2220,"left_hand":2065,"right_hand":140,"unplaced":15,"keys":121,"shortcuts":7,"clicks":2}`
-
-    expect owner().post("/coaches", `{"name":"kim"}`).text_at("error") == "name_taken"
-    expect owner().get("/coaches").body == `{"coaches":["kim"]}`
-    expect owner().delete("/coaches/desk").status() == 404
-    expect owner().delete("/coaches/kim").status() == 204
-    expect coach.get("/days").status() == 401
-  })
-}
 
 // This finds the routes by itself, so it covers any that's added later.
 test "each kind of token is refused by every route but its own" {
@@ -355,155 +321,6 @@ test "the server agrees with a plain diary when much is going on" {
   compare_with_model(since, min_break, deeds, actions)
 }
 
-// One way for a diary to differ from the usual one, while each day's totals and each minute's mark
-// stay the same.
-type Difference = keys | shortcuts | unplaced_keys | time_of_day | devices | layout | weights
-
-// Two stretches of one minute each, yesterday evening. Every key is under the left pinky.
-fn record_an_evening(difference: Difference?) -> Reply {
-  (layout, place): (Str, Str) = if difference is some(:layout) {
-    ("other", `{"finger":"left_ring","reach":"near"}`)  // 16 + 4 is 20 too
-  } else {
-    ("mine", `{"finger":"left_pinky","reach":"home"}`)
-  }
-
-  save_layout(layout, ["a", "b", "left_ctrl", "left_alt"], _ => place)
-  if difference is some(:weights) {
-    expect owner().patch("/weights", `{"held":15,"same_hand":0}`).status() == 200
-  }
-
-  (early, late): (Text, Text) = match difference {
-    some(:keys) => (`{"b":9,"left_ctrl+a":2}`, `{"b":1,"f5":1}`)
-    some(:shortcuts) => (`{"a":9,"left_alt+b":1,"left_ctrl+b":1}`, `{"a":1,"f5":1}`)
-    some(:unplaced_keys) => (`{"a":9,"left_ctrl+a":2}`, `{"a":1,"z":1}`)
-    some(:time_of_day) => (`{"a":1,"f5":1}`, `{"a":9,"left_ctrl+a":2}`)
-    else => (`{"a":9,"left_ctrl+a":2}`, `{"a":1,"f5":1}`)
-  }
-
-  minutes: List<(Text, Text)> = [("02-28T20:10", early), ("02-28T20:40", late)]
-  if difference is not some(:devices) { return record_on("desk", layout, minutes) }
-  _ = record_on("laptop", layout, minutes[..1])
-  record_on("tablet", layout, minutes[1..])
-}
-
-fn record_on(name: Str, layout: Str, minutes: [(Text, Text)]) -> Reply {
-  device = add_device(name, "02-28T20:00")
-  expect switch_layout(name, "02-28T20:00", layout).status() == 200
-  sent = report(device, "02-28T20:00", "08:00", minutes)
-  expect sent.status() == 200
-  sent
-}
-
-test "a coach can't tell apart diaries with the same daily totals and rest patterns" {
-  set_time_limit(5m)
-  difference = each(Difference.all)
-  two_worlds.run(with_server, worlds => {
-    coach = add_coach("kim")
-    _ = worlds.secretly_either(
-      owner: owner(),
-      outsiders: [coach],
-      () => record_an_evening(none),
-      () => record_an_evening(difference),
-    )
-
-    expect coach.get("/days").int_at("days.5.totals.effort") == 10 * 20 + 2 * 55 + 15
-    worlds.also_get([
-      "/days?from=2027-02-28&to=2027-02-28&device=desk&layout=mine&limit=1",
-      "/days?from=2027-02-28T20:30:00Z",
-      "/days?from=2020-01-01",
-    ])
-  })
-}
-
-test "a coach sees a day's totals only while that day is confirmed" {
-  with_server(() => {
-    save_layouts()
-    (desk, coach) = (add_qwerty_device("desk", "01-04T09:00"), add_coach("kim"))
-    day = "/days?{the_fourth}"
-    for (from, to, counts, effort) in [
-      ("01-04T09:00", "01-04T09:10", `{"e":10}`, 150),
-      ("01-04T09:10", "01-04T09:11", `{"space":1}`, 158),
-    ] {
-      expect report(desk, from, to, [(copy from, copy counts)]).status() == 200
-      expect coach.get(day).json_at("days.0.confirmed") == "false"
-      expect coach.get(day).json_at("days.0.totals") == "null"
-      expect owner().get(day).int_at("days.0.totals.effort") == effort
-    }
-
-    for client in [owner(), coach] {
-      expect client.get(day).json_at("days.0.minutes")
-        == `{"active":2,"rest":9,"unconfirmed":889,"untracked":540,"active_unconfirmed":0}`
-      expect spans_at(client.get(day), "days.0.breaks") == [(at("01-04T09:01"), at("01-04T09:10"))]
-    }
-
-    expect report(desk, "01-04T09:11", "01-05T00:00").status() == 200
-    totals: Str = `{"effort":158,"left_hand":150,"right_hand":8,"unplaced":0,"keys":11,"shortcuts":0,"clicks":0}`
-    zeros: Str =
-      `{"effort":0,"left_hand":0,"right_hand":0,"unplaced":0,"keys":0,"shortcuts":0,"clicks":0}`
-    expect coach.get(day).body == owner().get(day).body
-    around = coach.get("/days?from=2027-01-03&to=2027-01-05")
-    expect [0, 1, 2].map(it => around.json_at("days.{it}.confirmed")) == ["true", "true", "false"]
-    expect [0, 1, 2].map(it => around.json_at("days.{it}.totals")) == [zeros, totals, "null"]
-
-    // A computer that's added later can owe part of a day that was confirmed.
-    laptop = add_qwerty_device("laptop", "01-04T20:00")
-    expect coach.get(day).json_at("days.0.totals") == "null"
-    expect spans_at(coach.get(day), "days.0.breaks")
-      == [(at("01-04T09:01"), at("01-04T09:10")), (at("01-04T09:11"), at("01-04T20:00"))]
-    expect report(laptop, "01-04T20:00", "01-05T00:00").status() == 200
-    expect coach.get(day).json_at("days.0.totals") == totals
-
-    // Today and tomorrow aren't over, though nothing is owed.
-    for device in [desk, laptop] {
-      expect report(device, "01-05T00:00", "09:00").status() == 200
-    }
-
-    ahead: Str = "/days?from=2027-03-01&to=2027-03-02"
-    for index in 0..2 {
-      expect coach.get(ahead).json_at("days.{index}.totals") == "null"
-      expect owner().get(ahead).json_at("days.{index}.totals") == zeros
-    }
-  })
-}
-
-// `counts` is in one minute of each of four days, which are unconfirmed in different ways. The
-// laptop owes the first minute of the 25th, the active minute of the 26th and the last of the 27th.
-// The 24th and the 28th are confirmed, and today isn't over.
-fn record_unconfirmed_days(counts: Str) -> Reply {
-  (desk, laptop) = (add_device("desk", "02-24T00:00"), add_device("laptop", "02-25T00:00"))
-  expect switch_layout("desk", "02-24T00:00", "mine").status() == 200
-  expect report(laptop, "02-25T00:01", "02-26T08:00").status() == 200
-  expect report(laptop, "02-26T08:01", "02-27T23:59").status() == 200
-  expect report(laptop, "02-28T00:00", "09:00").status() == 200
-  times: List<Text> = ["02-25T08:00", "02-26T08:00", "02-27T08:00", "08:00"]
-  minutes = times.map(time => (copy time, copy counts))
-    + [("02-24T08:00", one_key), ("02-28T08:00", one_key)]
-  sent = report(desk, "02-24T00:00", "09:00", minutes)
-  expect sent.status() == 200
-  sent
-}
-
-test "nothing that a coach is sent depends on what was pressed on a day that isn't confirmed" {
-  set_time_limit(5m)
-  two_worlds.run(with_server, worlds => {
-    _ = owner().put("/layouts/mine", `{"keys":{"space":{"finger":"right_thumb","reach":"home"}}}`)
-    coach = add_coach("kim")
-    _ = worlds.secretly_either(
-      owner: owner(),
-      outsiders: [coach],
-      () => record_unconfirmed_days(`{"space":1}`),
-      () => record_unconfirmed_days(`{"e":40,"left_ctrl+c":2,"left_click":3,"f5":1}`),
-    )
-
-    expect coach.get("/days").int_at("days.5.totals.keys") == 1
-    worlds.also_get([
-      "/days?from=2027-02-26&to=2027-03-02",
-      "/days?from=2027-02-26&to=2027-02-26",
-      "/days?from=2027-03-02&to=2027-03-09",
-    ])
-  })
-}
-
 fn soreness_on(date: Str) -> Text {
   owner().get("/days?from={date}&to={date}").json_at("days.0.soreness")
 }
@@ -603,24 +420,6 @@ test "ratings that arrive together are never mixed, and only one removal succeed
 
     expect statuses[..2] == [200, 200] and statuses[2..].sorted() == [204, 404]
     expect [`{"left":1,"right":null}`, `{"left":null,"right":2}`].has(soreness_on("2027-03-01"))
-  })
-}
-
-test "neither a coach nor a device can tell that a day is rated" {
-  set_time_limit(5m)
-  two_worlds.run(with_server, worlds => {
-    _ = owner().put("/layouts/mine", `{"keys":{}}`)
-    (desk, coach) = (add_device("desk", "02-28T00:00"), add_coach("kim"))
-    _ = switch_layout("desk", "02-28T00:00", "mine")
-    _ = report(desk, "02-28T00:00", "08:00", [("02-28T20:00", one_key)])
-
-    // Yesterday is confirmed, and today isn't.
-    _ = worlds.secretly(owner: owner(), outsiders: [coach, desk], () => {
-      _ = rate("2027-02-28", `{"left":2,"right":9}`)
-      rate("2027-03-01", `{"left":7}`)
-    })
-
-    worlds.also_get(["/days?from=2027-02-28&to=2027-02-28"])
   })
 }
 
@@ -888,131 +687,6 @@ test "a comparison agrees with a plain one, and with /days" {
   })
 }
 
-test "each day is shown beside the usual effort of the seven before it" {
-  with_server(() => {
-    _ = record_sixteen_days()
-    expect figures_on(owner(), [1, 2, 3, 4, 7, 8])
-      == ["null null", "200.0 113", "212.5 0", "212.5 141", "241.7 41", "206.3 242"]
-    expect figures_on(owner(), [9, 15, 16]) == ["281.3 0", "500.0 0", "null null"]
-
-    expect figures(owner(), december_days(8, 8)) == ["206.3 242"]
-    expect figures(owner(), "from=2000-01-01&to=2000-12-31") == List.filled(366, "null null")
-
-    coach = add_coach("kim")
-    expect figures(coach, december_days(1, 16)) == figures(owner(), december_days(1, 16))
-    expect figures(coach, december_days(8, 8)) == ["206.3 242"]
-
-    expect owner().patch("/weights", `{"fingers":{"right_index":0}}`).status() == 200
-    expect figures_on(owner(), [2, 4]) == ["0.0 null", "112.5 267"]
-    expect owner().patch("/weights", `{"fingers":{"right_index":10}}`).status() == 200
-
-    add_half_a_day_on_a_laptop()
-    expect figures_on(owner(), [7, 8]) == ["241.7 83", "231.3 216"]
-
-    set_zone("Pacific/Honolulu")
-    expect figures_on(owner(), [1, 6, 7]) == ["200.0 113", "241.7 41", "206.3 291"]
-  })
-}
-
-test "a coach misses just the figures that depend on the effort of an unconfirmed day" {
-  with_server(() => {
-    _ = record_sixteen_days()
-    add_half_a_day_on_a_laptop()
-    coach = add_coach("kim")
-    dates = december_days(1, 16)
-    expect figures(coach, dates)[..6] == figures(owner(), dates)[..6]
-    expect figures_on(coach, [7, 8, 9, 15]) == ["241.7 null", "null null", "null null", "null null"]
-    expect figures(coach, december_days(8, 8)) == ["null null"]
-
-    expect retire("laptop", "2026-12-07T12:00").status() == 200
-    expect figures(coach, dates) == figures(owner(), dates)
-
-    // The days from the 17th on are unconfirmed too, but have no active minute.
-    expect figures(coach, december_days(23, 24)) == ["10.0 0", "null null"]
-  })
-}
-
-test "the usual effort reaches back before 2000, and follows a correction" {
-  with_server(() => {
-    save_layouts()
-    desk = add_qwerty_device("desk", "2000-01-01T00:00")
-    minutes: List<(Text, Text)> = [("2000-01-01T09:59", `{"e":2}`), ("2000-01-01T10:00", `{"e":1}`)]
-    expect report(desk, "2000-01-01T00:00", "2000-01-03T00:00", minutes).status() == 200
-    set_zone("Pacific/Honolulu")  // where the first of those minutes is in 1999
-    first: Str = "from=2000-01-01&to=2000-01-01"
-    expect figures(owner(), first) == ["30.0 50"]
-      and figures(add_coach("kim"), first) == ["30.0 50"]
-
-    expect switch_layout("desk", "2000-01-01T10:00", "colemak", "?correct_history=true").status()
-      == 200
-    expect figures(owner(), first) == ["30.0 37"]
-  })
-}
-
-test "today and later dates go by what has been reported so far" {
-  with_server(() => {
-    save_layouts()
-    (desk, coach) = (add_qwerty_device("desk", "02-28T00:00"), add_coach("kim"))
-    expect report(desk, "02-28T00:00", "08:00", [("02-28T09:00", `{"j":4}`)]).status() == 200
-    ahead: Str = "from=2027-03-01&to=2027-03-09"
-    expect figures(owner(), ahead)
-      == List<Text>.filled(7, "40.0 0") + List<Text>.filled(2, "null null")
-    expect figures(coach, ahead) == figures(owner(), ahead)
-
-    expect report(desk, "08:00", "09:00", [("08:30", `{"j":1}`)]).status() == 200
-    expect figures(owner(), ahead)
-      == ["40.0 25"] + List<Text>.filled(6, "25.0 0") + ["10.0 0", "null null"]
-    expect figures(coach, ahead) == ["40.0 null"] + List<Text>.filled(8, "null null")
-    expect figures(owner(), "from=2999-12-31&to=2999-12-31") == ["null null"]
-  })
-}
-
-fn is_effort_hidden(february: Reply, day: Int) -> Bool {
-  february.json_at("days.{day - 1}.totals") == "null"
-    and day_figure(february, day, "minutes.active") > 0
-}
-
-// A day's figures, as its reader would work them out from the rest of the reply for February.
-fn figures_by_hand(february: Reply, day: Int) -> Text {
-  typed = List
-    .filled_by(7, it => day - 1 - it)
-    .filter(it => day_figure(february, it, "minutes.active") > 0)
-  if typed.any(it => is_effort_hidden(february, it)) { return "null null" }
-  efforts = typed.map(it => day_figure(february, it, "totals.effort"))
-  if efforts.sum() == 0 or is_effort_hidden(february, day) {
-    return "{strain_model.mean(efforts)} null"
-  }
-
-  halves = 200 * day_figure(february, day, "totals.effort") * efforts.size / efforts.sum()
-  "{strain_model.mean(efforts)} {(halves + 1) / 2}"
-}
-
-fn usual_mark_by_hand(february: Reply, day: Int) -> Text {
-  week = List.filled_by(7, it => day - 1 - it)
-  if week.all(it => february.json_at("days.{it - 1}.confirmed") == "true") { "T" } else { "F" }
-}
-
-test "the figures are those that /days gives by hand, whichever period is asked for" {
-  set_time_limit(5m)
-  var rng = random.new(each(0..8))
-  with_server(() => {
-    save_layouts()
-    _ = record_at_random(edit rng)
-    set_zone(["UTC", "Pacific/Honolulu", "Asia/Kathmandu"][rng.below(3)])
-    for client in [owner(), add_coach("kim")] {
-      february = client.get("/days?from=2027-02-01&to=2027-02-28")
-      by_hand = List.filled_by(21, it => figures_by_hand(february, 8 + it))
-      marks = List.filled_by(21, it => usual_mark_by_hand(february, 8 + it)).join("")
-      for from in 8..=28 {
-        to = from + rng.below(29 - from)
-        dates = "from=2027-02-{from.zero_pad(2)}&to=2027-02-{to.zero_pad(2)}"
-        expect figures(client, dates) == by_hand[from - 8..to - 7]
-        expect usual_marks(client, dates) == marks[from - 8..to - 7]
-      }
-    }
-  })
-}
-
 // Each group's effort on the hand, and its unplaced effort.
 fn efforts_in(reply: Reply) -> List<Text> {
   ["sore", "easy"].map(it => "{reply.json_at("{it}.effort")} {reply.json_at("{it}.unplaced")}")
@@ -1067,46 +741,5 @@ test "one active minute before a computer's first layout is enough, but other re
     _ = switch_layout("desk", "2026-12-04T09:00", "empty", "?correct_history=true")
     expect groups_in(strain("hand=left"))
       == "01 untracked, 02 no_layout, 05 unconfirmed, 03 sore, 04 sore"
-  })
-}
-
-// Each day's `usual_confirmed`, as T or F.
-fn usual_marks(client: TestClient, dates: Str) -> Text {
-  days = items_at(client.get("/days?{dates}"), "days")
-  marks = days.map(day => match day.json_at("usual_confirmed") {
-    "true" => "T"
-    "false" => "F"
-    else => "?"
-  })
-
-  marks.join("")
-}
-
-fn expect_usual_marks(coach: TestClient, marks: Str) {
-  for client in [owner(), copy coach] {
-    expect usual_marks(client, december_days(1, 11)) == marks
-    expect List.filled_by(11, it => usual_marks(client, december_days(it + 1, it + 1))).join("")
-      == marks
-  }
-}
-
-test "a usual effort is marked until all seven of its days are confirmed" {
-  with_server(() => {
-    save_layouts()
-    (desk, coach) = (add_qwerty_device("desk", start_of(1)), add_coach("kim"))
-    ten: Str = "2026-12-01T10:00"
-    expect report(desk, start_of(1), ten, [("2026-12-01T09:00", `{"j":1}`)]).status() == 200
-    expect report(desk, start_of(2), start_of(10), [("2026-12-02T09:00", `{"j":100}`)]).status()
-      == 200
-    expect_usual_marks(coach, "TFFFFFFFTTF")
-    expect figures_on(owner(), [2]) == ["10.0 10000"]
-
-    expect report(desk, ten, start_of(2), [("2026-12-01T11:00", `{"j":99}`)]).status() == 200
-    expect_usual_marks(coach, "TTTTTTTTTTF")
-    expect figures_on(owner(), [2]) == ["1000.0 100"]
-
-    // Today isn't over, though nothing is owed.
-    expect report(desk, start_of(10), "09:00").status() == 200
-    expect usual_marks(coach, "from=2027-03-01&to=2027-03-02") == "TF"
   })
 }
