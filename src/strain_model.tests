@@ -1,5 +1,6 @@
 // A slow, plain comparison that's written from README.md, and calls none of the server's code.
-// src/main.tests compares the two. Days are those of one month, and the weights are the defaults.
+// src/scenes/strain.tests compares the two. Days are those of one month, and the weights are the
+// defaults.
 import ./model { Computer, Keyboard }
 
 pub table Typed | text: Str       | ranking: Str {
