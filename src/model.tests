@@ -1,5 +1,6 @@
 // A slow, plain diary that's written from SPEC.md and README.md, and calls none of the server's
-// code. src/main.tests compares the two. Its whole world is the 24 minutes around one midnight.
+// code. src/scenes/plain_diary.tests compares the two. Its whole world is the 24 minutes around one
+// midnight.
 
 pub const world_size = 24
 pub const midnight = 12
