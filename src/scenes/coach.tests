@@ -2,8 +2,10 @@
 import server/scenarios { Reply, wait }
 import server/two_worlds
 import ../main { with_server }
-import ./helpers/diaries { add_half_a_day_on_a_laptop, record_a_morning, record_sixteen_days }
-import ./helpers/replies { figures, figures_on, spans_at }
+import ./helpers/diaries {
+  add_half_a_day_on_a_laptop, record_a_morning, record_sixteen_days, set_up_desk,
+}
+import ./helpers/replies { figures, figures_on, refusal_in, spans_at }
 import ./helpers/requests {
   add_coach, add_device, add_qwerty_device, at, december_days, one_key, owner, rate, report, retire,
   save_layout, save_layouts, switch_layout, the_fourth, today,
@@ -37,6 +39,16 @@ test "a coach sees daily totals and rest patterns until their token is revoked" 
     expect owner().delete("/coaches/desk").status() == 404
     expect owner().delete("/coaches/kim").status() == 204
     expect coach.get("/days").status() == 401
+  })
+}
+
+test "there can be 100 coaches, and revoking one makes room for another" {
+  with_server(() => {
+    _ = set_up_desk()
+    for number in 0..100 { _ = add_coach("coach-{number}") }
+    expect refusal_in(owner().post("/coaches", `{"name":"kim"}`)) == "409 too_many_coaches"
+    expect owner().delete("/coaches/coach-0").status() == 204
+    expect owner().post("/coaches", `{"name":"kim"}`).status() == 201
   })
 }
 

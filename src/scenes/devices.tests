@@ -2,9 +2,10 @@
 import server/scenarios { anonymous, kill, start }
 import server/two_worlds
 import ../main { owner_token, with_server }
-import ./helpers/replies { segments }
+import ./helpers/diaries { set_up_desk }
+import ./helpers/replies { refusal_in, segments }
 import ./helpers/requests {
-  add_device, at, one_key, owner, report, retire, switch_layout, with_token,
+  add_device, at, one_key, owner, report, retire, start_of, switch_layout, with_token,
 }
 
 with main
@@ -79,5 +80,15 @@ test "a device can't tell what another one reported, or what the owner has set f
     expect report(desk, "08:00", "08:15", [("08:10", one_key)]).int_at("new_active_minutes") == 1
     expect report(desk, "08:15", "09:00").status() == 200
     worlds.also_get(["/device?name={other_name}", "/device?device={other_name}"])
+  })
+}
+
+test "there can be 100 devices, and a retired one keeps its place and its name" {
+  with_server(() => {
+    _ = set_up_desk()
+    for number in 0..99 { _ = add_device("pc-{number}", start_of(1)) }
+    expect retire("pc-0", start_of(2)).status() == 200
+    expect refusal_in(owner().post("/devices", `{"name":"new"}`)) == "409 too_many_devices"
+    expect refusal_in(owner().post("/devices", `{"name":"pc-0"}`)) == "409 name_taken"
   })
 }

@@ -1,8 +1,10 @@
 // Saving layouts, and giving them to devices.
 import tasks
 import ../main { with_server }
+import ./helpers/diaries { set_up_desk }
+import ./helpers/replies { refusal_in }
 import ./helpers/requests {
-  add_device, at, colemak, owner, qwerty, report, save_layouts, switch_layout,
+  add_device, at, colemak, into_december, owner, qwerty, report, save_layouts, switch_layout,
 }
 
 with main
@@ -78,5 +80,31 @@ test "a layout that's removed as a device is given it goes one way or the other"
     }))
 
     expect statuses == [200, 409] or statuses == [409, 204]
+  })
+}
+
+test "there can be 1,000 layouts, and an unused one can then still be changed" {
+  with_server(() => {
+    _ = set_up_desk()
+    for number in 0..999 {
+      expect owner().put("/layouts/idea-{number}", `{"keys":{}}`).status() == 201
+    }
+
+    expect refusal_in(owner().put("/layouts/new", colemak)) == "409 too_many_layouts"
+    expect owner().put("/layouts/idea-0", colemak).status() == 200
+  })
+}
+
+test "a device can have 1,000 switches, and one of them can then still be replaced" {
+  set_time_limit(5m)
+  with_server(() => {
+    _ = set_up_desk()
+    for minute in 1..=999 {
+      expect switch_layout("desk", into_december(minute), "qwerty").status() == 200
+    }
+
+    expect refusal_in(switch_layout("desk", "2026-12-01T16:40", "qwerty"))
+      == "409 too_many_switches"
+    expect switch_layout("desk", "2026-12-01T16:39", "qwerty").status() == 200
   })
 }

@@ -1,9 +1,11 @@
 // Effort and its rankings, in /load and the views that share its totals.
 import server/scenarios { Reply }
 import ../main { with_server }
-import ./helpers/diaries { record_a_morning }
+import ./helpers/diaries { record_a_morning, set_up_desk }
 import ./helpers/replies { items_at }
-import ./helpers/requests { add_qwerty_device, owner, report, save_layouts, today }
+import ./helpers/requests {
+  add_qwerty_device, december_days, owner, report, save_layouts, start_of, today,
+}
 
 with main
 
@@ -89,5 +91,21 @@ test "every view counts a shifted character as a key, and other shifted strokes 
       reply = owner().get("{view}?layout=colemak&from=2027-01-06&to=2027-01-06")
       expect ["keys", "shortcuts", "clicks"].map(it => reply.int_at("{totals}.{it}")) == [2, 4, 0]
     }
+  })
+}
+
+test "equal efforts are ranked by name, and a stretch lists its three costliest shortcuts" {
+  with_server(() => {
+    desk = set_up_desk()
+    counts: Text = `{"k":10,"d":10,"j":11,"f":11,"left_ctrl+z":1,"left_ctrl+v":1,"left_ctrl+e":1,"left_ctrl+c":1}`
+    expect report(desk, start_of(1), start_of(2), [("2026-12-01T09:00", counts)]).status() == 200
+
+    load = owner().get("/load?{december_days(1, 1)}&limit=3")
+    expect ranking_at(load, "load.keys") == ["d 110", "f 110", "j 110"]
+
+    stretches = owner().get("/stretches?{december_days(1, 1)}")
+    expect stretches.int_at("stretches.0.totals.shortcuts") == 4
+    expect ranking_at(stretches, "stretches.0.shortcuts")
+      == ["left_ctrl+z 69", "left_ctrl+c 60", "left_ctrl+e 60"]
   })
 }

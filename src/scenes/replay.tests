@@ -4,7 +4,7 @@ import random
 import server/scenarios { Reply, checkpoint, count_writes_containing, wait }
 import ../main { with_server }
 import ../model { Computer }
-import ./helpers/diaries { record_a_morning }
+import ./helpers/diaries { record_a_morning, set_up_desk }
 import ./helpers/requests {
   add_device, add_qwerty_device, colemak, december_days, owner, qwerty, report, save_layout,
   save_layouts, save_part_of_qwerty, start_of, switch_layout,
@@ -26,6 +26,22 @@ test "a replay prices the same counts under another layout" {
     expect owner().get("/replay?layout=qwerty&device=laptop").int_at("change") == 0
     expect owner().get("/replay?layout=dvorak").text_at("error") == "unknown_layout"
     expect owner().get("/replay?layout=qwerty&device=pi").text_at("error") == "unknown_device"
+  })
+}
+
+test "a replay gives a finger to a key that was unplaced" {
+  with_server(() => {
+    desk = set_up_desk()
+    more = qwerty.replace(`"e":`, `"f5":{"finger":"left_index","reach":"far"},"e":`)
+    expect owner().put("/layouts/more", more).status() == 201
+    sent = report(desk, start_of(1), start_of(2), [("2026-12-01T09:00", `{"f5":4}`)])
+    expect sent.status() == 200
+
+    replay = owner().get("/replay?layout=more&{december_days(1, 1)}")
+    expect replay.int_at("change") == 20
+    fields = ["totals.unplaced", "totals.left_hand", "unplaced_keys"]
+    expect fields.map(it => replay.json_at("recorded.{it}")) == ["60", "0", `["f5"]`]
+    expect fields.map(it => replay.json_at("proposed.{it}")) == ["0", "80", "[]"]
   })
 }
 

@@ -3,7 +3,10 @@ import json
 import tasks
 import server/scenarios { Reply, TestClient, kill, start }
 import ../main { with_server }
-import ./helpers/requests { add_device, one_key, owner, report, retire, today }
+import ./helpers/diaries { set_up_desk }
+import ./helpers/requests {
+  add_device, december_days, into_december, one_key, owner, report, retire, start_of, today,
+}
 
 with main
 
@@ -56,6 +59,26 @@ fn thousand_keys(batch: Int) -> Text {
   }
 
   counts.finish()
+}
+
+test "a report over a limit is refused, but two spellings may add up to more than one count" {
+  with_server(() => {
+    desk = set_up_desk()
+    nine: Text = "2026-12-01T09:00"
+    too_many_names = thousand_keys(0).replace("}", `,"a":1}`)
+    for counts in [`{"a":100001}`, too_many_names] {
+      expect report(desk, start_of(1), start_of(2), [(nine, counts)]).status() == 400
+    }
+
+    too_many_minutes = List.filled_by(10_081, minute => (into_december(minute), copy one_key))
+    expect report(desk, start_of(1), start_of(9), too_many_minutes).status() == 400
+    expect desk.get("/device").json_at("reported") == "[]"
+
+    both: Text = `{"left_ctrl+left_shift+p":100000,"left_shift+left_ctrl+p":100000}`
+    expect report(desk, start_of(1), start_of(2), [(nine, both)]).status() == 200
+    expect owner().get("/load?{december_days(1, 1)}").json_at("load.shortcuts")
+      == `[{"name":"left_ctrl+left_shift+p","count":200000,"effort":17600000,"percent":100.0}]`
+  })
 }
 
 test "a device that has used up its names can still report those, and others aren't held up" {

@@ -1,8 +1,9 @@
 // Which minutes are rest, in /timeline, and which rests are breaks, in /days.
 import time
 import ../main { with_server }
-import ./helpers/replies { segments }
-import ./helpers/requests { add_device, at, one_key, owner, report, retire, today }
+import ./helpers/diaries { set_up_desk }
+import ./helpers/replies { refusal_in, segments }
+import ./helpers/requests { add_device, at, december_days, one_key, owner, report, retire, today }
 
 with main
 
@@ -24,6 +25,16 @@ test "minutes are unconfirmed until the last device has reported them" {
 
     _ = retire("laptop", "08:40")
     expect segments()[4..] == ["08:30 unconfirmed?", "08:40 rest"]
+  })
+}
+
+test "a timeline covers 1 to 31 days" {
+  with_server(() => {
+    _ = set_up_desk()
+    expect owner().get("/timeline?{december_days(1, 31)}").status() == 200
+    expect refusal_in(owner().get("/timeline?from=2026-11-30&to=2026-12-31"))
+      == "400 period_too_long"
+    expect refusal_in(owner().get("/timeline?{december_days(2, 1)}")) == "400 empty_period"
   })
 }
 

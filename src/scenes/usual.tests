@@ -6,8 +6,8 @@ import ../strain_model
 import ./helpers/diaries { add_half_a_day_on_a_laptop, record_at_random, record_sixteen_days }
 import ./helpers/replies { day_figure, figures, figures_on, items_at }
 import ./helpers/requests {
-  add_coach, add_qwerty_device, december_days, owner, report, save_layouts, set_zone, start_of,
-  switch_layout,
+  add_coach, add_qwerty_device, december_days, owner, qwerty, report, save_layouts, set_zone,
+  start_of, switch_layout,
 }
 
 with main
@@ -52,6 +52,28 @@ test "the usual effort reaches back before 2000, and follows a correction" {
     expect switch_layout("desk", "2000-01-01T10:00", "colemak", "?correct_history=true").status()
       == 200
     expect figures(owner(), first) == ["30.0 37"]
+  })
+}
+
+test "a date that the time zone skipped is confirmed and empty, and is one of the seven" {
+  with_server(() => {
+    set_zone("Pacific/Apia")
+    expect owner().put("/layouts/qwerty", qwerty).status() == 201
+    desk = add_qwerty_device("desk", "2011-12-29T10:00")
+    sent = report(desk, "2011-12-29T10:00", "2011-12-31T10:00", [
+      ("2011-12-29T19:00", `{"j":10}`),
+      ("2011-12-30T19:00", `{"j":30}`),
+    ])
+
+    expect sent.status() == 200
+    dates: Str = "from=2011-12-29&to=2011-12-31"
+    days = items_at(owner().get("/days?{dates}"), "days")
+    expect days.map(day => day.text_at("date")) == ["2011-12-29", "2011-12-30", "2011-12-31"]
+    expect days.all(day => day.json_at("confirmed") == "true")
+    expect days.map(day => day.int_at("totals.effort")) == [100, 0, 300]
+    expect days.map(day => day.int_at("minutes.rest")) == [1439, 0, 1439]
+    expect figures(owner(), dates) == ["null null", "100.0 0", "100.0 300"]
+    expect figures(owner(), "from=2012-01-05&to=2012-01-06") == ["200.0 0", "300.0 0"]
   })
 }
 

@@ -4,7 +4,15 @@ import random
 import server/scenarios { TestClient }
 import ../../model { Computer, Keyboard }
 import ../../strain_model { Typed, Typing }
-import ./requests { add_device, add_qwerty_device, rate, report, save_layouts, switch_layout }
+import ./requests {
+  add_device, add_qwerty_device, owner, qwerty, rate, report, save_layouts, start_of, switch_layout,
+}
+
+// QWERTY is the only layout, and the desk has it from the start of December. Nothing is reported.
+pub fn set_up_desk() -> TestClient {
+  expect owner().put("/layouts/qwerty", qwerty).status() == 201
+  add_qwerty_device("desk", start_of(1))
+}
 
 // The desk goes from QWERTY to Colemak at 08:30, and the laptop keeps QWERTY. With the default
 // weights, an e costs 15 on QWERTY and 11 on Colemak, left_ctrl+c costs 60 on both, and

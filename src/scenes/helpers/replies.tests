@@ -2,6 +2,9 @@
 import server/scenarios { Reply, TestClient }
 import ./requests { december_days, owner, today }
 
+// A refusal's status and code, as in "409 name_taken".
+pub fn refusal_in(reply: Reply) -> Text { "{reply.status()} {reply.text_at("error")}" }
+
 // Each item of the list at `path`, as a reply whose body is just that item.
 pub fn items_at(reply: Reply, path: Str) -> List<Reply> {
   List.filled_by(reply.int_at("{path}.size"), index => {

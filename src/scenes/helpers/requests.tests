@@ -17,6 +17,12 @@ pub const the_fourth: Str = "from=2027-01-04&to=2027-01-04"
 // The start of a day in December.
 pub fn start_of(day: Int) -> Text { "2026-12-{day.zero_pad(2)}T00:00" }
 
+// The time that's `minutes` after the start of December.
+pub fn into_december(minutes: Int) -> Text {
+  (day, hour, minute) = (1 + minutes / 1_440, minutes / 60 % 24, minutes % 60)
+  "2026-12-{day.zero_pad(2)}T{hour.zero_pad(2)}:{minute.zero_pad(2)}"
+}
+
 // The dates of a view of December, from one day to another.
 pub fn december_days(from: Int, to: Int) -> Text {
   "from=2026-12-{from.zero_pad(2)}&to=2026-12-{to.zero_pad(2)}"
