@@ -61,7 +61,7 @@ spec fn is_usual_of(usual: Usual, state: State, week: [Day]) -> Bool {
 }
 
 spec fn are_confirmed(days: [Day], state: State) -> Bool {
-  every day in days { day.is_over and recorded.is_all_reported(state, day.span) }
+  every day in days { recorded.is_day_confirmed(state, day) }
 }
 
 // Whether the day's two figures are those of its own totals beside `usual`.
@@ -125,7 +125,7 @@ fn daily_ratings(state: State, viewer: Viewer, days: [Day]) -> List<Rating?> {
 // Whether `totals` are just what `viewer` may see of each of `days`.
 pub spec fn are_totals_for(viewer: Viewer, totals: [Totals?], state: State, days: [Day]) -> Bool {
   totals.size == days.size and every at, day in days {
-    if viewer is :owner or (day.is_over and recorded.is_all_reported(state, day.span)) {
+    if viewer is :owner or recorded.is_day_confirmed(state, day) {
       totals[at] is some(shown) and recorded.are_totals_of(shown, state, day.span)
     } else {
       totals[at] is none
@@ -135,7 +135,7 @@ pub spec fn are_totals_for(viewer: Viewer, totals: [Totals?], state: State, days
 
 // Hidden totals aren't even worked out, so the time and memory that they'd take tell nothing.
 fn daily_totals(state: State, viewer: Viewer, days: [Day], survey: Survey) -> List<Totals?> {
-  proved require survey.marks == recorded.marks_in(state, survey.window)
+  proved require survey.is_true_of(state)
   claim are_totals_for(viewer, result, state, days)
 
   var totals = List<Totals?>()
@@ -149,8 +149,7 @@ fn daily_totals(state: State, viewer: Viewer, days: [Day], survey: Survey) -> Li
 
 // Whether `survey` and `totals` are true of `state`, with no day's totals hidden.
 spec fn shows_all(state: State, days: [Day], totals: [Totals?], survey: Survey) -> Bool {
-  survey.marks == recorded.marks_in(state, survey.window)
-    and are_totals_for(:owner, totals, state, days)
+  survey.is_true_of(state) and are_totals_for(:owner, totals, state, days)
 }
 
 // The first `days_back` of `days` aren't listed, and only count toward the usual effort.
@@ -171,7 +170,7 @@ fn reply_from(
   }
 
   claim every first in 0..result.days.size, state: State {
-    if survey.marks == recorded.marks_in(state, survey.window) {
+    if survey.is_true_of(state) {
       result.days[first].usual_confirmed == are_confirmed(days[first..first + days_back], state)
     }
   }
@@ -211,7 +210,7 @@ fn reply_from(
 
 fn effort_of(day: Day, totals: Totals?, survey: Survey) -> Effort {
   claim every state: State {
-    if survey.marks == recorded.marks_in(state, survey.window)
+    if survey.is_true_of(state)
         and totals is some(shown)
         and recorded.are_totals_of(shown, state, day.span) {
       result is not :hidden
@@ -241,7 +240,7 @@ fn reply_for(
 ) -> DayReply {
   claim result.date == day.date and result.usual_confirmed == usual_confirmed
   claim every state: State {
-    if survey.marks == recorded.marks_in(state, survey.window)
+    if survey.is_true_of(state)
         and totals is some(shown)
         and recorded.are_totals_of(shown, state, day.span)
         and usual is some(found) {

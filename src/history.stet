@@ -99,12 +99,10 @@ fn device_lacks_layout(state: State, name: Str, device: Device, span: Span) -> B
 
 // Whether the period is over, and every device has reported all that it owes of it.
 pub fn is_confirmed(state: State, period: Period) -> Bool {
-  claim if result {
-    period.is_over and recorded.is_all_reported(state, period.span)
-  }
+  claim if result { recorded.is_period_confirmed(state, period) }
 
   // Nothing else holds a period up. Recording a report keeps each device's spans joined.
-  claim if period.is_over and recorded.is_all_reported(state, period.span) {
+  claim if recorded.is_period_confirmed(state, period) {
     result or any (_, device) in state.devices.entries() { not spans.are_joined(device.reported) }
   }
 
@@ -187,12 +185,17 @@ pub data Survey {
   stretches: List<Span>,
 }
 
+// Whether each of its marks is the one that the stored rows give that minute.
+pub spec fn Survey.is_true_of(self, state: State) -> Bool {
+  @marks == recorded.marks_in(state, @window)
+}
+
 // Looks far enough beyond `span` to see each stretch whole and to tell which rests are breaks, so
 // that midnight makes no difference to either.
 pub fn survey(state: State, span: Span, now: Int) -> Survey {
   spec wanted = surveyed(state, span, now, 2 * state.settings.min_break_minutes + 240)
   claim identical(some(result), wanted)
-  claim result.marks == recorded.marks_in(state, result.window)
+  claim result.is_true_of(state)
 
   min_break = state.settings.min_break_minutes
   var margin: Int = 2 * min_break + 240
@@ -287,9 +290,7 @@ pub fn Survey.is_confirmed(self, stretch: Span) -> Bool {
 
 pub fn Survey.is_day_confirmed(self, day: Day) -> Bool {
   claim every state: State {
-    if @marks == recorded.marks_in(state, @window) {
-      result == (day.is_over and recorded.is_all_reported(state, day.span))
-    }
+    if @is_true_of(state) { result == recorded.is_day_confirmed(state, day) }
   }
 
   day.is_over and @minute_totals(day.span).is_confirmed()

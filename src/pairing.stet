@@ -28,10 +28,7 @@ pub type Fate = sore | easy | left_out(Reason)
 pub spec fn fate_of(state: State, question: Question, date: Date, day: Day) -> Fate? {
   rating = try state.ratings.row(date)
   score = try if question.hand is :left { rating.left } else { rating.right }
-  if not (day.is_over and recorded.is_all_reported(state, day.span)) {
-    return :left_out(:unconfirmed)
-  }
-
+  if not recorded.is_day_confirmed(state, day) { return :left_out(:unconfirmed) }
   if not recorded.is_all_tracked(state, day.span) { return :left_out(:untracked) }
   if recorded.lacks_layout(state, day.span) { return :left_out(:no_layout) }
   if score >= question.sore_from { :sore } else { :easy }
@@ -54,7 +51,7 @@ pub fn groups_of(
   earlier: Period,
   survey: Survey,
 ) -> Groups {
-  proved require survey.marks == recorded.marks_in(state, survey.window)
+  proved require survey.is_true_of(state)
   proved require earlier.days.size == period.days.size
   proved require every at, day in period.days { time.days_between(period.from, day.date) == at }
   claim every date: Date, fate: Fate {
@@ -70,9 +67,7 @@ pub fn groups_of(
 
   // Only confirmed, fully tracked days are compared.
   claim every pair in result.sore + result.easy {
-    pair.day.is_over
-      and recorded.is_all_reported(state, pair.day.span)
-      and recorded.is_all_tracked(state, pair.day.span)
+    recorded.is_day_confirmed(state, pair.day) and recorded.is_all_tracked(state, pair.day.span)
   }
 
   // Nor is a day on which a computer was used without a layout, whose keys count for neither hand.
@@ -105,8 +100,8 @@ pub fn groups_of(
 }
 
 fn reason_to_leave_out(state: State, day: Day, survey: Survey) -> Reason? {
-  proved require survey.marks == recorded.marks_in(state, survey.window)
-  spec is_confirmed = day.is_over and recorded.is_all_reported(state, day.span)
+  proved require survey.is_true_of(state)
+  spec is_confirmed = recorded.is_day_confirmed(state, day)
   spec is_tracked = recorded.is_all_tracked(state, day.span)
   claim (result is some(:unconfirmed)) == not is_confirmed
   claim (result is some(:untracked)) == (is_confirmed and not is_tracked)

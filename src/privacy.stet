@@ -22,7 +22,7 @@ spec fn are_alike(a: State, b: State, dates: Dates, now: Moment) -> Bool {
     and if calendar.period_of(dates, a.settings.zone(), now) returns asked {
       if asked.with_days_before(days_back, a.settings.zone(), now) returns period {
         every day in period.days, totals: Totals {
-          if day.is_over and recorded.is_all_reported(a, day.span) {
+          if recorded.is_day_confirmed(a, day) {
             recorded.are_totals_of(totals, a, day.span)
               == recorded.are_totals_of(totals, b, day.span)
           }

@@ -1,5 +1,6 @@
 // What the stored rows mean, a minute at a time. Only claims use this. It's kept apart from
 // src/history.stet, which it checks, so that one slip can't change both.
+import ./calendar { Day, Period }
 import ./effort { Totals }
 import ./layouts { Layout }
 import ./pricing { Figure, Part }
@@ -27,6 +28,15 @@ pub spec fn marks_in(state: State, window: Span) -> [Mark] {
 // Whether no device owes any of `span`.
 pub spec fn is_all_reported(state: State, span: Span) -> Bool {
   every minute in span.from..span.to { not mark_at(state, minute).is_unconfirmed }
+}
+
+// A day or a period is confirmed once it's over, and no device owes any of it.
+pub spec fn is_day_confirmed(state: State, day: Day) -> Bool {
+  day.is_over and is_all_reported(state, day.span)
+}
+
+pub spec fn is_period_confirmed(state: State, period: Period) -> Bool {
+  period.is_over and is_all_reported(state, period.span)
 }
 
 // Whether no minute of `span` is untracked. A minute with counts never is.
