@@ -1,5 +1,5 @@
 // Finds the real breaks and the unbroken stretches in a timeline. In each function, `marks[0]` is
-// about the minute `first`.
+// about the minute `first`. src/break_survey.stet gives them a timeline that goes past midnight.
 import ./spans { Span }
 import ./timeline { Mark }
 

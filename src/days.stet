@@ -9,9 +9,10 @@ import zone { Zone }
 import server/http { Request }
 import server/verbs { Verbs }
 import ./access { OwnerOrCoach, Viewer }
+import ./break_survey { Survey, survey_of }
 import ./calendar { Dates, Day }
 import ./effort { Totals }
-import ./history { Survey }
+import ./history
 import ./means { Mean }
 import ./minutes { Interval, Stamp, minute_of }
 import ./ratings { Rating }
@@ -104,7 +105,7 @@ pub fn days_reply(state: State, viewer: Viewer, dates: Dates, now: Moment) -> Da
 
   zone = state.settings.zone()
   period = calendar.period_of(dates, zone, now).with_days_before(days_back, zone, now)
-  survey = history.survey(state, period.span, minute_of(now))
+  survey = survey_of(state, period.span, minute_of(now))
   totals = daily_totals(state, viewer, period.days, survey)
   prove if viewer is :owner { shows_all(state, period.days, totals, survey) }
   prove every first in 0..period.days.size - days_back, week: [Day] {

@@ -4,10 +4,11 @@ import time { Date }
 import server/http { Request }
 import server/verbs { Verbs }
 import ./access { Owner }
+import ./break_survey { Survey, survey_of }
 import ./breakdown { Breakdown, Line, Top, breakdown_of, top_shortcuts }
 import ./calendar { Dates }
 import ./effort { Load, Totals }
-import ./history { Survey }
+import ./history
 import ./minutes { Stamp, minute_of }
 import ./spans { Span }
 import ./state { database }
@@ -60,7 +61,7 @@ fn show_stretches(_: Owner, request: Request, dates: Dates, top: Top) -> Stretch
   now = Clock.now()
   database.read(request, state => {
     period = calendar.period_of(dates, state.settings.zone(), now)
-    survey = history.survey(state, period.span, minute_of(now))
+    survey = survey_of(state, period.span, minute_of(now))
 
     // A Load is large, so only the total is kept for the ranking.
     efforts = history.efforts_of(state, survey.stretches, survey.window)

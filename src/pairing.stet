@@ -1,8 +1,9 @@
 // Pairs each of a hand's ratings with the day that may have caused it, and sorts them into groups.
 import time { Date }
 import server/http
+import ./break_survey { Survey }
 import ./calendar { Day, Period }
-import ./history { Survey }
+import ./history
 import ./layouts { Hand }
 import ./recorded
 import ./state { State }

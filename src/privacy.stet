@@ -1,10 +1,10 @@
 // Proves that a coach learns rest patterns and the totals of confirmed days, and nothing else.
 // Nothing calls this.
 import error
+import ./break_survey { margin_growth, surveyed }
 import ./calendar { Dates }
 import ./days { DaysReply }
 import ./effort { Totals }
-import ./history
 import ./minutes { minute_of }
 import ./recorded
 import ./spans { Span }
@@ -48,15 +48,15 @@ pub fn alike_diaries_look_the_same(a: State, b: State, dates: Dates, now: Moment
   prove if are_alike(a, b, dates, now) {
     every span: Span, margin: Int {
       identical(
-        history.surveyed(a, span, minute_of(now), margin),
-        history.surveyed(b, span, minute_of(now), margin),
+        surveyed(a, span, minute_of(now), margin),
+        surveyed(b, span, minute_of(now), margin),
       )
     }
   } by {
     prove every span: Span, margin: Int {
       identical(
-        history.surveyed(a, span, minute_of(now), margin),
-        history.surveyed(b, span, minute_of(now), margin),
+        surveyed(a, span, minute_of(now), margin),
+        surveyed(b, span, minute_of(now), margin),
       )
     } by {
       same_surveys(a, b, span, minute_of(now), margin)
@@ -97,7 +97,8 @@ proof fn same_surveys(a: State, b: State, span: Span, now: Int, margin: Int) {
   require a.settings.min_break_minutes == b.settings.min_break_minutes
   require every minute: Int { recorded.mark_at(a, minute) == recorded.mark_at(b, minute) }
   decreases Int.max_value() - margin
-  claim identical(history.surveyed(a, span, now, margin), history.surveyed(b, span, now, margin))
+  claim identical(surveyed(a, span, now, margin), surveyed(b, span, now, margin))
 
-  if 1 <= margin and 4 * margin <= Int.max_value() { same_surveys(a, b, span, now, 4 * margin) }
+  wider = margin_growth * margin
+  if 1 <= margin and wider <= Int.max_value() { same_surveys(a, b, span, now, wider) }
 }

@@ -4,11 +4,11 @@ import time { Date }
 import server/http { Request }
 import server/verbs { Verbs }
 import ./access { Owner }
+import ./break_survey { Survey, survey_of }
 import ./breakdown { Top }
 import ./calendar { Dates, Period }
 import ./comparison { Comparison, Line }
 import ./effort { Load }
-import ./history { Survey }
 import ./layouts { Hand }
 import ./means { Mean, mean_of }
 import ./minutes { minute_of }
@@ -94,7 +94,7 @@ fn strain_reply(
   zone = state.settings.zone()
   period = calendar.period_of(dates, zone, now)
   earlier = period.earlier_by(question.lag, zone, now)
-  survey = history.survey(state, earlier.span, minute_of(now))
+  survey = survey_of(state, earlier.span, minute_of(now))
   groups = pairing.groups_of(state, question, period, earlier, survey)
   prove every date: Date {
     groups.left_out.count(it => it.date == date)
