@@ -1,7 +1,6 @@
 // Finds the breaks and stretches of a day or a period, including those that cross midnight. It
 // reads a wider window of minutes than was asked about, and src/breaks.stet finds them in that.
 import ./breaks
-import ./calendar { Day }
 import ./history { marks_in }
 import ./recorded
 import ./spans { Span }
@@ -97,7 +96,7 @@ fn survey_within(
 
 pub fn Survey.minute_totals(self, span: Span) -> timeline.MinuteTotals {
   require @window.includes(span)
-  claim result.is_confirmed()
+  claim result.are_all_reported()
     == every minute in span.from..span.to { not @marks[minute - @window.from].is_unconfirmed }
   claim (result.active == 0)
     == every minute in span.from..span.to { not @marks[minute - @window.from].is_active }
@@ -117,16 +116,4 @@ pub fn Survey.breaks_in(self, span: Span) -> List<Span> {
 // The longest stretch that touches `span`, whole.
 pub fn Survey.longest_stretch(self, span: Span) -> Span? {
   @stretches.filter(stretch => stretch.overlaps(span)).min_by(stretch => -stretch.size())
-}
-
-pub fn Survey.is_confirmed(self, stretch: Span) -> Bool {
-  breaks.is_confirmed(stretch, @marks, @window.from, @min_break)
-}
-
-pub fn Survey.is_day_confirmed(self, day: Day) -> Bool {
-  claim every state: State {
-    if @is_true_of(state) { result == recorded.is_day_confirmed(state, day) }
-  }
-
-  day.is_over and @minute_totals(day.span).is_confirmed()
 }

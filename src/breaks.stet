@@ -65,8 +65,8 @@ pub fn stretches_of(marks: [Mark], first: Int, min_break: Int) -> List<Span> {
   stretches
 }
 
-// A stretch can still change until it has been reported along with a break's length on either side.
-pub fn is_confirmed(stretch: Span, marks: [Mark], first: Int, min_break: Int) -> Bool {
+// Whether `stretch` and a break's length on either side of it are in `marks`, and all reported.
+pub fn is_reported_around(stretch: Span, marks: [Mark], first: Int, min_break: Int) -> Bool {
   require stretch.from <= stretch.to and min_break >= 1
   claim result == every at in stretch.from - min_break - first..stretch.to + min_break - first {
     0 <= at < marks.size and not marks[at].is_unconfirmed

@@ -23,6 +23,6 @@ test "a long silence ends a stretch, which isn't confirmed until the silence is"
   day = marks("...#..?#...#.?#...#..")
   stretches = stretches_of(day, 0, 3)
   expect stretches == [span(3, 4), span(7, 8), span(11, 15), span(18, 19)]
-  expect not stretches.any(stretch => is_confirmed(stretch, day, 0, 3))
-  expect is_confirmed(span(4, 7), marks("?...#.#...?"), 0, 3)
+  expect not stretches.any(stretch => is_reported_around(stretch, day, 0, 3))
+  expect is_reported_around(span(4, 7), marks("?...#.#...?"), 0, 3)
 }

@@ -11,6 +11,7 @@ import server/verbs { Verbs }
 import ./access { OwnerOrCoach, Viewer }
 import ./break_survey { Survey, survey_of }
 import ./calendar { Dates, Day }
+import ./confirmation { is_day_confirmed, is_stretch_confirmed }
 import ./effort { Totals }
 import ./history
 import ./means { Mean }
@@ -141,7 +142,7 @@ fn daily_totals(state: State, viewer: Viewer, days: [Day], survey: Survey) -> Li
 
   var totals = List<Totals?>()
   for day in days {
-    is_shown = viewer is :owner or survey.is_day_confirmed(day)
+    is_shown = viewer is :owner or is_day_confirmed(survey, day)
     totals.push(if is_shown { history.load_in(state, day.span).totals() } else { none })
   }
 
@@ -190,7 +191,7 @@ fn reply_from(
     }
   }
 
-  confirmed = days.map(day => survey.is_day_confirmed(day))
+  confirmed = days.map(day => is_day_confirmed(survey, day))
   DaysReply {
     time_zone: settings.time_zone,
     min_break_minutes: settings.min_break_minutes,
@@ -251,7 +252,7 @@ fn reply_for(
 
   DayReply {
     date: day.date,
-    confirmed: survey.is_day_confirmed(day),
+    confirmed: is_day_confirmed(survey, day),
     totals,
     usual_effort: usual?.mean(),
     percent_of_usual: usual?.percent(effort_of(day, totals, survey)).map(it => as_number(it)),
@@ -261,7 +262,7 @@ fn reply_for(
       from: Stamp(longest.from),
       to: Stamp(longest.to),
       minutes: longest.size(),
-      confirmed: survey.is_confirmed(longest),
+      confirmed: is_stretch_confirmed(survey, longest),
     }),
     breaks: survey.breaks_in(day.span).map(part => Interval(part)),
     soreness,

@@ -1,5 +1,4 @@
 // Reads what was recorded out of the store.
-import ./calendar { Period }
 import ./effort { Load }
 import ./pricing { Figure, Part }
 import ./recorded
@@ -101,39 +100,6 @@ fn device_lacks_layout(state: State, name: Str, device: Device, span: Span) -> B
   }
 
   early.from < early.to and not active_minutes(state, name, early).is_empty()
-}
-
-// Whether the period is over, and every device has reported all that it owes of it.
-pub fn is_confirmed(state: State, period: Period) -> Bool {
-  claim if result { recorded.is_period_confirmed(state, period) }
-
-  // Nothing else holds a period up. Recording a report keeps each device's spans joined.
-  claim if recorded.is_period_confirmed(state, period) {
-    result or any (_, device) in state.devices.entries() { not spans.are_joined(device.reported) }
-  }
-
-  proof one_span_is_enough(state, period.span)
-  period.is_over and state.devices.all().values().all(device => {
-    owed = device.in_service().overlap(period.span) else return true
-    device.reported.any(span => span.includes(owed))
-  })
-}
-
-// A device that has reported all that it owes of `period` has it in a single span.
-proof fn one_span_is_enough(state: State, period: Span) {
-  claim every (_, device) in state.devices.entries() {
-    if recorded.is_all_reported(state, period)
-        and spans.are_joined(device.reported)
-        and device.in_service().overlap(period) is some(owed) {
-      device.reported.any(span => span.includes(owed))
-    }
-  } by {
-    if recorded.is_all_reported(state, period)
-        and spans.are_joined(device.reported)
-        and device.in_service().overlap(period) is some(owed) {
-      spans.one_covers_all(device.reported, owed)
-    }
-  }
 }
 
 pub fn load_in(state: State, span: Span) -> Load {

@@ -7,6 +7,7 @@ import ./access { Owner }
 import ./break_survey { Survey, survey_of }
 import ./breakdown { Breakdown, Line, Top, breakdown_of, top_shortcuts }
 import ./calendar { Dates }
+import ./confirmation { is_period_confirmed, is_stretch_confirmed }
 import ./effort { Load, Totals }
 import ./history
 import ./minutes { Stamp, minute_of }
@@ -27,7 +28,7 @@ fn show_load(_: Owner, request: Request, dates: Dates, top: Top) -> LoadReply {
     LoadReply {
       from: period.from,
       to: period.to,
-      confirmed: history.is_confirmed(state, period),
+      confirmed: is_period_confirmed(state, period),
       load: breakdown_of(history.load_in(state, period.span), top.limit),
     }
   })
@@ -68,12 +69,12 @@ fn show_stretches(_: Owner, request: Request, dates: Dates, top: Top) -> Stretch
     hardest = List
       .filled_by(efforts.size, at => (efforts[at], survey.stretches[at]))
       .sorted_by(((total, _)) => -total)
-    confirmed = history.is_confirmed(state, period)
+    confirmed = is_period_confirmed(state, period)
     StretchesReply {
       from: period.from,
       to: period.to,
       confirmed,
-      ranking_confirmed: confirmed and survey.stretches.all(it => survey.is_confirmed(it)),
+      ranking_confirmed: confirmed and survey.stretches.all(it => is_stretch_confirmed(survey, it)),
       count: hardest.size,
       stretches: hardest.first_items(top.limit).map(((_, stretch)) => {
         stretch_reply(stretch, history.load_in(state, stretch), survey)
@@ -88,7 +89,7 @@ fn stretch_reply(stretch: Span, load: Load, survey: Survey) -> StretchReply {
     to: Stamp(stretch.to),
     minutes: stretch.size(),
     active_minutes: survey.minute_totals(stretch).active,
-    confirmed: survey.is_confirmed(stretch),
+    confirmed: is_stretch_confirmed(survey, stretch),
     totals: load.totals(),
     devices: load.by_device.keys(),
     shortcuts: top_shortcuts(load, shortcuts_per_stretch),

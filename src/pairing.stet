@@ -3,6 +3,7 @@ import time { Date }
 import server/http
 import ./break_survey { Survey }
 import ./calendar { Day, Period }
+import ./confirmation { is_day_confirmed }
 import ./history
 import ./layouts { Hand }
 import ./recorded
@@ -109,7 +110,7 @@ fn reason_to_leave_out(state: State, day: Day, survey: Survey) -> Reason? {
   claim (result is none)
     == (is_confirmed and is_tracked and not recorded.lacks_layout(state, day.span))
 
-  if not survey.is_day_confirmed(day) { return :unconfirmed }
+  if not is_day_confirmed(survey, day) { return :unconfirmed }
   if survey.minute_totals(day.span).untracked > 0 { return :untracked }
   if history.lacks_layout(state, day.span) { :no_layout } else { none }
 }

@@ -7,8 +7,8 @@ import server/verbs { Verbs }
 import ./access { Owner }
 import ./breakdown { Breakdown, Top, breakdown_of }
 import ./calendar { Dates, Day, Period }
+import ./confirmation { is_period_confirmed }
 import ./effort { Load, Usage }
-import ./history
 import ./layouts { Layout }
 import ./recorded
 import ./state { database, Name, State }
@@ -110,7 +110,7 @@ fn replay_reply(
   ReplayReply {
     from: period.from,
     to: period.to,
-    confirmed: history.is_confirmed(state, period),
+    confirmed: is_period_confirmed(state, period),
     change: proposed.total - actual.total,
     days,
     recorded: breakdown_of(actual, limit),

@@ -227,7 +227,7 @@ fn record(edit state: State, name: Str, report: Report, now: Int) -> Int {
     }
   }
 
-  // Spans that touch are joined, which `history.is_confirmed` relies on.
+  // Spans that touch are joined, which `confirmation.is_period_confirmed` relies on.
   claim if succeeds and report.span.from < report.span.to {
     (old state).devices.row(name) is some(was)
       and state.devices.row(name) is some(device)

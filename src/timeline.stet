@@ -95,7 +95,7 @@ pub fn minute_totals(marks: [Mark]) -> MinuteTotals {
     == marks.count(mark => mark.is_tracked and not mark.is_active and not mark.is_unconfirmed)
   claim result.unconfirmed == marks.count(mark => mark.is_unconfirmed and not mark.is_active)
   claim result.unconfirmed + result.active_unconfirmed == marks.count(mark => mark.is_unconfirmed)
-  claim result.is_confirmed() == every mark in marks { not mark.is_unconfirmed }
+  claim result.are_all_reported() == every mark in marks { not mark.is_unconfirmed }
   claim (result.untracked == 0) == every mark in marks { mark.status() is not :untracked }
 
   MinuteTotals {
@@ -107,4 +107,6 @@ pub fn minute_totals(marks: [Mark]) -> MinuteTotals {
   }
 }
 
-pub fn MinuteTotals.is_confirmed(self) -> Bool { @unconfirmed == 0 and @active_unconfirmed == 0 }
+pub fn MinuteTotals.are_all_reported(self) -> Bool {
+  @unconfirmed == 0 and @active_unconfirmed == 0
+}
