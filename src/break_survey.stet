@@ -1,7 +1,7 @@
 // Finds the breaks and stretches of a day or a period, including those that cross midnight. It
 // reads a wider window of minutes than was asked about, and src/breaks.stet finds them in that.
+import ./activity { marks_in }
 import ./breaks
-import ./history { marks_in }
 import ./recorded
 import ./spans { Span }
 import ./state { BreakMinutes, State }

@@ -13,7 +13,7 @@ import ./break_survey { Survey, survey_of }
 import ./calendar { Dates, Day }
 import ./confirmation { is_day_confirmed, is_stretch_confirmed }
 import ./effort { Totals }
-import ./history
+import ./loads
 import ./means { Mean }
 import ./minutes { Interval, Stamp, minute_of }
 import ./ratings { Rating }
@@ -143,7 +143,7 @@ fn daily_totals(state: State, viewer: Viewer, days: [Day], survey: Survey) -> Li
   var totals = List<Totals?>()
   for day in days {
     is_shown = viewer is :owner or is_day_confirmed(survey, day)
-    totals.push(if is_shown { history.load_in(state, day.span).totals() } else { none })
+    totals.push(if is_shown { loads.load_in(state, day.span).totals() } else { none })
   }
 
   totals

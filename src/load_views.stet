@@ -9,7 +9,7 @@ import ./breakdown { Breakdown, Line, Top, breakdown_of, top_shortcuts }
 import ./calendar { Dates }
 import ./confirmation { is_period_confirmed, is_stretch_confirmed }
 import ./effort { Load, Totals }
-import ./history
+import ./loads
 import ./minutes { Stamp, minute_of }
 import ./spans { Span }
 import ./state { database }
@@ -29,7 +29,7 @@ fn show_load(_: Owner, request: Request, dates: Dates, top: Top) -> LoadReply {
       from: period.from,
       to: period.to,
       confirmed: is_period_confirmed(state, period),
-      load: breakdown_of(history.load_in(state, period.span), top.limit),
+      load: breakdown_of(loads.load_in(state, period.span), top.limit),
     }
   })
 }
@@ -65,7 +65,7 @@ fn show_stretches(_: Owner, request: Request, dates: Dates, top: Top) -> Stretch
     survey = survey_of(state, period.span, minute_of(now))
 
     // A Load is large, so only the total is kept for the ranking.
-    efforts = history.efforts_of(state, survey.stretches, survey.window)
+    efforts = loads.efforts_of(state, survey.stretches, survey.window)
     hardest = List
       .filled_by(efforts.size, at => (efforts[at], survey.stretches[at]))
       .sorted_by(((total, _)) => -total)
@@ -77,7 +77,7 @@ fn show_stretches(_: Owner, request: Request, dates: Dates, top: Top) -> Stretch
       ranking_confirmed: confirmed and survey.stretches.all(it => is_stretch_confirmed(survey, it)),
       count: hardest.size,
       stretches: hardest.first_items(top.limit).map(((_, stretch)) => {
-        stretch_reply(stretch, history.load_in(state, stretch), survey)
+        stretch_reply(stretch, loads.load_in(state, stretch), survey)
       }),
     }
   })

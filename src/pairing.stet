@@ -1,13 +1,15 @@
 // Pairs each of a hand's ratings with the day that may have caused it, and sorts them into groups.
 import time { Date }
 import server/http
+import ./activity { active_minutes }
 import ./break_survey { Survey }
 import ./calendar { Day, Period }
 import ./confirmation { is_day_confirmed }
-import ./history
 import ./layouts { Hand }
 import ./recorded
-import ./state { State }
+import ./schedule
+import ./spans { Span }
+import ./state { Device, State }
 
 type SoreFrom = Int where 1 <= it <= 10
 type Lag = Int where 0 <= it <= 7
@@ -112,5 +114,28 @@ fn reason_to_leave_out(state: State, day: Day, survey: Survey) -> Reason? {
 
   if not is_day_confirmed(survey, day) { return :unconfirmed }
   if survey.minute_totals(day.span).untracked > 0 { return :untracked }
-  if history.lacks_layout(state, day.span) { :no_layout } else { none }
+  if lacks_layout(state, day.span) { :no_layout } else { none }
+}
+
+// Whether some device was active in `span` before it had a layout.
+fn lacks_layout(state: State, span: Span) -> Bool {
+  claim result == recorded.lacks_layout(state, span)
+
+  state.devices.all()
+    .to_list()
+    .any(((name, device)) => device_lacks_layout(state, name, device, span))
+}
+
+fn device_lacks_layout(state: State, name: Str, device: Device, span: Span) -> Bool {
+  claim result == recorded.device_lacks_layout(state, name, device, span)
+
+  first = device.switches.min_by(switch => switch.from)?.from else span.to
+  early = Span { from: span.from, to: min(first, span.to) }
+
+  // A device has a layout from its first switch on.
+  prove every minute in span.from..span.to {
+    (schedule.layout_at(device.switches, minute) is none) == early.has(minute)
+  }
+
+  early.from < early.to and not active_minutes(state, name, early).is_empty()
 }

@@ -1,5 +1,5 @@
-// What the stored rows mean, a minute at a time. Only claims use this. It's kept apart from
-// src/history.stet, which it checks, so that one slip can't change both.
+// What the stored rows mean, a minute at a time. Only claims use this. It's kept apart from the
+// code that it checks, so that one slip can't change both.
 import ./calendar { Day, Period }
 import ./effort { Totals }
 import ./layouts { Layout }

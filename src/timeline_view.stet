@@ -4,8 +4,8 @@ import time { Date }
 import server/http { Request }
 import server/verbs { Verbs }
 import ./access { Owner }
+import ./activity
 import ./calendar { Dates }
-import ./history
 import ./minutes { Interval, Stamp }
 import ./state { database }
 import ./timeline { Mark, MinuteTotals, Status }
@@ -30,7 +30,7 @@ fn show_timeline(_: Owner, request: Request, dates: Dates) -> TimelineReply {
   now = Clock.now()
   database.read(request, state => {
     period = calendar.period_of(dates, state.settings.zone(), now, max_timeline_days)
-    sources = history.sources_in(state, period.span)
+    sources = activity.sources_in(state, period.span)
     marks = timeline.marks_of(sources.values(), period.span)
     unreported = sources.map((device, source) => Unreported {
       device,
