@@ -22,13 +22,17 @@ pub spec fn Survey.is_true_of(self, state: State) -> Bool {
   @marks == recorded.marks_in(state, @window)
 }
 
-// How many minutes the first window has on each side of the span. With less than a break's length,
-// it could miss a break or a stretch that crosses the span's edge. The rest only saves a second
-// try: a stretch that resumes after such a pause has four hours to end, and room for its break.
-fn first_margin(min_break: BreakMinutes) -> Int { 2 * min_break + 4 * 60 }
+// How many minutes the first window has on each side of the span. That's room for a stretch that
+// resumes after a pause, goes on for four hours and ends in a break, so one try is usually enough.
+fn first_margin(min_break: BreakMinutes) -> Int {
+  // With less, a survey could miss a break or a stretch that crosses the span's edge.
+  claim result >= min_break
 
-// Each try reads its whole window again, so the margin has to multiply. At this rate, a stretch of
-// years takes only eight tries. It affects just the time that a survey takes.
+  2 * min_break + 4 * 60
+}
+
+// Each try reads its whole window again, so the margin multiplies to keep the tries few. At this
+// rate, even a stretch of five years takes eight. The rate affects only the time that they take.
 pub const margin_growth = 4
 
 // Looks far enough beyond `span` to see each stretch whole and to tell which rests are breaks, so
