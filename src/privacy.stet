@@ -10,6 +10,7 @@ import ./recorded
 import ./spans { Span }
 import ./state { State }
 import ./usual { days_back }
+import ./visible_days { VisibleDay }
 
 // What a coach may know of the diaries `a` and `b` is the same: the time zone and a break's length,
 // whether each minute was tracked, active and unconfirmed, and the totals of each confirmed day
@@ -44,7 +45,7 @@ pub fn alike_diaries_look_the_same(a: State, b: State, dates: Dates, now: Moment
 
   (first, second) = (outcome_of(a, dates, now), outcome_of(b, dates, now))
   prove if are_alike(a, b, dates, now) { identical(a.settings, b.settings) }
-  proof same_totals(a, b, dates, now)
+  proof same_visible_days(a, b, dates, now)
   prove if are_alike(a, b, dates, now) {
     every span: Span, margin: Int {
       identical(
@@ -66,14 +67,14 @@ pub fn alike_diaries_look_the_same(a: State, b: State, dates: Dates, now: Moment
   proof_only(if are_alike(a, b, dates, now) { identical(first, second) })
 }
 
-// A coach is shown the same totals for both diaries.
-proof fn same_totals(a: State, b: State, dates: Dates, now: Moment) {
+// A coach may know the same of each day in both diaries.
+proof fn same_visible_days(a: State, b: State, dates: Dates, now: Moment) {
   claim if are_alike(a, b, dates, now) {
     if calendar.period_of(dates, a.settings.zone(), now) returns asked {
       if asked.with_days_before(days_back, a.settings.zone(), now) returns period {
-        every first: [Totals?], second: [Totals?] {
-          if days.are_totals_for(:coach, first, a, period.days)
-              and days.are_totals_for(:coach, second, b, period.days) {
+        every first: [VisibleDay], second: [VisibleDay] {
+          if visible_days.are_for(:coach, first, a, period.days)
+              and visible_days.are_for(:coach, second, b, period.days) {
             identical(first, second)
           }
         }
@@ -83,6 +84,7 @@ proof fn same_totals(a: State, b: State, dates: Dates, now: Moment) {
     // Without these, the proof needs the prover's longer search.
     prove every span: Span {
       recorded.is_all_reported(a, span) == recorded.is_all_reported(b, span)
+        and recorded.has_active_minute(a, span) == recorded.has_active_minute(b, span)
     }
 
     prove every span: Span, first: Totals, second: Totals {

@@ -1,32 +1,28 @@
 // Sets a day's effort beside what was usual on the days just before it.
 import ./means { Mean, mean_of }
+import ./visible_days { Effort, VisibleDay }
 
 // How many days the usual effort is taken from.
 pub const days_back = 7
 
-// What a viewer knows of a day's effort. A day with no active minute is `idle`, even if its totals
-// are hidden, since its minutes already tell that there was no effort.
-pub type Effort = idle | known(Int) | hidden
+// The effort of the days that had an active minute, and how many they are. It's confirmed if all of
+// the days are, active or not.
+pub data Usual { total: Int, days: Int, is_confirmed: Bool }
 
-pub spec fn Effort.amount(self) -> Int {
-  if self is :known(amount) { amount } else { 0 }
-}
-
-// The effort of the days that had an active minute, and how many they are.
-pub data Usual { total: Int, days: Int }
-
-pub spec fn Usual.sums_up(self, efforts: [Effort]) -> Bool {
-  @total == efforts.sum(it => it.amount()) and @days == efforts.count(it => it is :known(_))
+pub spec fn Usual.sums_up(self, earlier: [VisibleDay]) -> Bool {
+  @total == earlier.sum(day => day.effort.amount())
+    and @days == earlier.count(day => day.effort is :known(_))
+    and @is_confirmed == earlier.all(day => day.is_confirmed)
 }
 
 // There's none if a day's effort is hidden, since the mean would give it away.
-pub fn usual_of(earlier: [Effort]) -> Usual? {
-  claim (result is none) == earlier.any(it => it is :hidden)
+pub fn usual_of(earlier: [VisibleDay]) -> Usual? {
+  claim (result is none) == earlier.any(day => day.effort is :hidden)
   claim if result is some(usual) { usual.sums_up(earlier) }
 
   var total = 0, days = 0
-  for effort in earlier {
-    match effort {
+  for day in earlier {
+    match day.effort {
       :idle => {}
       :known(amount) => {
         total += amount
@@ -36,7 +32,7 @@ pub fn usual_of(earlier: [Effort]) -> Usual? {
     }
   }
 
-  Usual { total, days }
+  Usual { total, days, is_confirmed: earlier.all(day => day.is_confirmed) }
 }
 
 pub fn Usual.mean(self) -> Mean? { mean_of(@total, @days) }

@@ -1,4 +1,17 @@
-fn percent(effort: Effort, earlier: [Effort]) -> i128? { usual_of(earlier)?.percent(effort) }
+import time { Date }
+import ./calendar { Day }
+import ./spans { Span }
+
+// The usual effort of days that differ only in their efforts.
+fn usual_after(efforts: [Effort]) -> Usual? {
+  date = Date.read("2026-12-01") else panic("it's a date")
+  day = Day { date, span: Span { from: 0, to: 0 }, is_over: true }
+  usual_of(efforts.map(effort => {
+    VisibleDay { day, is_confirmed: false, totals: none, effort, soreness: none }
+  }))
+}
+
+fn percent(effort: Effort, earlier: [Effort]) -> i128? { usual_after(earlier)?.percent(effort) }
 
 test "a percentage is of the mean before rounding, with halves up" {
   expect percent(:known(1), [:known(1), :known(0), :idle, :known(0)]) == 300  // and not 333
@@ -16,7 +29,7 @@ const heaviest_day: Int = 100 * 27 * 60 * 1_000 * 100_000 * (9 * 4_000 + 3_000)
 
 test "the heaviest days that can be reported have exact figures" {
   heaviest = Effort.known(heaviest_day)
-  expect usual_of(List.filled(7, heaviest))?.mean() == Mean.read("{heaviest_day}.0")
+  expect usual_after(List.filled(7, heaviest))?.mean() == Mean.read("{heaviest_day}.0")
   expect percent(heaviest, List.filled(7, heaviest)) == 100
   expect percent(heaviest, List.filled(6, Effort.known(0)) + [:known(1)])
     == i128(heaviest_day) * 700
