@@ -23,6 +23,7 @@ import ./reports
 import ./soreness
 import ./strain
 import ./timeline_view
+import ./upgrade
 import ./state { database }
 
 fn add_routes(edit router: http.Router<Text>) {
@@ -71,7 +72,7 @@ fn main() {
   http_config.validate(host)
   with saved_state.Store = saved_state_disk.open(database) {
     // A full disk mustn't stop the views, and the keys also expire by themselves.
-    reports.erase_idempotency_keys() catch e { Log.line("couldn't erase old reports' hashes: {e}") }
+    upgrade.erase_idempotency_keys() catch e { Log.line("couldn't erase old reports' hashes: {e}") }
 
     cores.each(config.core_count(port), _ => {
       http.serve(

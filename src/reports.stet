@@ -1,4 +1,4 @@
-// The route by which a device reports its minutes.
+// The route by which a device reports its minutes, and how they're recorded.
 //
 // A report accounts for a whole span, and the minutes that it doesn't list were idle. That's how
 // the diary tells rest from a computer that just hasn't been heard from.
@@ -8,9 +8,10 @@ import server/http { Request, Response }
 import server/rules
 import server/verbs { Verbs }
 import ./access { Reporter }
-import ./minutes { Stamp, minute_of }
-import ./spans { Span }
-import ./state { database, Count, Counts, State }
+import ./minutes { minute_of }
+import ./report_reading { Report, SentReport, read_report }
+import ./spans
+import ./state { database, State }
 import ./strokes { Stroke }
 
 // How many separate spans a device may have reported, with gaps between them.
@@ -24,130 +25,6 @@ pub fn add_routes(edit router: http.Router<Text>) {
   router.with(http.Options { max_body: 4 << 20, cpu: 5s }, group => {
     group.write("POST /reports", receive)
   })
-}
-
-type SentCounts = Map<Text, Count> where it.size <= 1_000, "can have at most 1,000 names"
-data SentMinute { at: Stamp, counts: SentCounts }
-type SentMinutes = List<SentMinute> where it.size <= 10_080, "can have at most 10,080 minutes"
-data SentReport is Json { from: Stamp, to: Stamp, minutes: SentMinutes }
-
-// `active` has the minutes of `span` in which something was pressed.
-data Report { span: Span, active: Map<Int, Counts> }
-  where every minute, _ in active { span.has(minute) }
-
-// Whether `report` has the span that was sent, and the counts of each minute that has any.
-spec fn Report.is_all_of(self, sent: SentReport) -> Bool {
-  @span.from == sent.from.minute
-    and @span.to == sent.to.minute
-    and every entry in sent.minutes {
-      read_counts(entry.counts) is some(counts)
-        and @active.get(entry.at.minute) == if counts.is_empty() { none } else { some(counts) }
-    }
-    and every minute, _ in @active { sent.minutes.any(entry => entry.at.minute == minute) }
-}
-
-fn Report.strokes(self) -> Set<Stroke> {
-  var found = Set<Stroke>()
-  for _, counts in @active {
-    for (stroke, _) in counts { found.add(stroke) }
-  }
-
-  found
-}
-
-fn read_report(sent: SentReport) -> Report {
-  claim if succeeds { result.is_all_of(sent) }
-  claim succeeds
-    == (sent.from.minute < sent.to.minute and every index, entry in sent.minutes {
-      sent.from.minute <= entry.at.minute < sent.to.minute
-        and read_counts(entry.counts) is not none
-        and every earlier in 0..index { sent.minutes[earlier].at.minute != entry.at.minute }
-    })
-
-  span = Span { from: sent.from.minute, to: sent.to.minute }
-  if span.from >= span.to {
-    fail error.bad_request("from must be before to", code: "empty_span")
-  }
-
-  var active = Map<Int, Counts>()
-  for index, entry in sent.minutes {
-    invariant every done in 0..index {
-      span.has(sent.minutes[done].at.minute)
-        and active.has(sent.minutes[done].at.minute)
-        and identical(
-          active.get(sent.minutes[done].at.minute),
-          read_counts(sent.minutes[done].counts),
-        )
-        and every earlier in 0..done {
-          sent.minutes[earlier].at.minute != sent.minutes[done].at.minute
-        }
-    }
-
-    invariant every minute: Int {
-      if active.has(minute) {
-        any done in 0..index { sent.minutes[done].at.minute == minute }
-      }
-    }
-
-    if not span.has(entry.at.minute) {
-      fail error.bad_request("minutes[{index}] isn't between from and to", code: "outside_span")
-    }
-
-    if active.has(entry.at.minute) {
-      fail error.bad_request("minutes[{index}] is listed twice", code: "repeated_minute")
-    }
-
-    // The name isn't repeated in the message, which is logged, since it may be typed text.
-    active[entry.at.minute] = read_counts(entry.counts) else fail error.bad_request(
-      "minutes[{index}] has a name that isn't a key",
-      code: "unknown_key",
-    )
-  }
-
-  active.retain((_, counts) => not counts.is_empty())
-
-  Report { span, active: in_time_order(active) }
-}
-
-// So that the order in which the minutes were listed isn't stored either.
-fn in_time_order(active: Map<Int, Counts>) -> Map<Int, Counts> {
-  claim every minute: Int { identical(result.get(minute), active.get(minute)) }
-
-  Map.of(active.keys().sorted(), minute => (minute, active[minute]))
-}
-
-// The result is sorted, so the order in which keys were first pressed isn't kept.
-fn read_counts(sent: Map<Text, Count>) -> Counts? {
-  claim (result is not none) == every name, _ in sent { Stroke.parse(name) is not none }
-  claim if result is some(counts) {
-    counts.is_sorted() and every (_, count) in counts { count > 0 }
-  }
-
-  // Each stroke is counted as often as was sent, under all of its spellings.
-  claim if result is some(counts) {
-    every stroke: Stroke {
-      counts.sum(it => if it.0 == stroke { it.1 } else { 0 })
-        == sent.entry_list()
-          .sum(it => if Stroke.parse(it.key) == stroke { Int(it.value) } else { 0 })
-    }
-  }
-
-  var totals = Map<Stroke, Int>()
-  for name, count in sent {
-    invariant every _, total in totals { total > 0 }
-    invariant every wanted: Stroke {
-      totals.entry_list().sum(it => if it.key == wanted { it.value } else { 0 })
-          + _rest.entry_list()
-            .sum(it => if Stroke.parse(it.key) == wanted { Int(it.value) } else { 0 })
-        == sent.entry_list()
-          .sum(it => if Stroke.parse(it.key) == wanted { Int(it.value) } else { 0 })
-    }
-
-    stroke = try Stroke.parse(name)
-    if count > 0 { totals.get_or_insert(stroke, 0) += count }
-  }
-
-  totals.map((stroke, count) => (stroke, count)).sorted()
 }
 
 data Receipt is Json { new_active_minutes: Int }
@@ -177,19 +54,6 @@ fn receive(reporter: Reporter, request: Request, sent: SentReport) -> Response {
     extend_repertoire(edit state, device, report.strokes())
     http.json_of(200, Receipt { new_active_minutes: added })
   })
-}
-
-// Erases the hashes of reports that earlier releases kept under idempotency keys.
-pub fn erase_idempotency_keys() {
-  var found_any = false
-  for name in database.state().devices.all().keys() {
-    id = access.caller_id_of(name)
-    while database.change(rules.no_caller(), (_, tx) => tx.remove_idempotency_keys(id)) {
-      found_any = true
-    }
-  }
-
-  if found_any { database.erase_removed_data() }
 }
 
 // Whether the report's minutes have ended, were in service and agree with what's recorded, and
