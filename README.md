@@ -1,41 +1,103 @@
 # Typing Load Diary
 
-An HTTP service that shows a programmer with sore hands where the strain comes from. Each of your
-computers posts per-minute counts of keys, shortcuts and clicks, and never the text. The service
-charges them to fingers by dated layouts and your own weights, finds the real breaks across all of
-the computers, and ranks the shortcuts and unbroken stretches that cost the most. You can replay the
-past under another layout, and give a coach a token that shows only daily totals and rest patterns.
-Rate each hand daily, and it also shows what the sore days have in common.
+This is an HTTP service that shows a programmer with sore hands where the strain comes from. Each of
+your computers posts per-minute counts of keys, shortcuts and clicks, and never the text. The service
+works out the effort for each finger, from the keyboard layout that you had and your own weights. It
+finds the real breaks across all of the computers, and ranks the shortcuts and unbroken stretches that
+cost the most.
 
-The program that counts the keys on each computer isn't part of this project.
+You can replay the past under another layout, and give a coach a token that shows only daily totals and
+rest patterns. If you rate each hand daily, it also shows what the sore days have in common.
+
+The program that counts the keys on each computer isn't part of this project. The main rules about rest,
+effort and privacy are proved, and [the last section](#whats-proved-and-whats-tested) says how far that goes.
 
 ## Running it
 
-    stet build
-    export OWNER_TOKEN=$(openssl rand -hex 16)
-    tmp/main &
+You need `stet`, `openssl` and `curl` 7.82 or later. Run these commands in one shell, in the project's
+folder. The first ones build the server, start it on an empty trial diary, and wait until it answers.
 
-It listens on `HOST`:`PORT` (127.0.0.1:8080) and keeps its data in the folder `DATA` (data). To reach
-it from other computers, put it behind a proxy that does TLS, and list its names in `HOSTS`.
+```sh
+stet build
+export OWNER_TOKEN=$(openssl rand -hex 16)
+DATA=$(mktemp -d) tmp/main > trial.log 2>&1 &
+curl -fs --retry 30 --retry-delay 1 --retry-connrefused 127.0.0.1:8080/healthz > /dev/null ||
+  echo "The server didn't start. See trial.log."
+```
 
-    owner() { curl -s -H "Authorization: Bearer $OWNER_TOKEN" "127.0.0.1:8080$@"; echo; }
+Next, save two layouts, add a computer, and say which layout it has. The computer gets its own token.
 
-    # Save two layouts, add a computer, and say which layout it has.
-    owner /layouts/qwerty -X PUT --json @layouts/qwerty.json > /dev/null
-    owner /layouts/colemak -X PUT --json @layouts/colemak.json > /dev/null
-    DESK=$(owner /devices --json '{"name": "desk", "since": "2027-01-04T09:00:00Z"}' |
-      sed 's/.*"token":"\([^"]*\)".*/\1/')
-    owner /devices/desk/layouts/2027-01-04T09:00:00Z -X PUT --json '{"layout": "qwerty"}'
+```sh
+owner() { curl -sS -H "Authorization: Bearer $OWNER_TOKEN" "127.0.0.1:8080$@"; echo; }
+desk() { curl -sS -H "Authorization: Bearer $DESK_TOKEN" "127.0.0.1:8080$@"; echo; }
 
-    # The computer accounts for an hour. The minutes that it doesn't list were idle.
-    curl -s 127.0.0.1:8080/reports -H "Authorization: Bearer $DESK" --json '{
-      "from": "2027-01-04T09:00:00Z", "to": "2027-01-04T10:00:00Z", "minutes": [
-        {"at": "2027-01-04T09:10:00Z", "counts": {"e": 40, "t": 31, "left_ctrl+c": 6}},
-        {"at": "2027-01-04T09:12:00Z", "counts": {"e": 12, "left_click": 9}}]}'
+owner /layouts/qwerty -f -X PUT --json @layouts/qwerty.json > /dev/null
+owner /layouts/colemak -f -X PUT --json @layouts/colemak.json > /dev/null
+DESK_TOKEN=$(owner /devices -f --json '{"name": "desk", "since": "2027-01-04T09:00:00Z"}' |
+  sed 's/.*"token":"\([^"]*\)".*/\1/')
+owner /devices/desk/layouts/2027-01-04T09:00:00Z -f -X PUT --json '{"layout": "qwerty"}' > /dev/null
+```
 
-    owner '/days?from=2027-01-04&to=2027-01-04'
-    owner '/load?from=2027-01-04&to=2027-01-04'
-    owner '/replay?layout=colemak&from=2027-01-04&to=2027-01-04'
+Now the computer accounts for an hour, and you ask about that day. The minutes that a report doesn't
+list were idle.
+
+```sh
+desk /reports --json '{
+  "from": "2027-01-04T09:00:00Z", "to": "2027-01-04T10:00:00Z", "minutes": [
+    {"at": "2027-01-04T09:10:00Z", "counts": {"e": 40, "t": 31, "left_ctrl+c": 6}},
+    {"at": "2027-01-04T09:12:00Z", "counts": {"e": 12, "left_click": 9}}]}'
+owner '/days?from=2027-01-04&to=2027-01-04'
+```
+
+The report gets `{"new_active_minutes":2}`. This is the day, with line breaks added:
+
+```json
+{"time_zone": "UTC", "min_break_minutes": 5, "days": [{
+  "date": "2027-01-04", "confirmed": false,
+  "totals": {"effort": 1709, "left_hand": 1574, "right_hand": 135, "unplaced": 0,
+             "keys": 83, "shortcuts": 6, "clicks": 9},
+  "usual_effort": null, "percent_of_usual": null, "usual_confirmed": true,
+  "minutes": {"active": 2, "rest": 58, "unconfirmed": 840, "untracked": 540, "active_unconfirmed": 0},
+  "longest_stretch": {"from": "2027-01-04T09:10:00Z", "to": "2027-01-04T09:13:00Z", "minutes": 3,
+                      "confirmed": true},
+  "breaks": [{"from": "2027-01-04T09:00:00Z", "to": "2027-01-04T09:10:00Z", "minutes": 10},
+             {"from": "2027-01-04T09:13:00Z", "to": "2027-01-04T10:00:00Z", "minutes": 47}],
+  "soreness": null}]}
+```
+
+Effort is a sum of weights, so it's for comparing one hand, key or day with another. Here the left hand
+did 1,574 of 1,709. The pause at 09:11 was too short for a break, so the two active minutes make one
+stretch of three.
+
+The day isn't confirmed, because the desk hasn't reported the 840 minutes from 10:00 to midnight. You
+may have been typing then, so they don't count as rest. The 540 before 09:00 are untracked, since no
+computer was in service yet, and nothing is owed for them.
+
+Last, ask where the effort came from, and what it would have been on Colemak.
+
+```sh
+owner '/load?from=2027-01-04&to=2027-01-04'
+owner '/replay?layout=colemak&from=2027-01-04&to=2027-01-04'
+```
+
+These are parts of the two replies. The left middle finger did half of the work, mostly on `e`.
+
+```json
+{"load": {"fingers": [{"name": "left_middle", "count": 58, "effort": 870, "percent": 50.9}],
+          "shortcuts": [{"name": "left_ctrl+c", "count": 6, "effort": 360, "percent": 21.1}],
+          "keys": [{"name": "e", "count": 52, "effort": 780, "percent": 45.6}]}}
+```
+
+Colemak would have saved 332.
+
+```json
+{"change": -332, "days": [{"date": "2027-01-04", "recorded": 1709, "proposed": 1377}]}
+```
+
+When you're done, `kill $!` stops the server. For a real diary, keep your `OWNER_TOKEN`, and set `DATA`
+to a folder that will last, or leave it out to use data/. The server listens on `HOST`:`PORT`
+(127.0.0.1:8080). To reach it from other computers, put it behind a proxy that does TLS, and list its
+names in `HOSTS`.
 
 ## Routes
 
@@ -121,24 +183,36 @@ you and a coach never see different numbers for one day. `usual_confirmed` is al
 
 ## Comparing sore days with easy ones
 
-    owner /soreness/2026-12-02 -X PUT --json '{"left": 1, "right": 5}'
-    owner /soreness/2026-12-03 -X PUT --json '{"left": 7, "right": 0}'
-    owner /soreness/2026-12-06 -X PUT --json '{"left": 8}'
-    owner '/strain?hand=left&from=2026-12-01&to=2026-12-06&limit=1'
+To go on with the example above, the desk reports up to the end of the 6th, and you rate three days.
 
-With those days' typing reported, apart from the end of the 6th, the reply might be:
+```sh
+desk /reports --json '{
+  "from": "2027-01-04T10:00:00Z", "to": "2027-01-07T00:00:00Z", "minutes": [
+    {"at": "2027-01-05T09:00:00Z", "counts": {"e": 10}},
+    {"at": "2027-01-06T09:00:00Z", "counts": {"e": 10, "left_ctrl+c": 5}},
+    {"at": "2027-01-06T09:03:00Z", "counts": {"left_ctrl+k": 4, "left_shift+a": 1}}]}'
+owner /soreness/2027-01-04 -X PUT --json '{"left": 8}'
+owner /soreness/2027-01-05 -X PUT --json '{"left": 1, "right": 5}'
+owner /soreness/2027-01-06 -X PUT --json '{"left": 7, "right": 0}'
+owner '/strain?hand=left&from=2027-01-04&to=2027-01-06&limit=1'
+```
 
-    {"from": "2026-12-01", "to": "2026-12-06",
-     "left_out": [{"date": "2026-12-06", "reason": "unconfirmed"}],
-     "sore": {"dates": ["2026-12-03"], "effort": 649.0, "unplaced": 0.0,
-              "active_minutes": 2.0, "breaks": 2.0, "longest_stretch": 4.0},
-     "easy": {"dates": ["2026-12-02"], "effort": 150.0, "unplaced": 0.0,
-              "active_minutes": 1.0, "breaks": 2.0, "longest_stretch": 1.0},
-     "fingers": [{"name": "left_pinky", "sore": 424.0, "easy": 0.0, "difference": 424.0},
-                 {"name": "left_middle", "sore": 225.0, "easy": 150.0, "difference": 75.0}],
-     "devices": [{"name": "desk", "sore": 649.0, "easy": 150.0, "difference": 499.0}],
-     "shortcuts": [{"name": "left_ctrl+c", "sore": 300.0, "easy": 0.0, "difference": 300.0}],
-     "keys": [{"name": "left_shift+a", "sore": 59.0, "easy": 0.0, "difference": 59.0}]}
+The last reply points to the left pinky and `left_ctrl+c`. It leaves out the 4th, since no computer
+was in service before 09:00 that day.
+
+```json
+{"from": "2027-01-04", "to": "2027-01-06",
+ "left_out": [{"date": "2027-01-04", "reason": "untracked"}],
+ "sore": {"dates": ["2027-01-06"], "effort": 649.0, "unplaced": 0.0,
+          "active_minutes": 2.0, "breaks": 2.0, "longest_stretch": 4.0},
+ "easy": {"dates": ["2027-01-05"], "effort": 150.0, "unplaced": 0.0,
+          "active_minutes": 1.0, "breaks": 2.0, "longest_stretch": 1.0},
+ "fingers": [{"name": "left_pinky", "sore": 424.0, "easy": 0.0, "difference": 424.0},
+             {"name": "left_middle", "sore": 225.0, "easy": 150.0, "difference": 75.0}],
+ "devices": [{"name": "desk", "sore": 649.0, "easy": 150.0, "difference": 499.0}],
+ "shortcuts": [{"name": "left_ctrl+c", "sore": 300.0, "easy": 0.0, "difference": 300.0}],
+ "keys": [{"name": "left_shift+a", "sore": 59.0, "easy": 0.0, "difference": 59.0}]}
+```
 
 **A difference suggests a cause, and doesn't prove it.** The sore days may have something else in
 common, and a few days can differ by chance.
