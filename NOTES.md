@@ -51,8 +51,7 @@ None.
 
 **Days, breaks and stretches**
 - A silence as long as a break ends a stretch, even if it's unconfirmed and so is neither rest nor a
-  break. A stretch is confirmed once it and a break's length on either side have passed and been
-  reported. Until then, later reports may make it longer, but never shorter.
+  break. That stretch is marked unconfirmed, and later reports can only make it longer.
 - A stretch counts whole, with all of its effort, in each day or period that it touches. That holds in
   `/strain` too, even if it runs on into a day that's left out. A break is also judged whole, but each
   day lists only its own part, which may be shorter than a break.

@@ -147,8 +147,10 @@ the last key too.
 service has reported it idle. Otherwise it's `unconfirmed`, or `untracked` if no device was in
 service. An active minute that still awaits another device is also counted in `active_unconfirmed`.
 A break is at least `min_break_minutes` of rest in a row, and a stretch is activity with no pause
-that long. A day, a period or a stretch is `confirmed` once it's over and fully reported. A
-confirmed day may still gain a break at midnight, once the other side of that rest is reported.
+that long. A day or a period is `confirmed` once it's over and fully reported. So is a stretch, once
+that's also true of a break's length on either side of it.
+
+A confirmed day may still gain a break at midnight, once the other side of that rest is reported.
 Likewise, a stretch that runs past midnight may still overtake the others. So `/stretches` also has
 `ranking_confirmed`, which is true exactly when the period is confirmed and so is every stretch that
 touches it, even one that `limit` cuts.
@@ -241,106 +243,121 @@ the clicks too.
 - A lost computer's gap between two reports stays unconfirmed, since a computer can't be retired before
   its last reported minute.
 - The time zone rules are built in, so a later change to a country's clocks needs a new build.
+- Each view of a year's typing takes about a second. `/stretches` ranks a year of 262,800 stretches in a
+  few seconds, with up to 99 more devices idle. Its time grows with the devices that were active in each
+  stretch, so it times out if 20 were active in every one of those, and then needs a shorter period.
 
 ## What's proved, and what's tested
 
+A rule that's proved holds for every diary, and `stet prove` checks that. One that's only tested has
+been tried on examples, by `stet test --scripts`. In short, these are proved:
+
+- A minute is rest only if every computer in service has reported it idle, and no minute counts twice.
+- Each stroke is priced by the layout that its computer had then, and no effort goes missing.
+- Recorded counts never change, and trying a layout saves nothing.
+- Only confirmed, fully tracked days are compared as sore or easy.
+- A reply of `/days` tells a coach only rest patterns and the totals of confirmed days.
+
+Most rankings and percentages are only tested. So is the refusal of typed text, and which caller a token
+stands for.
+
+### The limits of the proofs
+
 The proofs trust the store to read and write correctly. They say nothing of timing, or of a request
-that panics. They also leave out these jobs, which all of the views share and which are only tested:
-- reading a request, with its defaults, and refusing it only when it should be refused
-- which dates a period has, which minutes a day or a period has (time zones, and changes of the
-  clocks), what time it is, and so when a day or a period is over
-- that a view asks the proved code about the right minutes, and copies the answers into its reply
+that panics. They also leave out three jobs that all of the views share, which are only tested:
 
-**Reports**
-- Proved: an accepted report marks just its own minutes as reported. Each of them then has just the
-  counts that were sent, with a shortcut's spellings added together.
-- Proved: a report's minutes pass their checks exactly when they're well formed, have ended, were in
-  the device's time in service, agree with what's recorded and don't leave too many gaps.
-- Proved: no route changes or removes recorded counts, adds any to a minute that was already reported,
-  or makes a reported minute unreported.
-- Only tested: which names are keys (so that typed text is refused), the limit on a device's different
-  names, and that a report which passes is saved and outlasts a crash.
-- Only tested: that no byte on the disk depends on the order of a report's keys, that a report's
-  `idempotency-key` is ignored, and that what earlier releases kept under one is erased.
+- A request is read, with its defaults, and is refused only when it should be.
+- The dates and minutes of a day or a period are worked out from the time zone, with its changes of the
+  clocks. So is whether it's over, by what time it is.
+- A view asks the proved code about the right minutes, and copies the answers into its reply.
 
-**Minutes, breaks and stretches**
-- Proved: a minute is rest exactly when some device was in service, each one in service has reported
-  it, and none was active. It's awaited exactly when a device in service hasn't reported it.
-- Proved: a minute is just one of active, rest, unconfirmed and untracked, however many devices were
-  used in it.
-- Proved: a day or a period is confirmed only if it's over and has no awaited minute. Nothing else
-  holds up a day. Nothing else holds up a period either, as long as each device's reports are stored
-  joined end to end, and recording a report is proved to keep them so.
-- Proved: every break is all rest and long enough. None is missed, cut short, split or listed twice.
-- Proved: every active minute is in a stretch, no stretch has a pause as long as a break, and two
-  stretches are at least a break apart. A stretch is confirmed exactly when it and a break's length on
-  either side have passed and been reported.
-- Only tested: that breaks and stretches are found with your `min_break_minutes`, and far enough past
-  midnight. So are the minutes, breaks and longest stretch that each day shows, the timeline's segments,
-  `ranking_confirmed`, and what adding or retiring a device does to its time in service.
+### Subject by subject
 
-**Effort**
-- Proved: each stored stroke is priced as "Effort" above says, under the layout that its device had in
-  that minute. The effort and the count for each finger, hand, key, shortcut and device are the sums of
-  those.
-- Proved: no effort goes missing. The strokes add up to the total, and so do the devices. So do the
-  fingers, or the hands, along with the unplaced keys.
-- Proved: each stroke is counted in just one of `keys`, `shortcuts` and `clicks`.
-- Proved: a replay prices the same strokes, and changes only the layout.
-- Proved: a replay that passes its other checks is refused exactly when its layout lacks a key that had
-  a finger in a stored minute of the period, on a device being changed. The status and the message of
-  that refusal are only tested.
-- Only tested: which weight and hand belong to a finger, which weight to a reach, which strokes are
-  keys, shortcuts or clicks, and that a replay takes the layout that you named. So are the rankings, the
-  percentages and the list of unplaced keys.
+**Reports.** It's proved that a report's minutes pass their checks exactly when they're well formed, have
+ended, were in the device's time in service, agree with what's recorded and don't leave too many gaps.
+Just those minutes are then marked as reported, with just the counts that were sent, and with a
+shortcut's spellings added together.
 
-**The usual effort**
-- Proved: in your own `/days`, each `usual_effort` follows from the strokes stored for the seven days
-  before, whichever period you ask for. Each `percent_of_usual` follows from that mean and the day's
-  `totals.effort`. Both are rounded, or `null`, as "A day beside your usual" says.
-- Proved: for you and for a coach, `usual_confirmed` is true exactly when each of the seven days before
-  is over and has no awaited minute, whichever period is asked for.
-- Only tested: that a coach gets your figures wherever they aren't hidden.
+It's only tested which names are keys, that a device's different names are limited, and that a report
+which passes is saved and outlasts a crash. It's also only tested that no byte on the disk depends on the
+order of a report's keys, that its `idempotency-key` is ignored, and that what earlier releases kept under
+one is erased.
 
-**Comparisons**
-- Proved: each of the hand's ratings between the reply's `from` and `to` is in exactly one of `sore`,
-  `easy` and `left_out`, as "Groups" above says, and no other date is. So only confirmed, fully tracked
-  days are compared, and never one on which a computer was used without a layout.
-- Proved: a group's effort on a hand, for each finger, device, shortcut and key, is that of the strokes
-  stored for its paired days.
-- Proved: a mean is rounded halves up. A line's `difference` is its `sore` less its `easy`, and the
-  largest is first.
-- Only tested: that a rating is saved and removed as asked, the order of dates, which total and how
-  many days go into each mean, which names are listed and in which ranking, ties, and `limit`.
+**History.** It's proved that no route changes or removes recorded counts, adds any to a reported minute,
+or makes one unreported. None gives a reported minute another layout unless a correction is asked for. A
+replay can't save anything. A change to the ratings changes no counts, device, layout, weight or setting,
+and minutes, totals and breaks are worked out from those alone.
 
-**History**
-- Proved: no route gives a reported minute another layout unless a correction is asked for. That it
-  takes `correct_history=true` to ask is only tested.
-- Proved: a replay can't save anything.
-- Proved: a change to the ratings changes no counts, device, layout, weight or setting. Minutes, totals
-  and breaks are worked out from those alone.
-- Checked on every change: a layout that's in use stays as it is, and a device's layouts exist.
+It's checked on every change that a layout in use stays as it is, and that a device's layouts exist. That
+it takes `correct_history=true` to ask for a correction is only tested.
 
-**Who sees and does what**
-- Proved: every route asks for the owner, except `/days`, `/device`, `/reports` and `/healthz`. Of
-  those, only `/reports` can save.
-- Proved: all that a coach can learn from one reply of `/days` is:
-  - your time zone and the length of a break
-  - for each minute, whether any device was in service, any was active and any is awaited
-  - the totals of each confirmed day in the period, and in the week before it
+**Minutes.** It's proved that a minute is just one of active, rest, unconfirmed and untracked, however many
+devices were used in it. It's rest exactly when some device was in service, each one in service has
+reported it, and none was active. It's awaited exactly when a device in service hasn't reported it. A day
+or a period is confirmed exactly when it's over and has no awaited minute. That nothing else holds up a
+period relies on each device's reports being stored joined end to end, and recording a report is proved to
+keep them so.
 
-  Nothing else about your keys, devices, layouts, weights or ratings changes that reply. But if a
-  confirmed day's totals change later, a coach who saw both replies learns the difference.
-- Proved: a device can report only its own minutes, and nobody else can report them. `/device` shows
-  only what's stored for that device.
-- Checked on every change: only the owner can change anything other than by reporting.
-- Only tested: which caller a token stands for, that no other token passes for the owner's, who may
-  call `/days`, `/device` and `/reports`, and that `/days` tells a coach from the owner. That nothing
-  else gives anything away to a coach or a device is tested too, by comparing the server's replies on
-  every route for two diaries.
+The minutes that each day shows are only tested. So are the timeline's segments, and what adding or
+retiring a device does to its time in service.
 
-The tests also compare the server with plain models, race its writes, fail its disk, and run the
-built program at its limits and on a year of typing, of which each view takes about a second.
-`/stretches` ranks a year of 262,800 stretches in a few seconds, with up to 99 more devices idle. Its
-time grows with the devices that were active in each stretch, so it times out if 20 were active in
-every one of those, and then needs a shorter period.
+**Breaks and stretches.** It's proved that every break is all rest and long enough, and that none is
+missed, cut short, split or listed twice. Every active minute is in a stretch, no stretch has a pause as
+long as a break, and two stretches are at least a break apart. A stretch is confirmed exactly when it and a
+break's length on either side have passed and been reported.
+
+It's only tested that they're found with your `min_break_minutes`, and far enough past midnight. So are
+the breaks and the longest stretch that each day shows, and `ranking_confirmed`.
+
+**Effort.** It's proved that each stored stroke is priced as "Effort" above says, under the layout that its
+device had in that minute, and is counted in just one of `keys`, `shortcuts` and `clicks`. The effort and
+the count for each finger, hand, key, shortcut and device are the sums of those. The strokes add up to the
+total, and so do the devices. So do the fingers, or the hands, along with the unplaced keys.
+
+It's only tested which weight and hand belong to a finger, which weight to a reach, and which strokes are
+keys, shortcuts or clicks. So are the rankings, the percentages and the list of unplaced keys.
+
+**Replays.** It's proved that a replay prices the same strokes, and changes only the layout. If it passes
+its other checks, it's refused exactly when its layout lacks a key that had a finger in a stored minute of
+the period, on a device being changed.
+
+That refusal's status and message are only tested, and so is that a replay takes the layout that you named.
+
+**The usual effort.** It's proved that each `usual_effort` in your own `/days` follows from the strokes
+stored for the seven days before, and each `percent_of_usual` from that mean and the day's `totals.effort`.
+Both are rounded, or `null`, as "A day beside your usual" says. For you and for a coach, `usual_confirmed`
+is true exactly when all seven days are confirmed. None of these depends on the period that you ask for.
+
+It's only tested that a coach gets your figures wherever they aren't hidden.
+
+**Comparisons.** It's proved that each of the hand's ratings between the reply's `from` and `to` is in
+exactly one of `sore`, `easy` and `left_out`, as "Groups" above says, and that no other date is. So only
+confirmed, fully tracked days are compared, and never one on which a computer was used without a layout.
+A group's effort on a hand, for each finger, device, shortcut and key, is that of the strokes stored for
+its paired days. A mean is rounded halves up, a line's `difference` is its `sore` less its `easy`, and the
+largest is first.
+
+Saving and removing a rating are only tested. So are the order of dates, which total and how many days go
+into each mean, which names are listed and in which ranking, ties, and `limit`.
+
+**A coach.** It's proved that all a coach can learn from one reply of `/days` is your time zone, the length
+of a break, whether each minute had a device in service, active or awaited, and the totals of each
+confirmed day in the period and the week before it. Nothing else about your keys, devices, layouts, weights
+or ratings changes that reply. But if a confirmed day's totals change later, a coach who saw both replies
+learns the difference.
+
+It's only tested that `/days` tells a coach from the owner.
+
+**Tokens.** It's proved that every route asks for the owner, except `/days`, `/device`, `/reports` and
+`/healthz`, of which only `/reports` can save. A device can report only its own minutes, nobody else can
+report them, and `/device` shows only what's stored for that device.
+
+It's checked on every change that only the owner does anything but report. It's only tested which caller
+a token stands for, that no other token passes for the owner's, and who may call `/days`, `/device` and
+`/reports`. That nothing else gives anything away to a coach or a device is tested too, by comparing the
+server's replies on every route for two diaries.
+
+### Other tests
+
+The tests also compare the server with plain models, race its writes and fail its disk. They run the built
+program on this page's examples, at its limits, and on a year of typing.
