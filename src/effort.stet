@@ -253,6 +253,7 @@ fn Load.add(edit self, device: Str, stroke: Stroke, count: Int, layout: Layout, 
         + if device == other { whole.shows(figure) } else { 0 }
   }
 
+  // Together, those four steps cover every part that counts whole strokes.
   prove every part: Part, figure: Figure {
     if not part.counts_presses() {
       @shows(part, figure)
